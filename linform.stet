@@ -1,0 +1,4 @@
+// Rewrites objectives and constraints that contain maximums, minimums and absolute values as plain
+// linear ones, with exact coefficients.
+
+pub module
