@@ -2,3 +2,7 @@
 // linear ones, with exact coefficients.
 
 pub module
+
+import ./src/fraction
+
+pub type Fraction = fraction.Fraction

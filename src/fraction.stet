@@ -1,0 +1,158 @@
+// Exact fractions of any size.
+import big { Integer }
+import decimal
+
+// A fraction is always in lowest terms, and is small if it can be, so `==` compares values.
+pub type Fraction { parts: Parts }
+
+Fraction is Equal
+
+// Nearly every coefficient is small, and those need no memory of their own.
+type Parts = small(SmallNumerator, SmallDenominator) | large(Frozen<Large>)
+type SmallNumerator = Int where it > Int.min_value()
+type SmallDenominator = Int where it > 0
+data Large { numerator: Integer, denominator: Integer } where denominator.sign() > 0
+
+// `Fraction(3)` is three, and `Fraction(1, 3)` is a third.
+pub fn Fraction.new(numerator: Int, denominator: Int = 1) -> Fraction {
+  require denominator != 0
+
+  if denominator < 0 { return reduce(-i128(numerator), -i128(denominator)) }
+  reduce(numerator, denominator)
+}
+
+// Returns none if the denominator is 0.
+pub fn Fraction.from_integers(numerator: Integer, denominator: Integer) -> Fraction? {
+  if denominator.is_zero() { return none }
+  if denominator.sign() < 0 { return reduce_large(numerator.neg(), denominator.neg()) }
+  reduce_large(numerator, denominator)
+}
+
+// Reads text such as "-3", "0.1", "2.5e-7" or "1/3". Returns none for anything else, or if the
+// digits or the exponent of a number exceed max_digits, since "1e999999999" would fill the memory.
+pub fn Fraction.parse(text: Str, max_digits: Size = big.max_decimal_digits) -> Fraction? {
+  (above, below) = text.cut('/')
+  numerator = try parse_decimal(above, max_digits)
+  denominator = below else return numerator
+  numerator.div(try parse_decimal(denominator, max_digits))
+}
+
+fn parse_decimal(text: Str, max_digits: Size) -> Fraction? {
+  written = try decimal.split(text)
+  if written.exponent.abs() > max_digits { return none }
+  magnitude = try big.Nat.parse_decimal(written.digits(), max_digits)
+  digits = Integer.from_sign_and_magnitude(written.is_negative, magnitude)
+  times_power(digits, 10, written.scale())
+}
+
+// Returns the float's exact value, or none for NaN or an infinity. The float 0.1 isn't quite a
+// tenth, so read data that people wrote with `parse`.
+pub fn Fraction.from_float(number: F64) -> Fraction? {
+  (mantissa, exponent) = number.frexp()
+  times_power(try Integer.from_float(mantissa * F64(1 << 53)), 2, exponent - 53)
+}
+
+fn times_power(number: Integer, base: Int, exponent: Int) -> Fraction? {
+  power = Integer.from_int(base).pow(exponent.abs())
+  if exponent < 0 { return Fraction.from_integers(number, power) }
+  Fraction.from_integers(number.mul(power), Integer.from_int(1))
+}
+
+// Returns the nearest float, or none if that would be infinite.
+pub fn Fraction.to_float(self) -> F64? { @numerator().divide_to_float(@denominator()) }
+
+pub fn Fraction.numerator(self) -> Integer {
+  match @parts {
+    :small(numerator, _) => Integer.from_int(numerator)
+    :large(large) => large.numerator
+  }
+}
+
+// This is always positive.
+pub fn Fraction.denominator(self) -> Integer {
+  match @parts {
+    :small(_, denominator) => Integer.from_int(denominator)
+    :large(large) => large.denominator
+  }
+}
+
+// Returns -1, 0 or 1.
+pub fn Fraction.sign(self) -> Int {
+  match @parts {
+    :small(numerator, _) => numerator.sign()
+    :large(large) => large.numerator.sign()
+  }
+}
+
+pub fn Fraction.is_zero(self) -> Bool { @sign() == 0 }
+
+// Returns -1, 0 or 1, as this fraction is less than, equal to or greater than the other.
+pub fn Fraction.compare(self, other: Fraction) -> Int { @sub(other).sign() }
+
+pub fn Fraction.neg(self) -> Fraction { @mul(Fraction(-1)) }
+
+pub fn Fraction.abs(self) -> Fraction {
+  if @sign() < 0 { @neg() } else { self }
+}
+
+pub fn Fraction.add(self, other: Fraction) -> Fraction {
+  if @parts is :small(a, b) and other.parts is :small(c, d) {
+    return reduce(i128(a) * d + i128(c) * b, i128(b) * d)
+  }
+
+  numerator = @numerator().mul(other.denominator()).add(other.numerator().mul(@denominator()))
+  reduce_large(numerator, @denominator().mul(other.denominator()))
+}
+
+pub fn Fraction.sub(self, other: Fraction) -> Fraction { @add(other.neg()) }
+
+pub fn Fraction.mul(self, other: Fraction) -> Fraction {
+  if @parts is :small(a, b) and other.parts is :small(c, d) {
+    return reduce(i128(a) * c, i128(b) * d)
+  }
+
+  reduce_large(@numerator().mul(other.numerator()), @denominator().mul(other.denominator()))
+}
+
+// Returns none if the divisor is 0.
+pub fn Fraction.div(self, divisor: Fraction) -> Fraction? {
+  numerator = @numerator().mul(divisor.denominator())
+  Fraction.from_integers(numerator, @denominator().mul(divisor.numerator()))
+}
+
+Fraction is Shown {
+  fn text(self) -> Text {
+    if @denominator().to_int() == 1 { "{@numerator()}" } else { "{@numerator()}/{@denominator()}" }
+  }
+}
+
+fn reduce(numerator: i128, denominator: i128) -> Fraction {
+  require denominator > 0
+
+  if not (Int.min_value() < numerator <= Int.max_value() and denominator <= Int.max_value()) {
+    return reduce_large(Integer.from_i128(numerator), Integer.from_i128(denominator))
+  }
+
+  above = Int(numerator)
+  below = Int(denominator)
+  if below == 1 { return Fraction { parts: :small(above, 1) } }
+  common = above.gcd(below)
+  Fraction { parts: :small(above / common, below / common) }
+}
+
+fn reduce_large(numerator: Integer, denominator: Integer) -> Fraction {
+  common = numerator.magnitude.gcd(denominator.magnitude).to_integer()
+  above = divide_exactly(numerator, common)
+  below = divide_exactly(denominator, common)
+  if above.to_int() is some(a) and a > Int.min_value() and below.to_int() is some(b) {
+    return Fraction { parts: :small(a, b) }
+  }
+
+  Fraction { parts: :large(Frozen.of(Large { numerator: above, denominator: below })) }
+}
+
+fn divide_exactly(number: Integer, divisor: Integer) -> Integer {
+  division = number.div_rem_truncated(divisor) else panic("the gcd of a denominator isn't 0")
+  if not division.remainder.is_zero() { panic("a gcd divides both of its numbers") }
+  division.quotient
+}
