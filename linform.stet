@@ -3,6 +3,12 @@
 
 pub module
 
+import ./src/expression
 import ./src/fraction
 
 pub type Fraction = fraction.Fraction
+
+pub type Expr = expression.Expr
+pub type Operator = expression.Operator
+pub type Curvature = expression.Curvature
+pub type NoArguments = expression.NoArguments

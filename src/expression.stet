@@ -1,0 +1,184 @@
+// Expression trees, whose nodes are labeled with their curvature as they're built.
+//
+// A loop such as `total = total.plus(x)` makes a tree that's as deep as the loop is long, so
+// nothing in this package walks a tree by recursion.
+import ./fraction { Fraction }
+
+// Convex bends upward, as a maximum does, and concave bends downward, as a minimum does.
+pub type Curvature = linear | convex | concave | unknown
+
+pub type Operator =
+  | constant(Fraction)
+  | variable(Text)
+  | sum
+  | times(Fraction)
+  | maximum
+  | minimum
+  | absolute
+
+// An expression never changes, and its copies share their memory.
+pub type Expr { node: Frozen<Node> }
+
+type Node {
+  operator: Operator,
+  arguments: List<Expr>,
+  curvature: Curvature,
+  constant_value: Fraction?,
+} where operator.accepts(arguments.size)
+
+table Operator.accepts(self, argument_count: Int) -> Bool {
+  :constant(_) or :variable(_) | _ => argument_count == 0
+  :times(_) or :absolute       | _ => argument_count == 1
+  :maximum or :minimum         | _ => argument_count >= 1
+  :sum                         | _ => true
+}
+
+// The maximum or the minimum of an empty list has no value.
+pub data NoArguments {}
+
+NoArguments is Shown {
+  fn text(self) -> Text { "a maximum or a minimum needs at least one argument" }
+}
+
+// An Int or a Fraction.
+pub trait Numeric { to_fraction(self) -> Fraction uses nothing }
+
+pub Int is Numeric {
+  fn to_fraction(self) -> Fraction { Fraction(self) }
+}
+
+pub Fraction is Numeric {
+  fn to_fraction(self) -> Fraction { self }
+}
+
+// An Expr, an Int or a Fraction.
+pub trait Operand { to_expr(self) -> Expr uses nothing }
+
+pub Expr is Operand {
+  fn to_expr(self) -> Expr { self }
+}
+
+pub Int is Operand {
+  fn to_expr(self) -> Expr { Expr.constant(self) }
+}
+
+pub Fraction is Operand {
+  fn to_expr(self) -> Expr { Expr.constant(self) }
+}
+
+pub fn Expr.constant(number: any Numeric) -> Expr { build(:constant(number.to_fraction()), []) }
+
+// Two variables are the same if their names are. A variable may have either sign.
+pub fn Expr.variable(name: Str) -> Expr { build(:variable(name), []) }
+
+pub fn Expr.sum(take parts: List<Expr>) -> Expr { build(:sum, parts) }
+
+pub fn Expr.maximum(take parts: List<Expr>) -> Expr fails NoArguments {
+  if parts.is_empty() { fail NoArguments {} }
+  build(:maximum, parts)
+}
+
+pub fn Expr.minimum(take parts: List<Expr>) -> Expr fails NoArguments {
+  if parts.is_empty() { fail NoArguments {} }
+  build(:minimum, parts)
+}
+
+pub fn Expr.plus(self, other: any Operand) -> Expr { build(:sum, [self, other.to_expr()]) }
+
+// Builds the sum of this and -1 times the other.
+pub fn Expr.minus(self, other: any Operand) -> Expr { @plus(other.to_expr().times(-1)) }
+
+pub fn Expr.times(self, factor: any Numeric) -> Expr { build(:times(factor.to_fraction()), [self]) }
+
+pub fn Expr.max(self, other: any Operand) -> Expr { build(:maximum, [self, other.to_expr()]) }
+
+pub fn Expr.min(self, other: any Operand) -> Expr { build(:minimum, [self, other.to_expr()]) }
+
+pub fn Expr.abs(self) -> Expr { build(:absolute, [self]) }
+
+pub fn Expr.operator(self) -> read Operator { @node.operator }
+
+pub fn Expr.arguments(self) -> [Expr] { @node.arguments }
+
+pub fn Expr.curvature(self) -> Curvature { @node.curvature }
+
+// Returns the value of an expression whose variables, if it has any, are all multiplied by 0.
+pub fn Expr.constant_value(self) -> Fraction? { @node.constant_value }
+
+fn build(take operator: Operator, take arguments: List<Expr>) -> Expr {
+  require operator.accepts(arguments.size)
+
+  constant_value = fold_constants(operator, arguments)
+  curvature = if constant_value is none { label(operator, arguments) } else { Curvature.linear }
+  Expr { node: Frozen.of(Node { operator, arguments, curvature, constant_value }) }
+}
+
+fn fold_constants(operator: Operator, arguments: [Expr]) -> Fraction? {
+  if operator is :times(factor) and factor.is_zero() { return factor }
+  var values = List<Fraction>()
+  for argument in arguments { values.push(try argument.constant_value()) }
+  operator.apply(values)
+}
+
+// Returns none for a variable, whose value isn't given by its arguments.
+fn Operator.apply(self, values: [Fraction]) -> Fraction? {
+  require @accepts(values.size)
+
+  match self {
+    :variable(_) => none
+    :constant(number) => number
+    :times(factor) => factor.mul(values[0])
+    :absolute => values[0].abs()
+    :sum => total(values)
+    :maximum => extreme(values, 1)
+    :minimum => extreme(values, -1)
+  }
+}
+
+fn total(values: [Fraction]) -> Fraction {
+  var sum = Fraction(0)
+  for value in values { sum = sum.add(value) }
+  sum
+}
+
+// Returns the greatest value if the sign is 1, and the least if it's -1.
+fn extreme(values: [Fraction], sign: Int) -> Fraction {
+  require values.size > 0
+
+  var best = values[0]
+  for value in values {
+    if value.compare(best) == sign { best = value }
+  }
+
+  best
+}
+
+fn label(operator: Operator, arguments: [Expr]) -> Curvature {
+  var inner = Curvature.linear
+  for argument in arguments { inner = join(inner, argument.curvature()) }
+
+  match operator {
+    :constant(_) | :variable(_) | :sum => inner
+    :times(factor) => if factor.sign() < 0 { mirror(inner) } else { inner }
+    :maximum => if arguments.size == 1 { inner } else { join(inner, :convex) }
+    :minimum => if arguments.size == 1 { inner } else { join(inner, :concave) }
+    :absolute => if inner == :linear { :convex } else { :unknown }
+  }
+}
+
+// The curvature of a sum.
+table join(a: Curvature, b: Curvature) -> Curvature {
+  :linear  | _        => b
+  _        | :linear  => a
+  :convex  | :convex  => :convex
+  :concave | :concave => :concave
+  _        | _        => :unknown
+}
+
+// The curvature of a negation.
+table mirror(curvature: Curvature) -> Curvature {
+  :linear  => :linear
+  :convex  => :concave
+  :concave => :convex
+  :unknown => :unknown
+}
