@@ -12,3 +12,4 @@ pub type Expr = expression.Expr
 pub type Operator = expression.Operator
 pub type Curvature = expression.Curvature
 pub type NoArguments = expression.NoArguments
+pub type MissingValue = expression.MissingValue

@@ -3,6 +3,7 @@
 // A loop such as `total = total.plus(x)` makes a tree that's as deep as the loop is long, so
 // nothing in this package walks a tree by recursion.
 import ./fraction { Fraction }
+import ./notation
 
 // Convex bends upward, as a maximum does, and concave bends downward, as a minimum does.
 pub type Curvature = linear | convex | concave | unknown
@@ -38,6 +39,12 @@ pub data NoArguments {}
 
 NoArguments is Shown {
   fn text(self) -> Text { "a maximum or a minimum needs at least one argument" }
+}
+
+pub data MissingValue { variable: Text }
+
+MissingValue is Shown {
+  fn text(self) -> Text { "the variable {@variable} has no value" }
 }
 
 // An Int or a Fraction.
@@ -104,6 +111,36 @@ pub fn Expr.curvature(self) -> Curvature { @node.curvature }
 
 // Returns the value of an expression whose variables, if it has any, are all multiplied by 0.
 pub fn Expr.constant_value(self) -> Fraction? { @node.constant_value }
+
+// Returns the expression's exact value when its variables have these values.
+pub fn Expr.evaluate(self, values: Map<Text, Fraction>) -> Fraction fails MissingValue {
+  // Read backward, each node comes just after its arguments, which come last to first.
+  var stack = List<Fraction>()
+  for node in reverse @nodes() {
+    arguments = stack.split_off(stack.size - node.arguments().size)
+    stack.push(match node.operator() {
+      :variable(name) => values.get(name) else fail MissingValue { variable: name }
+      else => node.operator().apply(arguments) else panic("only a variable needs a value")
+    })
+  }
+
+  stack[0]
+}
+
+// Returns every node, from left to right, with each one before its arguments.
+pub fn Expr.nodes(self) -> List<Expr> {
+  var nodes = List<Expr>(), pending: List<Expr> = [self]
+  while pending.pop() is some(node) {
+    for argument in reverse node.arguments() { pending.push(argument) }
+    nodes.push(node)
+  }
+
+  nodes
+}
+
+Expr is Shown {
+  fn text(self) -> Text { notation.formula(self) }
+}
 
 fn build(take operator: Operator, take arguments: List<Expr>) -> Expr {
   require operator.accepts(arguments.size)

@@ -51,3 +51,31 @@ test "the maximum or the minimum of nothing is refused" {
   expect Expr.maximum([]) fails NoArguments {}
   expect Expr.minimum([]) fails NoArguments {}
 }
+
+fn at(x_value: Int, y_value: Int) -> Map<Text, Fraction> {
+  Map.of_pairs([("x", Fraction(x_value)), ("y", Fraction(y_value))])
+}
+
+test "an expression is evaluated exactly" {
+  formula = x().minus(y().times(2)).abs().max(y().min(1)).times(Fraction(1, 3))
+  expect formula.evaluate(at(1, 4)) == Fraction(7, 3)
+  expect formula.evaluate(at(8, 4)) == Fraction(1, 3)
+  expect formula.evaluate(at(-2, -1)) == Fraction(0)
+  expect Expr.sum([]).evaluate(Map()) == Fraction(0)
+}
+
+test "a variable with no value is named" {
+  expect x().plus(Expr.variable("z")).evaluate(at(1, 2)) fails MissingValue { variable: "z" }
+}
+
+test "nodes are listed from the top, and from left to right" {
+  nodes = x().abs().max(y()).nodes()
+  expect nodes.map(node => "{node}") == ["max(abs(x), y)", "abs(x)", "x", "y"]
+}
+
+test "an expression prints as a formula" {
+  expect "{x().times(2).minus(y()).plus(-3).abs().min(0)}" == "min(abs(2 x - y - 3), 0)"
+  expect "{x().minus(y().plus(1))}" == "x - (y + 1)"
+  expect "{x().minus(-1).minus(y().times(-1))}" == "x - (-1) - (-y)"
+  expect "{x().plus(y()).times(Fraction(-1, 2)).plus(Expr.sum([]))}" == "-1/2 (x + y) + 0"
+}
