@@ -3,8 +3,10 @@
 
 pub module
 
+import ./src/direction
 import ./src/expression
 import ./src/fraction
+import ./src/problem
 
 pub type Fraction = fraction.Fraction
 
@@ -13,3 +15,13 @@ pub type Operator = expression.Operator
 pub type Curvature = expression.Curvature
 pub type NoArguments = expression.NoArguments
 pub type MissingValue = expression.MissingValue
+
+pub type Problem = problem.Problem
+pub type Goal = problem.Goal
+pub type Constraint = problem.Constraint
+pub type Relation = problem.Relation
+pub type NodePath = problem.NodePath
+pub type Root = problem.Root
+
+pub type Refusal = direction.Refusal
+pub type Direction = direction.Direction

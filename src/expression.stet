@@ -4,6 +4,7 @@
 // nothing in this package walks a tree by recursion.
 import ./fraction { Fraction }
 import ./notation
+import ./problem { Constraint }
 
 // Convex bends upward, as a maximum does, and concave bends downward, as a minimum does.
 pub type Curvature = linear | convex | concave | unknown
@@ -111,6 +112,29 @@ pub fn Expr.curvature(self) -> Curvature { @node.curvature }
 
 // Returns the value of an expression whose variables, if it has any, are all multiplied by 0.
 pub fn Expr.constant_value(self) -> Fraction? { @node.constant_value }
+
+// Returns how this node bends by itself, whatever its arguments do.
+pub fn Expr.bend(self) -> Curvature {
+  if @constant_value() is not none { return :linear }
+  match @operator() {
+    :absolute => :convex
+    :maximum if @arguments().size > 1 => :convex
+    :minimum if @arguments().size > 1 => :concave
+    else => :linear
+  }
+}
+
+pub fn Expr.at_most(self, limit: any Operand) -> Constraint {
+  Constraint { left: self, relation: :at_most, right: limit.to_expr() }
+}
+
+pub fn Expr.at_least(self, limit: any Operand) -> Constraint {
+  Constraint { left: self, relation: :at_least, right: limit.to_expr() }
+}
+
+pub fn Expr.equal_to(self, other: any Operand) -> Constraint {
+  Constraint { left: self, relation: :equal, right: other.to_expr() }
+}
 
 // Returns the expression's exact value when its variables have these values.
 pub fn Expr.evaluate(self, values: Map<Text, Fraction>) -> Fraction fails MissingValue {

@@ -1,0 +1,78 @@
+// The problem as its author states it, and paths to its parts.
+import ./expression { Expr }
+
+pub type Goal = minimize | maximize
+
+pub table Relation | symbol: Str {
+  at_most          | "<="
+  at_least         | ">="
+  equal            | "="
+}
+
+pub data Constraint { left: Expr, relation: Relation, right: Expr }
+
+Constraint is Shown {
+  fn text(self) -> Text { "{@left} {@relation.symbol} {@right}" }
+}
+
+pub data Problem { goal: Goal, objective: Expr, constraints: List<Constraint> = [] }
+
+pub fn Problem.minimize(objective: Expr, take constraints: List<Constraint> = []) -> Problem {
+  Problem { goal: :minimize, objective, constraints }
+}
+
+pub fn Problem.maximize(objective: Expr, take constraints: List<Constraint> = []) -> Problem {
+  Problem { goal: :maximize, objective, constraints }
+}
+
+// Returns none if the path, which must then be from another problem, leads nowhere in this one.
+pub fn Problem.node_at(self, path: NodePath) -> Expr? {
+  var node = match path.root {
+    :objective => @objective
+    :left(index) => (try @constraints.get(index)).left
+    :right(index) => (try @constraints.get(index)).right
+  }
+
+  for position in path.steps() { node = try node.arguments().get(position) }
+  node
+}
+
+// One of a problem's trees: the objective, or a side of the constraint that has this index.
+pub type Root = objective | left(Size) | right(Size)
+
+// The way to a node from the top of its tree.
+pub type NodePath { pub readonly root: Root, trail: Trail }
+
+// A path shares all but its last step with its parent's, so a deep tree's paths take little room.
+type Trail = top | below(Frozen<Trail>, Size)
+
+pub fn NodePath.new(root: Root) -> NodePath { NodePath { root, trail: :top } }
+
+pub fn NodePath.child(self, position: Size) -> NodePath {
+  NodePath { root: @root, trail: :below(Frozen.of(@trail), position) }
+}
+
+// Returns which argument to take at each level, counting from 0.
+pub fn NodePath.steps(self) -> List<Size> {
+  var steps = List<Size>(), trail: read Trail = @trail
+  while trail is :below(parent, position) {
+    steps.push(position)
+    trail = parent.value
+  }
+
+  steps.reverse()
+  steps
+}
+
+NodePath is Shown {
+  fn text(self) -> Text {
+    var text: Text = match @root {
+      :objective => "objective"
+      :left(index) => "constraints[{index}].left"
+      :right(index) => "constraints[{index}].right"
+    }
+
+    for position in @steps() { text.add("[{position}]") }
+    text
+  }
+}
