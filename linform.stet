@@ -6,6 +6,7 @@ pub module
 import ./src/direction
 import ./src/expression
 import ./src/fraction
+import ./src/linear
 import ./src/problem
 
 pub type Fraction = fraction.Fraction
@@ -25,3 +26,10 @@ pub type Root = problem.Root
 
 pub type Refusal = direction.Refusal
 pub type Direction = direction.Direction
+
+pub type LinearProblem = linear.LinearProblem
+pub type Row = linear.Row
+pub type Term = linear.Term
+pub type Source = linear.Source
+pub type Helper = linear.Helper
+pub type WrongSize = linear.WrongSize

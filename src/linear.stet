@@ -1,0 +1,103 @@
+// The linear problem that a solver is given, and the way back from it.
+import ./expression { Expr }
+import ./fraction { Fraction }
+import ./notation
+import ./problem { Goal, NodePath, Relation }
+
+// The columns are the variables and then the helpers, counted from 0. Every column is free: it may
+// be negative, which many solvers have to be told.
+//
+// Each list of terms is in order of column, with no column twice and no coefficient of 0.
+pub data LinearProblem {
+  variables: List<Text>,
+  helpers: List<Helper>,
+  goal: Goal,
+  objective: List<Term>,
+  offset: Fraction,  // The objective's constant, to add to a solver's best value.
+  rows: List<Row>,   // One for each constraint, in the same order, and then those of each helper.
+}
+
+pub data Term { column: Size, coefficient: Fraction }
+
+// Says that the sum of the terms is at most, at least or equal to the bound.
+pub data Row { terms: List<Term>, relation: Relation, bound: Fraction, source: Source }
+
+// A row either restates the constraint that has this index, or ties the helper that has the first
+// index to the argument that has the second.
+pub type Source = constraint(Size) | helper(Size, Size)
+
+// A column that stands for a maximum, a minimum or an absolute value. A solver may leave slack in a
+// helper that doesn't affect the best value, so evaluate the expression to get its true value.
+pub data Helper { expression: Expr, path: NodePath }
+
+pub data WrongSize { columns: Int, values: Int }
+
+WrongSize is Shown {
+  fn text(self) -> Text {
+    "the solution has {@values} values, but there are {@columns} columns"
+  }
+}
+
+pub fn LinearProblem.column_count(self) -> Int { @variables.size + @helpers.size }
+
+// Takes a value for each column, in whatever type the solver uses, and returns the variables' own.
+pub fn LinearProblem.drop_helpers<T: Copy + Owned>(self, solution: [T]) -> Map<Text, T>
+    fails WrongSize {
+  if solution.size != @column_count() {
+    fail WrongSize { columns: @column_count(), values: solution.size }
+  }
+
+  var values = Map<Text, T>()
+  for column, name in @variables { values[name] = solution[column] }
+  values
+}
+
+// Sorts the terms by column, adds up each column's, and leaves out those that come to 0.
+pub fn collect_terms(take terms: List<Term>) -> List<Term> {
+  var sorted = terms, collected = List<Term>()
+  sorted.sort_by_int(term => term.column)
+  for term in sorted {
+    var coefficient = term.coefficient
+    if collected.last() is some(last) and last.column == term.column {
+      coefficient = last.coefficient.add(coefficient)
+      _ = collected.pop()
+    }
+
+    if not coefficient.is_zero() { collected.push(Term { column: term.column, coefficient }) }
+  }
+
+  collected
+}
+
+// This is for people to read. Helpers are written #0, #1 and so on.
+LinearProblem is Shown {
+  fn text(self) -> Text {
+    var text = "{@goal} {@weighted_sum(@objective, @offset)}"
+    for row in @rows {
+      text.add("\n  {@weighted_sum(row.terms, Fraction(0))} {row.relation.symbol} {row.bound}")
+    }
+
+    for index, helper in @helpers { text.add("\n#{index} is {helper.path}") }
+    text
+  }
+}
+
+fn LinearProblem.weighted_sum(self, terms: [Term], constant: Fraction) -> Text {
+  first = terms.first() else return "{constant}"
+  var text = notation.factor_prefix(first.coefficient) + @column_name(first.column)
+  for term in terms[1..] {
+    text.add(sign_between(term.coefficient))
+    text.add(notation.factor_prefix(term.coefficient.abs()) + @column_name(term.column))
+  }
+
+  if not constant.is_zero() { text.add("{sign_between(constant)}{constant.abs()}") }
+  text
+}
+
+fn sign_between(number: Fraction) -> Text {
+  if number.sign() < 0 { " - " } else { " + " }
+}
+
+fn LinearProblem.column_name(self, column: Size) -> Text {
+  if column < @variables.size { @variables[column] } else { "#{column - @variables.size}" }
+}
