@@ -8,6 +8,7 @@ import ./src/expression
 import ./src/fraction
 import ./src/linear
 import ./src/problem
+import ./src/rewrite
 
 pub type Fraction = fraction.Fraction
 
@@ -33,3 +34,7 @@ pub type Term = linear.Term
 pub type Source = linear.Source
 pub type Helper = linear.Helper
 pub type WrongSize = linear.WrongSize
+
+// Returns a linear problem that has the same best value, or fails at the first maximum, minimum or
+// absolute value that's used in the wrong direction.
+pub fn linearize(original: Problem) -> LinearProblem fails Refusal { rewrite.rewrite(original) }

@@ -1,0 +1,86 @@
+fn x() -> Expr { Expr.variable("x") }
+fn y() -> Expr { Expr.variable("y") }
+
+test "linear input is only tidied, and gains no helpers" {
+  objective = x().plus(y().times(3)).times(Fraction(1, 2)).plus(x()).minus(4)
+  constraints: List<Constraint> = [
+    x().plus(1).at_most(y().times(2).plus(5)),
+    y().at_least(0),
+    x().minus(y().minus(x())).equal_to(Fraction(1, 3)),
+  ]
+
+  expect "{linearize(Problem.maximize(objective, constraints))}" == """
+    maximize 3/2 x + 3/2 y - 4
+      x - 2 y <= 4
+      y >= 0
+      2 x - y = 1/3
+    """
+}
+
+test "bends that are linear in fact gain no helpers" {
+  objective = Expr.sum([Expr.maximum([x()]), Expr.constant(-2).abs().min(7), y().abs().times(0)])
+  expect "{linearize(Problem.maximize(objective))}" == "maximize x + 2"
+}
+
+test "the worst absolute error becomes three helpers" {
+  worst = Expr.maximum([x().minus(1).abs(), x().times(2).minus(y()).abs()])
+  expect "{linearize(Problem.minimize(worst))}" == """
+    minimize #0
+      -#0 + #1 <= 0
+      -#0 + #2 <= 0
+      x - #1 <= 1
+      -x - #1 <= -1
+      2 x - y - #2 <= 0
+      -2 x + y - #2 <= 0
+    #0 is objective
+    #1 is objective[0]
+    #2 is objective[1]
+    """
+}
+
+test "a minimum's helper is held below its arguments" {
+  profit = x().min(10).times(3).minus(y().abs())
+  expect "{linearize(Problem.maximize(profit, [y().at_most(x().min(y().plus(1)))]))}" == """
+    maximize 3 #0 - #1
+      y - #2 <= 0
+      x - #0 >= 0
+      -#0 >= -10
+      y - #1 <= 0
+      -y - #1 <= 0
+      x - #2 >= 0
+      y - #2 >= -1
+    #0 is objective[0][0]
+    #1 is objective[1][0]
+    #2 is constraints[0].right
+    """
+}
+
+test "each row says where it came from" {
+  rewritten = linearize(Problem.minimize(x().max(y()), [x().at_least(0), y().abs().at_most(2)]))
+  expect rewritten.rows.map(row => row.source)
+    == [:constraint(0), :constraint(1), :helper(0, 0), :helper(0, 1), :helper(1, 0), :helper(1, 0)]
+  expect rewritten.helpers.map(helper => "{helper.expression}") == ["max(x, y)", "abs(y)"]
+}
+
+test "variables are numbered as they first appear, even those that cancel out" {
+  z = Expr.variable("z")
+  rewritten = linearize(Problem.minimize(y().minus(y()), [z.times(0).at_most(x().plus(y()))]))
+  expect rewritten.variables == ["y", "z", "x"] and rewritten.objective.is_empty()
+}
+
+test "a constraint with no variables keeps its row, so that it can still be unmet" {
+  expect "{linearize(Problem.minimize(Expr.sum([]), [x().minus(x()).at_least(1)]))}" == """
+    minimize 0
+      0 >= 1
+    """
+}
+
+test "coefficients stay exact past 64 bits" {
+  var scaled = x()
+  for _ in 0..3 { scaled = scaled.times(Fraction(1_000_000_000_000, 7)) }
+  expect "{linearize(Problem.minimize(scaled)).objective[0].coefficient}" == "1{"0".repeat(36)}/343"
+}
+
+test "a misused bend is refused" {
+  expect linearize(Problem.minimize(x(), [x().abs().at_least(1)])) fails Refusal { pushed: :up, .. }
+}
