@@ -84,3 +84,21 @@ test "coefficients stay exact past 64 bits" {
 test "a misused bend is refused" {
   expect linearize(Problem.minimize(x(), [x().abs().at_least(1)])) fails Refusal { pushed: :up, .. }
 }
+
+fn complaint(original: Problem) -> Text {
+  _ = linearize(original) catch refusal { return "{refusal}" }
+  "none"
+}
+
+test "every kind of failure has a message" {
+  expect complaint(Problem.minimize(x().min(y())))
+    == "the minimum at objective can only be "
+      + "maximized or bounded from below, but it's minimized or bounded from above"
+  expect complaint(Problem.minimize(x().max(y()).abs()))
+    == "the maximum at objective[0] can only "
+      + "be minimized or bounded from above, but it's in an equation or an absolute value"
+  expect "{NoArguments {}}" == "a maximum or a minimum needs at least one argument"
+  expect "{MissingValue { variable: "x" }}" == "the variable x has no value"
+  expect "{WrongSize { columns: 3, values: 2 }}"
+    == "the solution has 2 values, but there are 3 columns"
+}

@@ -1,6 +1,6 @@
 // Solves random problems twice: by trying every way that their bends could go, and by their rows.
 import linform { Fraction, LinearProblem, Term, linearize }
-import ./formulas { Condition, Generator, Model }
+import ./formulas { Generator, Model }
 import ./solver { Affine, Best }
 
 fn dense(problem: LinearProblem, terms: [Term], constant: Fraction) -> Affine {
@@ -35,8 +35,7 @@ test "at each point, the rows allow just what the original does" (
   y: Coordinate,
 ) {
   var generator = Generator(seed, slip_percent: 0), model = generator.model()
-  model.conditions.push(Condition { left: :x, relation: :equal, right: :number(x) })
-  model.conditions.push(Condition { left: :y, relation: :equal, right: :number(y) })
+  model.conditions.append(formulas.pin(x, y))
   expect least_by_rows(model) == model.least()
 }
 

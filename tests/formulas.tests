@@ -39,6 +39,14 @@ pub fn Model.to_problem(self) -> Problem {
   Problem { goal: @goal, objective: @objective.to_expr(), constraints }
 }
 
+// Returns conditions that only this point meets.
+pub fn pin(x: Int, y: Int) -> List<Condition> {
+  [
+    Condition { left: :x, relation: :equal, right: :number(x) },
+    Condition { left: :y, relation: :equal, right: :number(y) },
+  ]
+}
+
 // A part of the plane in which a formula is linear, and what it equals there.
 data Region { conditions: List<Affine>, value: Affine }
 

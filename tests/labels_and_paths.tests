@@ -1,0 +1,119 @@
+// Checks the labels, the refusals and the paths of random problems, some of which misuse a bend.
+import linform { Expr, Fraction, linearize }
+import ./formulas { Formula, Generator, Model }
+
+type Coordinate = Int where -6 <= it <= 6
+type Point = (Coordinate, Coordinate)
+
+fn value_at(expression: Expr, x: Fraction, y: Fraction) -> Fraction {
+  expression.evaluate(Map.of_pairs([("x", x), ("y", y)]))
+}
+
+test "each node bends the way that its label says" (seed: Int, a: Point, b: Point) {
+  var generator = Generator(seed, slip_percent: 30)
+  for node in generator.formula(4, 1).to_expr().nodes() {
+    at_a = value_at(node, Fraction(a.0), Fraction(a.1))
+    at_b = value_at(node, Fraction(b.0), Fraction(b.1))
+    between = value_at(node, Fraction(2 * a.0 + b.0, 3), Fraction(2 * a.1 + b.1, 3))
+    chord = at_a.mul(Fraction(2, 3)).add(at_b.mul(Fraction(1, 3)))
+    match node.curvature() {
+      :linear => expect between == chord
+      :convex => expect between.compare(chord) <= 0
+      :concave => expect between.compare(chord) >= 0
+      :unknown => {}
+    }
+  }
+}
+
+test "evaluating agrees with the model" (seed: Int, point: Point) {
+  var generator = Generator(seed, slip_percent: 50)
+  objective = generator.formula(4, 1)
+  pinned = Model { goal: :minimize, objective, conditions: formulas.pin(point.0, point.1) }
+  expect pinned.least()
+    == :value(value_at(objective.to_expr(), Fraction(point.0), Fraction(point.1)))
+}
+
+fn varies(formula: Formula) -> Bool {
+  match formula {
+    :number(_) => false
+    :x | :y => true
+    :times(factor, inner) => not factor.is_zero() and varies(inner)
+    :abs(inner) => varies(inner)
+    :sum(parts) | :max(parts) | :min(parts) => parts.any(varies)
+  }
+}
+
+data Bend { path: Text, is_misused: Bool }
+
+// The pull is 1 where a smaller value is better, -1 where a larger one is, and 0 where neither is.
+fn bends(formula: Formula, path: Str, pull: Int) -> List<Bend> {
+  if not varies(formula) { return [] }
+  match formula {
+    :number(_) | :x | :y => []
+    :times(factor, inner) => bends(inner, "{path}[0]", pull * factor.sign())
+    :abs(inner) => [Bend { path, is_misused: pull != 1 }].list() + bends(inner, "{path}[0]", 0)
+    :sum(parts) | :max(parts) | :min(parts) => {
+      var found = List<Bend>()
+      if formula is not :sum(_) and parts.size > 1 {
+        found.push(Bend { path, is_misused: pull != if formula is :max(_) { 1 } else { -1 } })
+      }
+
+      for i, part in parts { found.append(bends(part, "{path}[{i}]", pull)) }
+      found
+    }
+  }
+}
+
+fn all_bends(model: Model) -> List<Bend> {
+  var found = bends(model.objective, "objective", if model.goal == :minimize { 1 } else { -1 })
+  for i, condition in model.conditions {
+    pull = match condition.relation {
+      :at_most => 1
+      :at_least => -1
+      :equal => 0
+    }
+
+    found.append(bends(condition.left, "constraints[{i}].left", pull))
+    found.append(bends(condition.right, "constraints[{i}].right", -pull))
+  }
+
+  found
+}
+
+test "the first misused bend is refused, or else each bend gets one helper" (seed: Int) {
+  var generator = Generator(seed, slip_percent: 25)
+  model = generator.model()
+  original = model.to_problem()
+  expected = all_bends(model)
+  rewritten = linearize(original) catch refusal {
+    expect expected.first_where(bend => bend.is_misused)?.path == "{refusal.path}"
+    expect "{try original.node_at(refusal.path)}" == "{refusal.expression}"
+    return
+  }
+
+  expect not expected.any(bend => bend.is_misused)
+  expect rewritten.helpers.map(helper => "{helper.path}").sorted()
+    == expected.map(bend => bend.path).sorted()
+  for helper in rewritten.helpers {
+    expect "{try original.node_at(helper.path)}" == "{helper.expression}"
+  }
+}
+
+test "rows are in order, and have each column at most once" (seed: Int) {
+  var generator = Generator(seed, slip_percent: 0)
+  model = generator.model()
+  rewritten = linearize(model.to_problem())
+  for index, row in rewritten.rows {
+    expect (row.source == :constraint(index)) == (index < model.conditions.size)
+    if row.source is :helper(helper, _) {
+      expect row.terms.any(term => term.column == rewritten.variables.size + helper)
+    }
+  }
+
+  for terms in rewritten.rows.map(row => row.terms) + [rewritten.objective] {
+    expect terms.all(
+      term => term.column < rewritten.column_count() and not term.coefficient.is_zero()
+    )
+    expect every i in 1..terms.size { terms[i - 1].column < terms[i].column }
+  }
+}
