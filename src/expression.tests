@@ -76,6 +76,7 @@ test "nodes are listed from the top, and from left to right" {
 test "an expression prints as a formula" {
   expect "{x().times(2).minus(y()).plus(-3).abs().min(0)}" == "min(abs(2 x - y - 3), 0)"
   expect "{x().minus(y().plus(1))}" == "x - (y + 1)"
+  expect "{x().minus(3).minus(Expr.constant(3).times(2))}" == "x - 3 - (2 (3))"
   expect "{x().abs().at_most(y())}" == "abs(x) <= y"
   expect "{x().minus(-1).minus(y().times(-1))}" == "x - (-1) - (-y)"
   expect "{x().plus(y()).times(Fraction(-1, 2)).plus(Expr.sum([]))}" == "-1/2 (x + y) + 0"

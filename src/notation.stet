@@ -55,6 +55,9 @@ fn product_tokens(factor: Fraction, argument: Expr) -> List<Token> {
   prefix = factor_prefix(factor)
   match argument.operator() {
     :variable(_) | :maximum | :minimum | :absolute => [:words(prefix), :node(argument)]
+    :constant(number) if number.sign() >= 0 and factor.abs() == Fraction(1) => [
+      :words("{prefix}{number}"),
+    ]
     :constant(_) | :sum | :times(_) => [:words("{prefix}("), :node(argument), :words(")")]
   }
 }
