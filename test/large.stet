@@ -1,0 +1,56 @@
+// Runs very wide and very deep problems through the built package. Work that grew with the square
+// of their size, or a recursion over them, would never get to the end.
+import linform { Expr, Fraction, Problem, linearize }
+
+const size = 200_000
+
+fn main() {
+  timed("the worst of many errors", fit_many_readings)
+  timed("a sum built one term at a time", add_one_at_a_time)
+  timed("maximums nested in each other", carry_a_backlog)
+  timed("a misuse at the bottom of a deep tree", refuse_deep_down)
+}
+
+fn timed<E>(title: Str, work: fn() -> Bool fails E) fails E {
+  start = Clock.monotonic()
+  if not work() { panic("wrong answer for {title}") }
+  Console.print("{title}: {Clock.monotonic() - start}")
+}
+
+fn fit_many_readings() -> Bool {
+  slope = Expr.variable("slope")
+  start = Expr.variable("start")
+  errors = List.filled_by(size, i => slope.times(Fraction(i, 60)).plus(start).minus(i % 97).abs())
+  rewritten = linearize(Problem.minimize(Expr.maximum(errors)))
+  rewritten.helpers.size == size + 1 and rewritten.rows.size == 3 * size
+}
+
+fn add_one_at_a_time() -> Bool {
+  var total = Expr.constant(0)
+  for i in 1..=size { total = total.plus(Expr.variable("x{i}").times(i)) }
+  rewritten = linearize(Problem.maximize(total))
+  ones = rewritten.drop_helpers(List.filled(size, Fraction(1)))
+  rewritten.objective.size == size
+    and total.evaluate(ones) == Fraction(size * (size + 1) / 2)
+    and "{total}".ends_with(" + {size} x{size}")
+}
+
+fn carry_a_backlog() -> Bool {
+  var backlog = Expr.constant(0)
+  for hour in 0..size {
+    backlog = backlog.plus(5).minus(Expr.variable("made{hour}")).max(0)
+  }
+
+  original = Problem.minimize(backlog)
+  rewritten = linearize(original)
+  first_hour = original.node_at(rewritten.helpers[size - 1].path) else return false
+  rewritten.rows.size == 2 * size and "{first_hour}" == "max(0 + 5 - made0, 0)"
+}
+
+fn refuse_deep_down() -> Bool {
+  x = Expr.variable("x")
+  var nested = x.min(0)
+  for _ in 0..size { nested = nested.max(x) }
+  _ = linearize(Problem.minimize(nested)) catch refusal { return refusal.path.steps().size == size }
+  false
+}
