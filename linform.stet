@@ -9,6 +9,9 @@ import ./src/fraction
 import ./src/linear
 import ./src/problem
 import ./src/rewrite
+import ./src/rational
+
+pub type Rational = rational.Rational
 
 pub type Fraction = fraction.Fraction
 

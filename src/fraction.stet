@@ -1,6 +1,7 @@
 // Exact fractions of any size.
 import big { Integer }
 import decimal
+import ./rational { Rational, ratio }
 
 // A fraction is always in lowest terms, and is small if it can be, so `==` compares values.
 pub type Fraction { parts: Parts }
@@ -13,9 +14,19 @@ type SmallNumerator = Int where it > Int.min_value()
 type SmallDenominator = Int where it > 0
 data Large { numerator: Integer, denominator: Integer } where denominator.sign() > 0
 
+// The number that a fraction stands for.
+pub spec fn Fraction.value(self) -> Rational {
+  opaque
+  match @parts {
+    :small(numerator, denominator) => ratio(numerator, denominator)
+    :large(large) => ratio(large.numerator.value(), large.denominator.value())
+  }
+}
+
 // `Fraction(3)` is three, and `Fraction(1, 3)` is a third.
 pub fn Fraction.new(numerator: Int, denominator: Int = 1) -> Fraction {
   require denominator != 0
+  claim result.value() == ratio(numerator * denominator.sign(), denominator * denominator.sign())
 
   if denominator < 0 { return reduce(-i128(numerator), -i128(denominator)) }
   reduce(numerator, denominator)
@@ -70,6 +81,8 @@ pub fn Fraction.numerator(self) -> Integer {
 
 // This is always positive.
 pub fn Fraction.denominator(self) -> Integer {
+  claim result.value() > 0 and @value() == ratio(@numerator().value(), result.value())
+
   match @parts {
     :small(_, denominator) => Integer.from_int(denominator)
     :large(large) => large.denominator
@@ -78,6 +91,9 @@ pub fn Fraction.denominator(self) -> Integer {
 
 // Returns -1, 0 or 1.
 pub fn Fraction.sign(self) -> Int {
+  claim result == @value().numerator.sign()
+
+  proof rational.sign_of_ratio(@numerator().value(), @denominator().value())
   match @parts {
     :small(numerator, _) => numerator.sign()
     :large(large) => large.numerator.sign()
@@ -87,15 +103,34 @@ pub fn Fraction.sign(self) -> Int {
 pub fn Fraction.is_zero(self) -> Bool { @sign() == 0 }
 
 // Returns -1, 0 or 1, as this fraction is less than, equal to or greater than the other.
-pub fn Fraction.compare(self, other: Fraction) -> Int { @sub(other).sign() }
+pub fn Fraction.compare(self, other: Fraction) -> Int {
+  claim -1 <= result <= 1
+  claim (result <= 0) == @value().is_at_most(other.value())
+  claim (result >= 0) == other.value().is_at_most(@value())
 
-pub fn Fraction.neg(self) -> Fraction { @mul(Fraction(-1)) }
+  proof rational.order_by_difference(@value(), other.value())
+  @sub(other).sign()
+}
+
+pub fn Fraction.neg(self) -> Fraction {
+  claim result.value() == @value().negated()
+
+  Fraction(-1).mul(self)
+}
 
 pub fn Fraction.abs(self) -> Fraction {
   if @sign() < 0 { @neg() } else { self }
 }
 
 pub fn Fraction.add(self, other: Fraction) -> Fraction {
+  claim result.value() == @value().plus(other.value())
+
+  proof rational.sum_of_ratios(
+    @numerator().value(),
+    @denominator().value(),
+    other.numerator().value(),
+    other.denominator().value(),
+  )
   if @parts is :small(a, b) and other.parts is :small(c, d) {
     return reduce(i128(a) * d + i128(c) * b, i128(b) * d)
   }
@@ -104,9 +139,21 @@ pub fn Fraction.add(self, other: Fraction) -> Fraction {
   reduce_large(numerator, @denominator().mul(other.denominator()))
 }
 
-pub fn Fraction.sub(self, other: Fraction) -> Fraction { @add(other.neg()) }
+pub fn Fraction.sub(self, other: Fraction) -> Fraction {
+  claim result.value() == @value().plus(other.value().negated())
+
+  @add(other.neg())
+}
 
 pub fn Fraction.mul(self, other: Fraction) -> Fraction {
+  claim result.value() == @value().times(other.value())
+
+  proof rational.product_of_ratios(
+    @numerator().value(),
+    @denominator().value(),
+    other.numerator().value(),
+    other.denominator().value(),
+  )
   if @parts is :small(a, b) and other.parts is :small(c, d) {
     return reduce(i128(a) * c, i128(b) * d)
   }
@@ -128,6 +175,7 @@ Fraction is Shown {
 
 fn reduce(numerator: i128, denominator: i128) -> Fraction {
   require denominator > 0
+  claim result.value() == ratio(numerator, denominator)
 
   if not (Int.min_value() < numerator <= Int.max_value() and denominator <= Int.max_value()) {
     return reduce_large(Integer.from_i128(numerator), Integer.from_i128(denominator))
@@ -137,13 +185,18 @@ fn reduce(numerator: i128, denominator: i128) -> Fraction {
   below = Int(denominator)
   if below == 1 { return Fraction { parts: :small(above, 1) } }
   common = above.gcd(below)
+  proof rational.equal_ratios(above / common, below / common, above, below)
   Fraction { parts: :small(above / common, below / common) }
 }
 
 fn reduce_large(numerator: Integer, denominator: Integer) -> Fraction {
+  require denominator.sign() > 0
+  claim result.value() == ratio(numerator.value(), denominator.value())
+
   common = numerator.magnitude.gcd(denominator.magnitude).to_integer()
   above = divide_exactly(numerator, common)
   below = divide_exactly(denominator, common)
+  proof rational.equal_ratios(above.value(), below.value(), numerator.value(), denominator.value())
   if above.to_int() is some(a) and a > Int.min_value() and below.to_int() is some(b) {
     return Fraction { parts: :small(a, b) }
   }
@@ -152,6 +205,8 @@ fn reduce_large(numerator: Integer, denominator: Integer) -> Fraction {
 }
 
 fn divide_exactly(number: Integer, divisor: Integer) -> Integer {
+  claim result.value() * divisor.value() == number.value()
+
   division = number.div_rem_truncated(divisor) else panic("the gcd of a denominator isn't 0")
   if not division.remainder.is_zero() { panic("a gcd divides both of its numbers") }
   division.quotient

@@ -1,0 +1,210 @@
+// The laws of arithmetic and of order. The package's other proofs use only these.
+part of rational
+
+proof fn lowest_terms_are_unique(a: Int, b: Int, c: Int, d: Int) {
+  require b > 0, d > 0, a * d == c * b
+  decreases b
+  claim lowest_terms(a, b) == lowest_terms(c, d)
+
+  whole = a.floor_div(b)
+  rest = a - whole * b
+  other_rest = c - whole * d
+  prove rest * d == other_rest * b
+  prove 0 <= other_rest < d
+  prove c.floor_div(d) == whole
+  prove (rest == 0) == (other_rest == 0)
+  unfold lowest_terms(a, b)
+  unfold lowest_terms(c, d)
+  if rest != 0 { lowest_terms_are_unique(b, rest, d, other_rest) }
+}
+
+pub proof fn equal_ratios(a: Int, b: Int, c: Int, d: Int) {
+  require b > 0, d > 0, a * d == c * b
+  claim ratio(a, b) == ratio(c, d)
+
+  lowest_terms_are_unique(a, b, c, d)
+  unfold ratio(a, b)
+  unfold ratio(c, d)
+}
+
+proof fn is_own_ratio(x: Rational) {
+  claim x == ratio(x.numerator, x.denominator)
+
+  unfold ratio(x.numerator, x.denominator)
+}
+
+pub proof fn sum_of_ratios(a: Int, b: Int, c: Int, d: Int) {
+  require b > 0, d > 0
+  claim ratio(a, b).plus(ratio(c, d)) == ratio(a * d + c * b, b * d)
+
+  x = ratio(a, b)
+  y = ratio(c, d)
+  unfold x.plus(y)
+  multiply_both_sides(x.numerator * b, a * x.denominator, y.denominator * d)
+  multiply_both_sides(y.numerator * d, c * y.denominator, x.denominator * b)
+  above = x.numerator * y.denominator + y.numerator * x.denominator
+  equal_ratios(above, x.denominator * y.denominator, a * d + c * b, b * d)
+}
+
+pub proof fn product_of_ratios(a: Int, b: Int, c: Int, d: Int) {
+  require b > 0, d > 0
+  claim ratio(a, b).times(ratio(c, d)) == ratio(a * c, b * d)
+
+  x = ratio(a, b)
+  y = ratio(c, d)
+  unfold x.times(y)
+  multiply_both_sides(x.numerator * b, a * x.denominator, y.numerator * d)
+  multiply_both_sides(y.numerator * d, c * y.denominator, a * x.denominator)
+  equal_ratios(x.numerator * y.numerator, x.denominator * y.denominator, a * c, b * d)
+}
+
+pub proof fn sign_of_ratio(a: Int, b: Int) {
+  require b > 0
+  claim ratio(a, b).numerator.sign() == a.sign()
+}
+
+pub proof fn plus_commutes(x: Rational, y: Rational) {
+  claim x.plus(y) == y.plus(x)
+
+  unfold x.plus(y)
+  unfold y.plus(x)
+}
+
+pub proof fn plus_associates(x: Rational, y: Rational, z: Rational) {
+  claim x.plus(y).plus(z) == x.plus(y.plus(z))
+
+  Rational { numerator: a, denominator: b } = x
+  Rational { numerator: c, denominator: d } = y
+  Rational { numerator: e, denominator: f } = z
+  is_own_ratio(x)
+  is_own_ratio(z)
+  unfold x.plus(y)
+  unfold y.plus(z)
+  sum_of_ratios(a * d + c * b, b * d, e, f)
+  sum_of_ratios(a, b, c * f + e * d, d * f)
+}
+
+pub proof fn times_associates(x: Rational, y: Rational, z: Rational) {
+  claim x.times(y).times(z) == x.times(y.times(z))
+
+  Rational { numerator: a, denominator: b } = x
+  Rational { numerator: c, denominator: d } = y
+  Rational { numerator: e, denominator: f } = z
+  is_own_ratio(x)
+  is_own_ratio(z)
+  unfold x.times(y)
+  unfold y.times(z)
+  product_of_ratios(a * c, b * d, e, f)
+  product_of_ratios(a, b, c * e, d * f)
+}
+
+pub proof fn times_commutes(x: Rational, y: Rational) {
+  claim x.times(y) == y.times(x)
+
+  unfold x.times(y)
+  unfold y.times(x)
+}
+
+pub proof fn times_distributes(x: Rational, y: Rational, z: Rational) {
+  claim x.times(y.plus(z)) == x.times(y).plus(x.times(z))
+
+  Rational { numerator: a, denominator: b } = x
+  Rational { numerator: c, denominator: d } = y
+  Rational { numerator: e, denominator: f } = z
+  is_own_ratio(x)
+  unfold y.plus(z)
+  unfold x.times(y)
+  unfold x.times(z)
+  product_of_ratios(a, b, c * f + e * d, d * f)
+  sum_of_ratios(a * c, b * d, a * e, b * f)
+  equal_ratios(a * (c * f + e * d), b * (d * f), a * c * (b * f) + a * e * (b * d), b * d * (b * f))
+}
+
+pub proof fn identities(x: Rational) {
+  claim x.plus(zero()) == x and zero().plus(x) == x
+  claim ratio(1, 1).times(x) == x
+  claim x.times(zero()) == zero() and zero().times(x) == zero()
+  claim x.plus(x.negated()) == zero()
+  claim (x.numerator == 0) == (x == zero())
+
+  Rational { numerator: a, denominator: b } = x
+  is_own_ratio(x)
+  sum_of_ratios(a, b, 0, 1)
+  plus_commutes(x, zero())
+  product_of_ratios(1, 1, a, b)
+  product_of_ratios(0, 1, a, b)
+  times_commutes(x, zero())
+  equal_ratios(0, b, 0, 1)
+  product_of_ratios(-1, 1, a, b)
+  sum_of_ratios(a, b, -a, b)
+  equal_ratios(0, b * b, 0, 1)
+}
+
+pub proof fn sign_of_product(x: Rational, y: Rational) {
+  claim x.times(y).numerator.sign() == x.numerator.sign() * y.numerator.sign()
+
+  unfold x.times(y)
+  sign_of_ratio(x.numerator * y.numerator, x.denominator * y.denominator)
+}
+
+// Two numbers are ordered by the sign of their difference.
+pub proof fn order_by_difference(x: Rational, y: Rational) {
+  claim x.is_at_most(y) == (x.plus(y.negated()).numerator <= 0)
+  claim y.is_at_most(x) == (x.plus(y.negated()).numerator >= 0)
+  claim (x == y) == (x.plus(y.negated()).numerator == 0)
+
+  Rational { numerator: a, denominator: b } = x
+  Rational { numerator: c, denominator: d } = y
+  is_own_ratio(x)
+  is_own_ratio(y)
+  product_of_ratios(-1, 1, c, d)
+  sum_of_ratios(a, b, -c, d)
+  sign_of_ratio(a * d + -c * b, b * d)
+  unfold x.is_at_most(y)
+  unfold y.is_at_most(x)
+  if a * d == c * b { equal_ratios(a, b, c, d) }
+}
+
+pub proof fn order_is_transitive(x: Rational, y: Rational, z: Rational) {
+  claim if x.is_at_most(y) and y.is_at_most(z) { x.is_at_most(z) }
+
+  unfold x.is_at_most(y)
+  unfold y.is_at_most(z)
+  unfold x.is_at_most(z)
+}
+
+pub proof fn adding_keeps_order(x: Rational, y: Rational, z: Rational) {
+  claim x.plus(z).is_at_most(y.plus(z)) == x.is_at_most(y)
+
+  Rational { numerator: a, denominator: b } = x
+  Rational { numerator: c, denominator: d } = y
+  Rational { numerator: e, denominator: f } = z
+  unfold x.plus(z)
+  unfold y.plus(z)
+  unfold x.is_at_most(y)
+  order_of_ratios(a * f + e * b, b * f, c * f + e * d, d * f)
+}
+
+proof fn order_of_ratios(a: Int, b: Int, c: Int, d: Int) {
+  require b > 0, d > 0
+  claim ratio(a, b).is_at_most(ratio(c, d)) == (a * d <= c * b)
+
+  order_by_difference(ratio(a, b), ratio(c, d))
+  product_of_ratios(-1, 1, c, d)
+  sum_of_ratios(a, b, -c, d)
+  sign_of_ratio(a * d + -c * b, b * d)
+}
+
+// A positive factor keeps the order of two numbers, and a negative one reverses it.
+pub proof fn scaling_and_order(factor: Rational, x: Rational, y: Rational) {
+  claim if factor.numerator >= 0 and x.is_at_most(y) { factor.times(x).is_at_most(factor.times(y)) }
+  claim if factor.numerator <= 0 and x.is_at_most(y) { factor.times(y).is_at_most(factor.times(x)) }
+
+  order_by_difference(x, y)
+  order_by_difference(factor.times(x), factor.times(y))
+  times_distributes(factor, x, y.negated())
+  times_associates(factor, ratio(-1, 1), y)
+  times_associates(ratio(-1, 1), factor, y)
+  times_commutes(factor, ratio(-1, 1))
+  sign_of_product(factor, x.plus(y.negated()))
+}
