@@ -3,8 +3,10 @@
 // A loop such as `total = total.plus(x)` makes a tree that's as deep as the loop is long, so
 // nothing in this package walks a tree by recursion.
 import ./fraction { Fraction }
+import ./meaning { Assignment }
 import ./notation
 import ./problem { Constraint }
+import ./rational { Rational }
 
 // Convex bends upward, as a maximum does, and concave bends downward, as a minimum does.
 pub type Curvature = linear | convex | concave | unknown
@@ -27,6 +29,22 @@ type Node {
   curvature: Curvature,
   constant_value: Fraction?,
 } where operator.accepts(arguments.size)
+  claim (@constant_value is not none) == folds(@operator, @arguments)
+  claim if @constant_value is some(number) { always_equals(@operator, @arguments, number) }
+
+spec fn folds(operator: Operator, arguments: [Expr]) -> Bool {
+  match operator {
+    :variable(_) => false
+    :times(factor) if factor.is_zero() => true
+    else => every argument in arguments { argument.constant_value() is not none }
+  }
+}
+
+spec fn always_equals(operator: Operator, arguments: [Expr], number: Fraction) -> Bool {
+  every at: Assignment {
+    at.apply(operator, at.values_of(arguments)) == number.value()
+  }
+}
 
 table Operator.accepts(self, argument_count: Int) -> Bool {
   :constant(_) or :variable(_) | _ => argument_count == 0
@@ -111,7 +129,13 @@ pub fn Expr.arguments(self) -> [Expr] { @node.arguments }
 pub fn Expr.curvature(self) -> Curvature { @node.curvature }
 
 // Returns the value of an expression whose variables, if it has any, are all multiplied by 0.
-pub fn Expr.constant_value(self) -> Fraction? { @node.constant_value }
+pub fn Expr.constant_value(self) -> Fraction? {
+  claim if result is some(number) {
+    every at: Assignment { at.value(self) == number.value() }
+  }
+
+  @node.constant_value
+}
 
 // Returns how this node bends by itself, whatever its arguments do.
 pub fn Expr.bend(self) -> Curvature {
@@ -175,15 +199,45 @@ fn build(take operator: Operator, take arguments: List<Expr>) -> Expr {
 }
 
 fn fold_constants(operator: Operator, arguments: [Expr]) -> Fraction? {
-  if operator is :times(factor) and factor.is_zero() { return factor }
+  require operator.accepts(arguments.size)
+  claim (result is not none) == folds(operator, arguments)
+  claim if result is some(number) { always_equals(operator, arguments, number) }
+
+  if operator is :times(factor) and factor.is_zero() {
+    proof rational.identities(factor.value())
+    prove every at: Assignment {
+      at.apply(operator, at.values_of(arguments)) == factor.value()
+    } by {
+      rational.identities(rational.total(at.values_of(arguments)))
+    }
+
+    return factor
+  }
+
   var values = List<Fraction>()
-  for argument in arguments { values.push(try argument.constant_value()) }
+  for position, argument in arguments {
+    invariant values.size == position
+    invariant every i in 0..position { arguments[i].constant_value() == some(values[i]) }
+
+    values.push(try argument.constant_value())
+  }
+
+  prove every at: Assignment { at.values_of(arguments) == exact(values) }
   operator.apply(values)
 }
 
 // Returns none for a variable, whose value isn't given by its arguments.
 fn Operator.apply(self, values: [Fraction]) -> Fraction? {
   require @accepts(values.size)
+  claim (result is none) == (self is :variable(_))
+  claim if result is some(number) {
+    every at: Assignment { at.apply(self, exact(values)) == number.value() }
+  }
+
+  proof if values.size == 1 {
+    rational.total_of_one(values[0].value())
+    prove exact(values) == [values[0].value()]
+  }
 
   match self {
     :variable(_) => none
@@ -196,18 +250,38 @@ fn Operator.apply(self, values: [Fraction]) -> Fraction? {
   }
 }
 
+spec fn exact(values: [Fraction]) -> [Rational] { values.map(value => value.value()) }
+
 fn total(values: [Fraction]) -> Fraction {
+  claim result.value() == rational.total(exact(values))
+
   var sum = Fraction(0)
-  for value in values { sum = sum.add(value) }
+  for position, value in values {
+    invariant sum.value() == rational.total(exact(values)[..position])
+
+    sum = sum.add(value)
+  }
+
   sum
 }
 
 // Returns the greatest value if the sign is 1, and the least if it's -1.
 fn extreme(values: [Fraction], sign: Int) -> Fraction {
   require values.size > 0
+  claim if sign == 1 { result.value() == rational.greatest(exact(values)) }
+  claim if sign == -1 { result.value() == rational.least(exact(values)) }
 
   var best = values[0]
-  for value in values {
+  for position, value in values {
+    invariant if sign == 1 {
+      best.value() == rational.greatest(exact(values)[..max(position, 1)])
+    }
+
+    invariant if sign == -1 {
+      best.value() == rational.least(exact(values)[..max(position, 1)])
+    }
+
+    proof rational.order_is_total(best.value(), value.value())
     if value.compare(best) == sign { best = value }
   }
 

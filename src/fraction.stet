@@ -119,6 +119,9 @@ pub fn Fraction.neg(self) -> Fraction {
 }
 
 pub fn Fraction.abs(self) -> Fraction {
+  claim result.value() == rational.greatest([@value(), @value().negated()])
+
+  proof rational.greatest_of_both_signs(@value())
   if @sign() < 0 { @neg() } else { self }
 }
 

@@ -53,3 +53,21 @@ pub spec fn Rational.is_at_most(self, other: Rational) -> Bool {
   opaque
   @numerator * other.denominator <= other.numerator * @denominator
 }
+
+pub spec fn total(numbers: [Rational]) -> Rational {
+  last = numbers.last() else return zero()
+  total(numbers[..numbers.size - 1]).plus(last)
+}
+
+// No expression asks for the greatest or the least of no numbers.
+pub spec fn greatest(numbers: [Rational]) -> Rational {
+  last = numbers.last() else return zero()
+  others = greatest(numbers[..numbers.size - 1])
+  if numbers.size == 1 or others.is_at_most(last) { last } else { others }
+}
+
+pub spec fn least(numbers: [Rational]) -> Rational {
+  last = numbers.last() else return zero()
+  others = least(numbers[..numbers.size - 1])
+  if numbers.size == 1 or last.is_at_most(others) { last } else { others }
+}

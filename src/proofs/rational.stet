@@ -208,3 +208,56 @@ pub proof fn scaling_and_order(factor: Rational, x: Rational, y: Rational) {
   times_commutes(factor, ratio(-1, 1))
   sign_of_product(factor, x.plus(y.negated()))
 }
+
+pub proof fn order_is_total(x: Rational, y: Rational) {
+  claim x.is_at_most(y) or y.is_at_most(x)
+  claim (x.is_at_most(y) and y.is_at_most(x)) == (x == y)
+
+  order_by_difference(x, y)
+}
+
+pub proof fn total_of_one(x: Rational) {
+  claim total([x]) == x
+
+  identities(x)
+}
+
+pub proof fn greatest_is_least_upper_bound(numbers: [Rational], limit: Rational) {
+  require numbers.size > 0
+  claim greatest(numbers).is_at_most(limit) == every number in numbers { number.is_at_most(limit) }
+
+  if numbers.size > 1 {
+    others = numbers[..numbers.size - 1]
+    last = numbers[numbers.size - 1]
+    greatest_is_least_upper_bound(others, limit)
+    order_is_total(greatest(others), last)
+    order_is_transitive(greatest(others), last, limit)
+    order_is_transitive(last, greatest(others), limit)
+  }
+}
+
+pub proof fn least_is_greatest_lower_bound(numbers: [Rational], limit: Rational) {
+  require numbers.size > 0
+  claim limit.is_at_most(least(numbers)) == every number in numbers { limit.is_at_most(number) }
+
+  if numbers.size > 1 {
+    others = numbers[..numbers.size - 1]
+    last = numbers[numbers.size - 1]
+    least_is_greatest_lower_bound(others, limit)
+    order_is_total(least(others), last)
+    order_is_transitive(limit, least(others), last)
+    order_is_transitive(limit, last, least(others))
+  }
+}
+
+// Of a number and its negation, the greater is the one that isn't negative.
+pub proof fn greatest_of_both_signs(x: Rational) {
+  claim greatest([x, x.negated()]) == if x.numerator < 0 { x.negated() } else { x }
+
+  is_own_ratio(x)
+  product_of_ratios(-1, 1, x.numerator, x.denominator)
+  order_of_ratios(x.numerator, x.denominator, -x.numerator, x.denominator)
+  identities(x)
+  identities(ratio(-1, 1))
+  prove greatest([x]) == x
+}
