@@ -1,5 +1,3 @@
-import ./problem { Constraint }
-
 fn x() -> Expr { Expr.variable("x") }
 fn y() -> Expr { Expr.variable("y") }
 

@@ -2,6 +2,7 @@
 //
 // A loop such as `total = total.plus(x)` makes a tree that's as deep as the loop is long, so
 // nothing in this package walks a tree by recursion.
+import ./direction { Direction, suits }
 import ./fraction { Fraction }
 import ./meaning { Assignment }
 import ./notation
@@ -31,6 +32,20 @@ type Node {
 } where operator.accepts(arguments.size)
   claim (@constant_value is not none) == folds(@operator, @arguments)
   claim if @constant_value is some(number) { always_equals(@operator, @arguments, number) }
+  claim if @constant_value is none {
+    is_label(@curvature, @operator, @arguments)
+  } else {
+    @curvature == :linear
+  }
+
+spec fn is_label(curvature: Curvature, operator: Operator, arguments: [Expr]) -> Bool {
+  every pushed: Direction {
+    suits(curvature, pushed)
+      == (direction.allows(operator, arguments.size, pushed) and every argument in arguments {
+        suits(argument.curvature(), direction.inward(operator, pushed))
+      })
+  }
+}
 
 spec fn folds(operator: Operator, arguments: [Expr]) -> Bool {
   match operator {
@@ -289,8 +304,17 @@ fn extreme(values: [Fraction], sign: Int) -> Fraction {
 }
 
 fn label(operator: Operator, arguments: [Expr]) -> Curvature {
+  claim is_label(result, operator, arguments)
+
   var inner = Curvature.linear
-  for argument in arguments { inner = join(inner, argument.curvature()) }
+  for position, argument in arguments {
+    invariant every pushed: Direction {
+      suits(inner, pushed)
+        == every done in arguments[..position] { suits(done.curvature(), pushed) }
+    }
+
+    inner = join(inner, argument.curvature())
+  }
 
   match operator {
     :constant(_) | :variable(_) | :sum => inner

@@ -27,14 +27,41 @@ pub fn Problem.maximize(objective: Expr, take constraints: List<Constraint> = []
 
 // Returns none if the path, which must then be from another problem, leads nowhere in this one.
 pub fn Problem.node_at(self, path: NodePath) -> Expr? {
+  claim identical(result, @follow(path.root, path.positions()))
+
+  proof dead_ends_stay_dead(self, path.root, path.positions(), 0)
   var node = match path.root {
     :objective => @objective
     :left(index) => (try @constraints.get(index)).left
     :right(index) => (try @constraints.get(index)).right
   }
 
-  for position in path.steps() { node = try node.arguments().get(position) }
+  steps = path.steps()
+  for depth, position in steps {
+    invariant identical(some(node), @follow(path.root, steps[..depth]))
+
+    proof dead_ends_stay_dead(self, path.root, steps, depth + 1)
+    node = try node.arguments().get(position)
+  }
+
   node
+}
+
+pub spec fn Problem.follow(self, root: Root, steps: [Size]) -> Expr? {
+  if steps.last() is some(position) {
+    return (try @follow(root, steps[..steps.size - 1])).arguments().get(position)
+  }
+
+  match root {
+    :objective => @objective
+    :left(index) => (try @constraints.get(index)).left
+    :right(index) => (try @constraints.get(index)).right
+  }
+}
+
+proof fn dead_ends_stay_dead(problem: Problem, root: Root, steps: [Size], depth: Int) {
+  require 0 <= depth <= steps.size
+  claim if problem.follow(root, steps[..depth]) is none { problem.follow(root, steps) is none }
 }
 
 // One of a problem's trees: the objective, or a side of the constraint that has this index.
@@ -46,16 +73,31 @@ pub type NodePath { pub readonly root: Root, trail: Trail }
 // A path shares all but its last step with its parent's, so a deep tree's paths take little room.
 type Trail = top | below(Frozen<Trail>, Size)
 
+pub spec fn NodePath.positions(self) -> [Size] { @trail.positions() }
+
+spec fn Trail.positions(self) -> [Size] {
+  match self {
+    :top => []
+    :below(parent, position) => parent.value.positions() + [position]
+  }
+}
+
 pub fn NodePath.new(root: Root) -> NodePath { NodePath { root, trail: :top } }
 
 pub fn NodePath.child(self, position: Size) -> NodePath {
+  claim result.root == @root and result.positions() == @positions() + [position]
+
   NodePath { root: @root, trail: :below(Frozen.of(@trail), position) }
 }
 
 // Returns which argument to take at each level, counting from 0.
 pub fn NodePath.steps(self) -> List<Size> {
+  claim result == @positions()
+
   var steps = List<Size>(), trail: read Trail = @trail
   while trail is :below(parent, position) {
+    invariant trail.positions() + steps.reversed() == @positions()
+
     steps.push(position)
     trail = parent.value
   }
