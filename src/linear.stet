@@ -1,8 +1,10 @@
 // The linear problem that a solver is given, and the way back from it.
 import ./expression { Expr }
 import ./fraction { Fraction }
+import ./meaning { Point }
 import ./notation
 import ./problem { Goal, NodePath, Relation }
+import ./rational
 
 // The columns are the variables and then the helpers, counted from 0. Every column is free: it may
 // be negative, which many solvers have to be told.
@@ -40,9 +42,20 @@ WrongSize is Shown {
 
 pub fn LinearProblem.column_count(self) -> Int { @variables.size + @helpers.size }
 
+pub spec fn LinearProblem.has_distinct_variables(self) -> Bool {
+  every j in 0..@variables.size {
+    every i in 0..j { @variables[i] != @variables[j] }
+  }
+}
+
 // Takes a value for each column, in whatever type the solver uses, and returns the variables' own.
 pub fn LinearProblem.drop_helpers<T: Copy + Owned>(self, solution: [T]) -> Map<Text, T>
     fails WrongSize {
+  claim fails == (solution.size != @variables.size + @helpers.size)
+  claim if succeeds and @has_distinct_variables() {
+    every column, name in @variables { identical(result.get(name), some(solution[column])) }
+  }
+
   if solution.size != @column_count() {
     fail WrongSize { columns: @column_count(), values: solution.size }
   }
@@ -54,16 +67,40 @@ pub fn LinearProblem.drop_helpers<T: Copy + Owned>(self, solution: [T]) -> Map<T
 
 // Sorts the terms by column, adds up each column's, and leaves out those that come to 0.
 pub fn collect_terms(take terms: List<Term>) -> List<Term> {
+  claim every point: Point { point.sum(result) == point.sum(old terms) }
+
   var sorted = terms, collected = List<Term>()
   sorted.sort_by_int(term => term.column)
-  for term in sorted {
+  prove every point: Point { point.sum(sorted) == point.sum(old terms) } by {
+    order_is_ignored(point, sorted, old terms)
+  }
+
+  for position, term in sorted {
+    invariant every point: Point { point.sum(collected) == point.sum(sorted[..position]) }
+
+    spec before = collected
     var coefficient = term.coefficient
     if collected.last() is some(last) and last.column == term.column {
       coefficient = last.coefficient.add(coefficient)
       _ = collected.pop()
     }
 
+    spec merged = Term { column: term.column, coefficient }
     if not coefficient.is_zero() { collected.push(Term { column: term.column, coefficient }) }
+    prove every point: Point { point.sum(collected) == point.sum(sorted[..position + 1]) } by {
+      prove sorted[..position + 1] == sorted[..position] + [term]
+      one_more_term(point, sorted[..position], term)
+      if before.last() is some(previous) and previous.column == term.column {
+        others = before[..before.size - 1]
+        prove before == others + [previous]
+        like_terms_add_up(point, others, previous, term, merged)
+        one_more_term(point, others, merged)
+        prove collected == others or collected == others + [merged]
+      } else {
+        one_more_term(point, before, term)
+        prove collected == before or collected == before + [term]
+      }
+    }
   }
 
   collected
@@ -100,4 +137,39 @@ fn sign_between(number: Fraction) -> Text {
 
 fn LinearProblem.column_name(self, column: Size) -> Text {
   if column < @variables.size { @variables[column] } else { "#{column - @variables.size}" }
+}
+
+proof fn order_is_ignored(point: Point, first: [Term], second: [Term]) {
+  require is_permutation(first, second)
+  claim point.sum(first) == point.sum(second)
+
+  permutation_map(first, second, term => point.weigh(term))
+  rational.total_ignores_order(
+    first.map(term => point.weigh(term)),
+    second.map(term => point.weigh(term)),
+  )
+}
+
+pub proof fn one_more_term(point: Point, terms: [Term], term: Term) {
+  claim point.sum(terms + [term]) == point.sum(terms).plus(point.weigh(term))
+  claim if term.coefficient.value().numerator == 0 { point.sum(terms + [term]) == point.sum(terms) }
+
+  rational.identities(term.coefficient.value())
+  rational.identities(point.of(term.column))
+  rational.identities(point.sum(terms))
+}
+
+proof fn like_terms_add_up(point: Point, others: [Term], first: Term, second: Term, merged: Term) {
+  require first.column == second.column and second.column == merged.column
+  require merged.coefficient.value() == first.coefficient.value().plus(second.coefficient.value())
+  claim point.sum(others + [merged]) == point.sum(others + [first]).plus(point.weigh(second))
+
+  value = point.of(merged.column)
+  one_more_term(point, others, first)
+  one_more_term(point, others, merged)
+  rational.plus_associates(point.sum(others), point.weigh(first), point.weigh(second))
+  rational.times_distributes(value, first.coefficient.value(), second.coefficient.value())
+  rational.times_commutes(value, first.coefficient.value())
+  rational.times_commutes(value, second.coefficient.value())
+  rational.times_commutes(value, merged.coefficient.value())
 }

@@ -261,3 +261,51 @@ pub proof fn greatest_of_both_signs(x: Rational) {
   identities(ratio(-1, 1))
   prove greatest([x]) == x
 }
+
+pub proof fn total_of_two_lists(first: [Rational], second: [Rational]) {
+  claim total(first + second) == total(first).plus(total(second))
+
+  identities(total(first))
+  if second.last() is some(last) {
+    others = second[..second.size - 1]
+    total_of_two_lists(first, others)
+    plus_associates(total(first), total(others), last)
+    prove (first + second)[..first.size + others.size] == first + others
+  }
+}
+
+proof fn total_without(numbers: [Rational], index: Int) {
+  require 0 <= index < numbers.size
+  claim total(numbers) == total(numbers.without(index)).plus(numbers[index])
+
+  before = numbers[..index]
+  after = numbers[index + 1..]
+  prove numbers == (before + [numbers[index]]) + after and numbers.without(index) == before + after
+  total_of_two_lists(before + [numbers[index]], after)
+  total_of_two_lists(before, after)
+  swap_last_two(total(before), numbers[index], total(after))
+}
+
+pub proof fn swap_last_two(x: Rational, y: Rational, z: Rational) {
+  claim x.plus(y).plus(z) == x.plus(z).plus(y)
+
+  plus_associates(x, y, z)
+  plus_associates(x, z, y)
+  plus_commutes(y, z)
+}
+
+pub proof fn total_ignores_order(first: [Rational], second: [Rational]) {
+  require is_permutation(first, second)
+  decreases first.size
+  claim total(first) == total(second)
+
+  permutation_size(first, second)
+  if first.last() is some(last) {
+    permutation_count_of(first, second, last)
+    prove second.has(last)
+    index = second.find(last) else 0
+    total_without(second, index)
+    prove is_permutation(first[..first.size - 1], second.without(index))
+    total_ignores_order(first[..first.size - 1], second.without(index))
+  }
+}
