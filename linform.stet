@@ -7,6 +7,7 @@ import ./src/direction
 import ./src/expression
 import ./src/fraction
 import ./src/linear
+import ./src/meaning
 import ./src/problem
 import ./src/rewrite
 import ./src/rational
@@ -40,4 +41,23 @@ pub type WrongSize = linear.WrongSize
 
 // Returns a linear problem that has the same best value, or fails at the first maximum, minimum or
 // absolute value that's used in the wrong direction.
-pub fn linearize(original: Problem) -> LinearProblem fails Refusal { rewrite.rewrite(original) }
+pub fn linearize(original: Problem) -> LinearProblem fails Refusal {
+  claim if succeeds { meaning.adds_no_solutions(original, result) }
+  claim if succeeds { meaning.loses_no_solutions(original, result) }
+  claim if succeeds {
+    result.goal == original.goal and result.has_distinct_variables()
+  }
+
+  claim fails == direction.has_misuse(original)
+  claim if fails Refusal { path, expression: bend, pushed } {
+    direction.is_misuse(original, path, bend, pushed)
+  }
+
+  claim if direction.has_no_bends(original) {
+    succeeds and result.helpers.is_empty() and result.rows.size == original.constraints.size
+  }
+
+  proof rewrite.labels_are_enough(original)
+  direction.check(original)
+  rewrite.rewrite(original)
+}

@@ -132,6 +132,14 @@ pub spec fn tree_has_misuse(node: Expr, pushed: Direction) -> Bool {
       })
 }
 
+// Any bend at all is a misuse if it's pushed both ways.
+pub spec fn has_no_bends(problem: Problem) -> Bool {
+  not tree_has_misuse(problem.objective, :both_ways) and every constraint in problem.constraints {
+    not tree_has_misuse(constraint.left, :both_ways)
+      and not tree_has_misuse(constraint.right, :both_ways)
+  }
+}
+
 // The path leads to the node, which is a bend that the problem pushes the wrong way.
 pub spec fn is_misuse(problem: Problem, path: NodePath, node: Expr, pushed: Direction) -> Bool {
   leads_to(problem, path, node, pushed)

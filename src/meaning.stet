@@ -1,8 +1,8 @@
 // What expressions and rows mean, for use in claims. Nothing here relies on the labels or on the
 // code's arithmetic.
 import ./expression { Expr, Operator }
-import ./linear { Row, Term }
-import ./problem { Constraint, Relation }
+import ./linear { LinearProblem, Row, Term }
+import ./problem { Constraint, Goal, Problem, Relation }
 import ./rational { Rational, greatest, least, total }
 
 // A value for every variable.
@@ -63,5 +63,49 @@ pub spec fn compares(left: Rational, relation: Relation, right: Rational) -> Boo
     :at_most => left.is_at_most(right)
     :at_least => right.is_at_most(left)
     :equal => left == right
+  }
+}
+
+pub spec fn Point.objective(self, rewritten: LinearProblem) -> Rational {
+  @sum(rewritten.objective).plus(rewritten.offset.value())
+}
+
+// The assignment is the point with its helpers dropped.
+pub spec fn Point.agrees_with(self, at: Assignment, rewritten: LinearProblem) -> Bool {
+  every column, name in rewritten.variables { @of(column) == at.of(name) }
+}
+
+// The point at which each helper equals the expression that it stands for.
+pub spec fn Assignment.extend(self, rewritten: LinearProblem) -> Point {
+  Point {
+    values: rewritten.variables.map(name => @of(name))
+      + rewritten.helpers.map(helper => @value(helper.expression)),
+  }
+}
+
+pub spec fn is_no_worse(value: Rational, goal: Goal, other: Rational) -> Bool {
+  if goal == :minimize { value.is_at_most(other) } else { other.is_at_most(value) }
+}
+
+// Together, the next two say that the problems have the same best value, or that both are
+// unbounded, or that both have no solution.
+
+pub spec fn adds_no_solutions(original: Problem, rewritten: LinearProblem) -> Bool {
+  every point: Point {
+    every at: Assignment {
+      if point.agrees_with(at, rewritten) and point.meets_all(rewritten.rows) {
+        at.meets_all(original.constraints)
+          and is_no_worse(at.value(original.objective), original.goal, point.objective(rewritten))
+      }
+    }
+  }
+}
+
+pub spec fn loses_no_solutions(original: Problem, rewritten: LinearProblem) -> Bool {
+  every at: Assignment {
+    if at.meets_all(original.constraints) {
+      at.extend(rewritten).meets_all(rewritten.rows)
+        and at.extend(rewritten).objective(rewritten) == at.value(original.objective)
+    }
   }
 }

@@ -1,9 +1,16 @@
 // Replaces each bend of a problem with a helper, and holds the helper to the bend's arguments.
-import ./direction
+//
+// The claims on the helper functions use the definitions in proofs/rewrite.stet, which also
+// outlines the proof.
+part proofs/rewrite
+
+import ./direction { Direction, suits }
 import ./expression { Expr }
 import ./fraction { Fraction }
 import ./linear { Helper, LinearProblem, Row, Source, Term }
+import ./meaning { Assignment, Point, compares }
 import ./problem { Constraint, NodePath, Problem, Relation }
+import ./rational { Rational }
 
 // A subtree times a factor.
 data Piece { factor: Fraction, expression: Expr, path: NodePath }
@@ -12,34 +19,32 @@ data Piece { factor: Fraction, expression: Expr, path: NodePath }
 data Form { terms: List<Term>, constant: Fraction }
 
 type Columns { variables: Map<Text, Size>, helpers: List<Helper> }
+  claim every helper in @helpers { is_usable_bend(helper.expression) }
 
 // One of the values that a bend chooses among: the argument at this position, times 1 or -1.
 data Choice { position: Size, factor: Fraction }
 
-pub fn rewrite(problem: Problem) -> LinearProblem fails direction.Refusal {
-  direction.check(problem)
+pub fn rewrite(problem: Problem) -> LinearProblem {
+  proved require not direction.has_misuse(problem)
+  claim meaning.adds_no_solutions(problem, result) and meaning.loses_no_solutions(problem, result)
+  claim result.goal == problem.goal and result.has_distinct_variables()
+  claim if direction.has_no_bends(problem) {
+    result.helpers.is_empty() and result.rows.size == problem.constraints.size
+  }
 
+  proof labels_are_enough(problem)
   var columns = Columns { variables: number_variables(problem), helpers: [] }
-  objective = columns.form_of([
-    Piece { factor: Fraction(1), expression: problem.objective, path: NodePath(:objective) },
-  ])
+  whole = [Piece { factor: Fraction(1), expression: problem.objective, path: NodePath(:objective) }]
+  objective = columns.form_of(whole, proof_only(direction.of_objective(problem.goal)))
+  spec after_objective = columns
+  var rows = columns.constraint_rows(problem.constraints)
+  spec after_constraints = columns
+  spec constraint_rows = rows
+  columns.add_helper_rows(edit rows)
 
-  var rows = List<Row>()
-  for index, constraint in problem.constraints {
-    rows.push(columns.constraint_row(index, constraint))
-  }
-
-  // A helper's rows may bring in more helpers, which then get their turn.
-  var next: Size = 0
-  while next < columns.helpers.size {
-    for choice in choices(columns.helpers[next].expression) {
-      rows.push(columns.helper_row(next, choice))
-    }
-
-    next += 1
-  }
-
-  LinearProblem {
+  spec final = columns
+  spec form = objective
+  rewritten = LinearProblem {
     variables: columns.variables.keys(),
     helpers: columns.helpers,
     goal: problem.goal,
@@ -47,10 +52,38 @@ pub fn rewrite(problem: Problem) -> LinearProblem fails direction.Refusal {
     offset: objective.constant,
     rows,
   }
+
+  prove every trial: Trial {
+    if trial.covers(final, 0) {
+      compares(
+        trial.at.value(problem.objective),
+        trial.toward(direction.of_objective(problem.goal)),
+        trial.point.objective(rewritten),
+      )
+    }
+  } by {
+    worth_of_one(trial.at, whole[0])
+    rational.identities(trial.at.value(problem.objective))
+    prove trial.covers(after_objective, 0)
+  }
+
+  prove every trial: Trial {
+    if trial.covers(final, 0) {
+      trial.restates(constraint_rows, trial.at.meets_all(problem.constraints))
+    }
+  } by {
+    prove trial.covers(after_constraints, after_objective.helpers.size)
+  }
+
+  prove every trial: Trial { trial.confirms(problem, rewritten, final) }
+  proof trials_settle_it(problem, rewritten, final)
+  rewritten
 }
 
 // A variable gets a column even if it cancels out, so that a solution gives it a value.
 fn number_variables(problem: Problem) -> Map<Text, Size> {
+  claim is_numbered(result)
+
   var variables = Map<Text, Size>()
   number_new_variables(edit variables, problem.objective)
   for constraint in problem.constraints {
@@ -62,6 +95,9 @@ fn number_variables(problem: Problem) -> Map<Text, Size> {
 }
 
 fn number_new_variables(edit variables: Map<Text, Size>, expression: Expr) {
+  proved require is_numbered(variables)
+  claim is_numbered(variables)
+
   for node in expression.nodes() {
     if node.operator() is :variable(name) and not variables.has(name) {
       variables[name] = variables.size
@@ -69,82 +105,424 @@ fn number_new_variables(edit variables: Map<Text, Size>, expression: Expr) {
   }
 }
 
+fn Columns.constraint_rows(edit self, constraints: [Constraint]) -> List<Row> {
+  proved require constraints.all(is_usable)
+  claim @extends(old self) and result.size == constraints.size
+  claim if constraints.all(is_linear) { @helpers.size == old @helpers.size }
+  claim every trial: Trial {
+    if trial.covers(self, old @helpers.size) {
+      trial.restates(result, trial.at.meets_all(constraints))
+    }
+  }
+
+  var rows = List<Row>()
+  for index, constraint in constraints {
+    invariant @extends(old self) and rows.size == index
+    invariant if constraints.all(is_linear) { @helpers.size == old @helpers.size }
+    invariant every trial: Trial {
+      if trial.covers(self, old @helpers.size) {
+        trial.restates(rows, trial.at.meets_all(constraints[..index]))
+      }
+    }
+
+    spec before = self
+    rows.push(@constraint_row(index, constraint))
+    prove every trial: Trial {
+      if trial.covers(self, old @helpers.size) {
+        trial.restates(rows, trial.at.meets_all(constraints[..index + 1]))
+      }
+    } by {
+      covers_both_parts(trial, before, self, old @helpers.size)
+    }
+  }
+
+  rows
+}
+
 // Compares the left side minus the right side with 0.
 fn Columns.constraint_row(edit self, index: Size, constraint: Constraint) -> Row {
-  form = @form_of([
+  proved require is_usable(constraint)
+  claim @extends(old self)
+  claim if is_linear(constraint) { @helpers.size == old @helpers.size }
+  claim every trial: Trial {
+    if trial.covers(self, old @helpers.size) {
+      trial.restates([result], trial.at.meets(constraint))
+    }
+  }
+
+  sides = [
     Piece { factor: Fraction(1), expression: constraint.left, path: NodePath(:left(index)) },
     Piece { factor: Fraction(-1), expression: constraint.right, path: NodePath(:right(index)) },
-  ])
+  ]
 
-  form.into_row(constraint.relation, :constraint(index))
+  proof signs_of_units()
+  form = @form_of(sides, proof_only(direction.of_left_side(constraint.relation)))
+  spec sum = form
+  row = form.into_row(constraint.relation, :constraint(index))
+  prove every trial: Trial {
+    if trial.covers(self, old @helpers.size) { trial.restates([row], trial.at.meets(constraint)) }
+  } by {
+    worth_of_one(trial.at, sides[0])
+    one_more_piece(trial.at, [sides[0]], sides[1])
+    rational.identities(trial.at.value(constraint.left))
+    difference_restates(
+      trial,
+      row,
+      trial.at.value(constraint.left),
+      trial.at.value(constraint.right),
+      sum.value(trial.point),
+    )
+  }
+
+  row
+}
+
+// A helper's rows may bring in more helpers, which then get their turn.
+fn Columns.add_helper_rows(edit self, edit rows: List<Row>) {
+  claim @extends(old self)
+  claim if old @helpers.is_empty() { @helpers.is_empty() and rows.size == old rows.size }
+  claim every trial: Trial { trial.is_held(self, @helpers.size, old rows, rows) }
+
+  var next: Size = 0
+  while next < @helpers.size {
+    invariant @extends(old self) and next <= @helpers.size
+    invariant if old @helpers.is_empty() { @helpers.is_empty() and rows.size == old rows.size }
+    invariant every trial: Trial { trial.is_held(self, next, old rows, rows) }
+
+    spec before = self
+    spec rows_before = rows
+    added = @helper_rows(next)
+    spec new_rows = added
+    rows.append(added)
+    prove every trial: Trial { trial.is_held(self, next + 1, old rows, rows) } by {
+      one_more_is_held(trial, before, self, next, old rows, rows_before, new_rows)
+    }
+
+    next += 1
+  }
+}
+
+fn Columns.helper_rows(edit self, index: Size) -> List<Row> {
+  proved require index < @helpers.size
+  claim @extends(old self)
+  claim every trial: Trial {
+    if trial.covers(self, old @helpers.size) {
+      trial.restates(result, trial.bounds(old self, index))
+    }
+  }
+
+  spec bend = @helpers[index].expression
+  spec column = @variables.size + index
+  options = choices(@helpers[index].expression)
+  var rows = List<Row>()
+  for position, choice in options {
+    invariant @extends(old self)
+    invariant every trial: Trial {
+      if trial.covers(self, old @helpers.size) {
+        trial.restates(
+          rows,
+          bounds_all(trial.at, bend, options[..position], trial.point.of(column)),
+        )
+      }
+    }
+
+    spec before = self
+    rows.push(@choice_row(index, choice))
+    prove every trial: Trial {
+      if trial.covers(self, old @helpers.size) {
+        trial.restates(
+          rows,
+          bounds_all(trial.at, bend, options[..position + 1], trial.point.of(column)),
+        )
+      }
+    } by {
+      covers_both_parts(trial, before, self, old @helpers.size)
+    }
+  }
+
+  rows
 }
 
 // Compares the choice minus the helper with 0.
-fn Columns.helper_row(edit self, index: Size, choice: Choice) -> Row {
+fn Columns.choice_row(edit self, index: Size, choice: Choice) -> Row {
+  spec bend = old @helpers[index].expression
+  spec column = old @variables.size + index
+
+  proved require index < @helpers.size and choice.is_usable_in(bend)
+  claim @extends(old self)
+  claim every trial: Trial {
+    if trial.covers(self, old @helpers.size) {
+      trial.restates([result], choice.is_bounded(trial.at, bend, trial.point.of(column)))
+    }
+  }
+
   helper = @helpers[index]
   argument = helper.expression.arguments()[choice.position]
   path = helper.path.child(choice.position)
-  var form = @form_of([Piece { factor: choice.factor, expression: argument, path }])
+  pieces = [Piece { factor: choice.factor, expression: argument, path }]
+  var form = @form_of(pieces, proof_only(side(bend)))
+  spec without_helper = form
   form.terms.push(Term { column: @variables.size + index, coefficient: Fraction(-1) })
+  spec sum = form
   relation: Relation = if helper.expression.bend() == :convex { :at_most } else { :at_least }
-  form.into_row(relation, :helper(index, choice.position))
+  row = form.into_row(relation, :helper(index, choice.position))
+  prove every trial: Trial {
+    if trial.covers(self, old @helpers.size) {
+      trial.restates([row], choice.is_bounded(trial.at, bend, trial.point.of(column)))
+    }
+  } by {
+    limit = trial.point.of(column)
+    piece = pieces[0]
+    worth_of_one(trial.at, piece)
+    term_joins_form(trial.point, without_helper, sum, sum.terms[sum.terms.size - 1])
+    estimates_add(
+      piece.value(trial.at),
+      without_helper.value(trial.point),
+      limit.negated(),
+      limit.negated(),
+      trial.toward(side(bend)),
+    )
+    rational.order_is_total(limit.negated(), limit.negated())
+    difference_restates(trial, row, piece.value(trial.at), limit, sum.value(trial.point))
+  }
+
+  row
 }
 
 fn choices(bend: Expr) -> List<Choice> {
-  if bend.operator() is :absolute {
-    return [
-      Choice { position: 0, factor: Fraction(1) },
-      Choice { position: 0, factor: Fraction(-1) },
-    ]
+  proved require is_usable_bend(bend)
+  claim every choice in result { choice.is_usable_in(bend) }
+  claim every at: Assignment {
+    every limit: Rational {
+      bounds_all(at, bend, result, limit)
+        == compares(at.value(bend), relation_of(side(bend)), limit)
+    }
   }
 
-  List.filled_by(bend.arguments().size, position => Choice { position, factor: Fraction(1) })
+  options: List<Choice> = if bend.operator() is :absolute {
+    [Choice { position: 0, factor: Fraction(1) }, Choice { position: 0, factor: Fraction(-1) }]
+  } else {
+    List.filled_by(bend.arguments().size, position => Choice { position, factor: Fraction(1) })
+  }
+
+  proof signs_of_units()
+  prove every at: Assignment {
+    every limit: Rational {
+      bounds_all(at, bend, options, limit)
+        == compares(at.value(bend), relation_of(side(bend)), limit)
+    }
+  } by {
+    choices_bound_the_bend(at, bend, options, limit)
+  }
+
+  options
 }
 
 fn Form.into_row(take self, relation: Relation, source: Source) -> Row {
-  Row { terms: linear.collect_terms(@terms), relation, bound: @constant.neg(), source }
+  claim result.relation == relation
+  claim every point: Point {
+    point.meets(result) == compares((old self).value(point), relation, rational.zero())
+  }
+
+  spec form = self
+  row = Row { terms: linear.collect_terms(@terms), relation, bound: @constant.neg(), source }
+  prove every point: Point {
+    point.meets(row) == compares(form.value(point), relation, rational.zero())
+  } by {
+    move_across(point.sum(form.terms), relation, form.constant.value())
+  }
+
+  row
 }
 
 // Returns the sum of the pieces, with a new helper in place of each outermost bend.
-fn Columns.form_of(edit self, pieces: [Piece]) -> Form {
+fn Columns.form_of(edit self, pieces: [Piece], pushed: ProofOnly<Direction>) -> Form {
+  proved require every piece in pieces { piece.suits(pushed) }
+  claim @extends(old self)
+  claim if pieces.all(is_flat) { @helpers.size == old @helpers.size }
+  claim every trial: Trial {
+    if trial.covers(self, old @helpers.size) { trial.estimates(pieces, pushed, result) }
+  }
+
   var form = Form { terms: [], constant: Fraction(0) }
-  for Piece { factor, expression, path } in multiply_out(pieces) {
-    if expression.constant_value() is some(number) {
-      form.constant = form.constant.add(factor.mul(number))
-    } else if expression.operator() is :variable(name) {
-      column = @variables.get(name) else panic("every variable was numbered")
-      form.terms.push(Term { column, coefficient: factor })
+  singles = multiply_out(pieces, pushed)
+  proof rational.identities(rational.zero())
+  proof rational.order_is_total(rational.zero(), rational.zero())
+  for position, piece in singles {
+    invariant @extends(old self)
+    invariant if pieces.all(is_flat) { @helpers.size == old @helpers.size }
+    invariant every trial: Trial {
+      if trial.covers(self, old @helpers.size) {
+        trial.estimates(singles[..position], pushed, form)
+      }
+    }
+
+    spec before = self
+    spec form_before = form
+    if piece.expression.constant_value() is some(number) {
+      form.constant = form.constant.add(piece.factor.mul(number))
     } else {
-      form.terms.push(Term { column: @variables.size + @helpers.size, coefficient: factor })
-      @helpers.push(Helper { expression, path })
+      form.terms.push(Term { column: @column_for(piece, pushed), coefficient: piece.factor })
+    }
+
+    prove every trial: Trial {
+      if trial.covers(self, old @helpers.size) {
+        trial.estimates(singles[..position + 1], pushed, form)
+      }
+    } by {
+      covers_both_parts(trial, before, self, old @helpers.size)
+      prove singles[..position + 1] == singles[..position] + [piece]
+      if piece.expression.constant_value() is not none {
+        constant_keeps_estimate(trial, singles[..position], piece, pushed, form_before, form)
+      } else {
+        term_keeps_estimate(
+          trial,
+          singles[..position],
+          piece,
+          pushed,
+          form_before,
+          form,
+          form.terms[form.terms.size - 1],
+        )
+      }
     }
   }
 
   form
 }
 
-// Takes sums and products apart, until each piece is a constant, a variable or a bend. The pieces
-// stay in order from left to right.
-fn multiply_out(pieces: [Piece]) -> List<Piece> {
-  var done = List<Piece>(), pending = pieces.reversed()
-  while pending.pop() is some(piece) {
-    if is_single(piece.expression) {
-      done.push(piece)
-      continue
-    }
-
-    factor = if piece.expression.operator() is :times(own) {
-      piece.factor.mul(own)
-    } else {
-      piece.factor
-    }
-
-    for position, argument in reverse piece.expression.arguments() {
-      pending.push(Piece { factor, expression: argument, path: piece.path.child(position) })
+// Returns a variable's column, or adds one for a bend.
+fn Columns.column_for(edit self, piece: Piece, pushed: ProofOnly<Direction>) -> Size {
+  proved require piece.suits(pushed)
+    and is_single(piece.expression)
+    and piece.expression.constant_value() is none
+  claim @extends(old self)
+  claim if is_flat(piece) { @helpers.size == old @helpers.size }
+  claim every trial: Trial {
+    if trial.covers(self, old @helpers.size) {
+      compares(
+        trial.at.value(piece.expression),
+        trial.toward(piece.inward(pushed)),
+        trial.point.of(result),
+      )
     }
   }
 
+  if piece.expression.operator() is :variable(name) {
+    prove every number: Rational { number.is_at_most(number) } by {
+      rational.order_is_total(number, number)
+    }
+
+    return @variables.get(name) else panic("every variable was numbered")
+  }
+
+  column = @variables.size + @helpers.size
+  @helpers.push(Helper { expression: piece.expression, path: piece.path })
+  column
+}
+
+// Takes sums and products apart, until each piece is a constant, a variable or a bend. The pieces
+// stay in order from left to right.
+fn multiply_out(pieces: [Piece], pushed: ProofOnly<Direction>) -> List<Piece> {
+  proved require every piece in pieces { piece.suits(pushed) }
+  claim every piece in result { piece.suits(pushed) and is_single(piece.expression) }
+  claim if pieces.all(is_flat) { result.all(is_flat) }
+  claim every at: Assignment { worth(at, result) == worth(at, pieces) }
+
+  var done = List<Piece>(), pending = pieces.reversed()
+  prove every at: Assignment {
+    worth(at, done).plus(worth(at, pending)) == worth(at, pieces)
+  } by {
+    reversing_keeps_worth(at, pieces)
+    rational.identities(worth(at, pending))
+  }
+
+  while not pending.is_empty() {
+    invariant every piece in done { piece.suits(pushed) and is_single(piece.expression) }
+    invariant every piece in pending { piece.suits(pushed) }
+    invariant if pieces.all(is_flat) { done.all(is_flat) and pending.all(is_flat) }
+    invariant every at: Assignment {
+      worth(at, done).plus(worth(at, pending)) == worth(at, pieces)
+    }
+
+    spec pending_before = pending
+    spec done_before = done
+    piece = pending.remove(pending.size - 1)
+    spec last = piece
+    spec rest = pending
+    if is_single(piece.expression) {
+      done.push(piece)
+    } else {
+      push_arguments(edit pending, piece, pushed)
+    }
+
+    prove every at: Assignment {
+      worth(at, done).plus(worth(at, pending)) == worth(at, pieces)
+    } by {
+      prove pending_before == rest + [last]
+      piece_changes_lists(at, done_before, rest, last)
+    }
+  }
+
+  prove every at: Assignment { worth(at, done) == worth(at, pieces) } by {
+    rational.identities(worth(at, done))
+  }
+
   done
+}
+
+// Pushes a sum's or a product's arguments as pieces, with the first of them on top.
+fn push_arguments(edit pending: List<Piece>, piece: Piece, pushed: ProofOnly<Direction>) {
+  proved require piece.suits(pushed) and not is_single(piece.expression)
+  proved require every other in pending { other.suits(pushed) }
+  claim every other in pending { other.suits(pushed) }
+  claim if is_flat(piece) and (old pending).all(is_flat) { pending.all(is_flat) }
+  claim every at: Assignment {
+    worth(at, pending) == worth(at, old pending).plus(piece.value(at))
+  }
+
+  var factor = piece.factor
+  if piece.expression.operator() is :times(own) {
+    factor = factor.mul(own)
+    proof rational.sign_of_product(piece.factor.value(), own.value())
+  }
+
+  arguments = piece.expression.arguments()
+  prove every at: Assignment {
+    worth(at, pending)
+      == worth(at, old pending).plus(scaled_total(at, factor, arguments[arguments.size..]))
+  } by {
+    rational.identities(factor.value())
+    rational.identities(worth(at, pending))
+  }
+
+  for position, argument in reverse arguments {
+    invariant every other in pending { other.suits(pushed) }
+    invariant if is_flat(piece) and (old pending).all(is_flat) { pending.all(is_flat) }
+    invariant every at: Assignment {
+      worth(at, pending)
+        == worth(at, old pending).plus(scaled_total(at, factor, arguments[position..]))
+    }
+
+    spec before = pending
+    pending.push(Piece { factor, expression: argument, path: piece.path.child(position) })
+    prove every at: Assignment {
+      worth(at, pending)
+        == worth(at, old pending).plus(scaled_total(at, factor, arguments[position..]))
+    } by {
+      one_more_argument(
+        at,
+        worth(at, old pending),
+        before,
+        pending[before.size],
+        arguments[position..],
+      )
+    }
+  }
+
+  prove every at: Assignment { piece.value(at) == scaled_total(at, factor, arguments) } by {
+    factor_moves_inward(at, piece, factor)
+  }
 }
 
 fn is_single(expression: Expr) -> Bool {

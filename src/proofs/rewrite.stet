@@ -1,0 +1,479 @@
+// Why the rewriting is faithful.
+//
+// Take an assignment of the variables, and a point that gives their columns the same values. Say
+// that the point *covers* a helper if the helper is on the safe side of its bend: at or above a
+// maximum, or at or below a minimum. A form whose helpers are covered errs on the safe side of the
+// pieces that it was made from, so its row implies what it restates. A helper's rows only use
+// later helpers, so a point that meets every row covers them all, from the last to the first.
+//
+// If each helper equals its bend, the same steps hold with `=` throughout, which shows that no
+// solution is lost. A Trial says which of the two arguments is being made.
+part of rewrite
+
+spec data Trial { at: Assignment, point: Point, is_tight: Bool }
+
+spec fn relation_of(pushed: Direction) -> Relation {
+  match pushed {
+    :down => :at_most
+    :up => :at_least
+    :both_ways => :equal
+  }
+}
+
+// How a true value has to compare with what stands for it.
+spec fn Trial.toward(self, pushed: Direction) -> Relation {
+  if @is_tight { :equal } else { relation_of(pushed) }
+}
+
+spec fn side(bend: Expr) -> Direction {
+  if bend.bend() == :convex { :down } else { :up }
+}
+
+spec fn is_usable_bend(bend: Expr) -> Bool {
+  bend.bend() != :linear and suits(bend.curvature(), side(bend))
+}
+
+spec fn is_usable(constraint: Constraint) -> Bool {
+  pushed = direction.of_left_side(constraint.relation)
+  suits(constraint.left.curvature(), pushed)
+    and suits(constraint.right.curvature(), pushed.opposite())
+}
+
+spec fn is_linear(constraint: Constraint) -> Bool {
+  constraint.left.curvature() == :linear and constraint.right.curvature() == :linear
+}
+
+spec fn is_flat(piece: Piece) -> Bool { piece.expression.curvature() == :linear }
+
+spec fn is_numbered(variables: Map<Text, Size>) -> Bool {
+  every column, entry in variables.entry_list() { entry.value == column }
+}
+
+spec fn Columns.extends(self, earlier: Columns) -> Bool {
+  identical(@variables, earlier.variables)
+    and @helpers.size >= earlier.helpers.size
+    and every index, helper in earlier.helpers { identical(@helpers[index], helper) }
+}
+
+// The point agrees with the assignment, and covers the helpers from this one on.
+spec fn Trial.covers(self, columns: Columns, first: Int) -> Bool {
+  (every name, column in columns.variables { @point.of(column) == @at.of(name) })
+    and every index, helper in columns.helpers {
+      if index >= first {
+        compares(
+          @at.value(helper.expression),
+          @toward(side(helper.expression)),
+          @point.of(columns.variables.size + index),
+        )
+      }
+    }
+}
+
+// The helper is on the safe side of its bend, even if the trial is tight.
+spec fn Trial.bounds(self, columns: Columns, index: Int) -> Bool {
+  bend = columns.helpers.get(index)?.expression else return false
+  compares(@at.value(bend), relation_of(side(bend)), @point.of(columns.variables.size + index))
+}
+
+// The rows imply the fact, and in a tight trial they follow from it too.
+spec fn Trial.restates(self, rows: [Row], fact: Bool) -> Bool {
+  if @is_tight { @point.meets_all(rows) == fact } else { fact or not @point.meets_all(rows) }
+}
+
+// Adding the rows of the first few helpers has put those on their safe sides, and hasn't ruled out
+// the point at which they equal their bends.
+spec fn Trial.is_held(self, columns: Columns, count: Int, earlier: [Row], rows: [Row]) -> Bool {
+  if @is_tight {
+    return not (@covers(columns, 0) and @point.meets_all(earlier)) or @point.meets_all(rows)
+  }
+
+  not (@covers(columns, count) and @point.meets_all(rows))
+    or (@covers(columns, 0) and @point.meets_all(earlier))
+}
+
+spec fn Trial.confirms(
+  self,
+  original: Problem,
+  rewritten: LinearProblem,
+  columns: Columns,
+) -> Bool {
+  relation = @toward(direction.of_objective(original.goal))
+  is_estimate = compares(@at.value(original.objective), relation, @point.objective(rewritten))
+  is_feasible = @at.meets_all(original.constraints)
+  if @is_tight {
+    return not (@covers(columns, 0) and is_feasible)
+      or (@point.meets_all(rewritten.rows) and is_estimate)
+  }
+
+  not (@covers(columns, columns.helpers.size) and @point.meets_all(rewritten.rows))
+    or (is_feasible and is_estimate)
+}
+
+spec fn Trial.estimates(self, pieces: [Piece], pushed: Direction, form: Form) -> Bool {
+  compares(worth(@at, pieces), @toward(pushed), form.value(@point))
+}
+
+spec fn Form.value(self, point: Point) -> Rational { point.sum(@terms).plus(@constant.value()) }
+
+spec fn Piece.value(self, at: Assignment) -> Rational {
+  @factor.value().times(at.value(@expression))
+}
+
+spec fn worth(at: Assignment, pieces: [Piece]) -> Rational {
+  rational.total(pieces.map(piece => piece.value(at)))
+}
+
+spec fn scaled_total(at: Assignment, factor: Fraction, arguments: [Expr]) -> Rational {
+  factor.value().times(rational.total(at.values_of(arguments)))
+}
+
+spec fn through(factor: Fraction, pushed: Direction) -> Direction {
+  if factor.value().numerator < 0 { pushed.opposite() } else { pushed }
+}
+
+spec fn Piece.inward(self, pushed: Direction) -> Direction { through(@factor, pushed) }
+
+spec fn Piece.suits(self, pushed: Direction) -> Bool {
+  @factor.value().numerator != 0 and suits(@expression.curvature(), @inward(pushed))
+}
+
+spec fn Choice.is_usable_in(self, bend: Expr) -> Bool {
+  @factor.value().numerator != 0
+    and bend.arguments().get(@position) is some(argument)
+    and suits(argument.curvature(), through(@factor, side(bend)))
+}
+
+spec fn Choice.is_bounded(self, at: Assignment, bend: Expr, limit: Rational) -> Bool {
+  argument = bend.arguments().get(@position) else return false
+  compares(@factor.value().times(at.value(argument)), relation_of(side(bend)), limit)
+}
+
+spec fn bounds_all(at: Assignment, bend: Expr, options: [Choice], limit: Rational) -> Bool {
+  every choice in options { choice.is_bounded(at, bend, limit) }
+}
+
+proof fn signs_of_units() {
+  claim rational.ratio(1, 1).numerator > 0 and rational.ratio(-1, 1).numerator < 0
+
+  rational.sign_of_ratio(1, 1)
+  rational.sign_of_ratio(-1, 1)
+}
+
+pub proof fn labels_are_enough(problem: Problem) {
+  claim if not direction.has_misuse(problem) {
+    suits(problem.objective.curvature(), direction.of_objective(problem.goal))
+      and problem.constraints.all(is_usable)
+  }
+
+  claim if direction.has_no_bends(problem) {
+    not direction.has_misuse(problem)
+      and problem.objective.curvature() == :linear
+      and problem.constraints.all(is_linear)
+  }
+
+  prove every node: Expr {
+    every pushed: Direction {
+      direction.tree_has_misuse(node, pushed) == not suits(node.curvature(), pushed)
+    }
+  } by {
+    direction.labels_find_misuse(node, pushed)
+  }
+}
+
+proof fn covers_both_parts(trial: Trial, earlier: Columns, later: Columns, first: Int) {
+  require later.extends(earlier), first <= earlier.helpers.size
+  claim trial.covers(later, first)
+    == (trial.covers(earlier, first) and trial.covers(later, earlier.helpers.size))
+}
+
+proof fn one_more_is_held(
+  trial: Trial,
+  before: Columns,
+  after: Columns,
+  index: Int,
+  earlier: [Row],
+  rows: [Row],
+  added: [Row],
+) {
+  require after.extends(before), 0 <= index < before.helpers.size
+  require trial.is_held(before, index, earlier, rows)
+  require if trial.covers(after, before.helpers.size) {
+    trial.restates(added, trial.bounds(before, index))
+  }
+
+  claim trial.is_held(after, index + 1, earlier, rows + added)
+
+  covers_both_parts(trial, before, after, 0)
+  covers_both_parts(trial, before, after, index + 1)
+  value = trial.at.value(before.helpers[index].expression)
+  rational.order_is_total(value, value)
+  prove trial.point.meets_all(rows + added)
+    == (trial.point.meets_all(rows) and trial.point.meets_all(added))
+}
+
+proof fn trials_settle_it(original: Problem, rewritten: LinearProblem, columns: Columns) {
+  require is_numbered(columns.variables)
+  require rewritten.variables == columns.variables.keys(),
+    identical(rewritten.helpers, columns.helpers)
+  require every trial: Trial { trial.confirms(original, rewritten, columns) }
+  claim meaning.adds_no_solutions(original, rewritten)
+  claim meaning.loses_no_solutions(original, rewritten)
+
+  prove every point: Point {
+    every at: Assignment {
+      if point.agrees_with(at, rewritten) and point.meets_all(rewritten.rows) {
+        at.meets_all(original.constraints)
+          and meaning.is_no_worse(
+            at.value(original.objective),
+            original.goal,
+            point.objective(rewritten),
+          )
+      }
+    }
+  } by {
+    loose = Trial { at, point, is_tight: false }
+    prove loose.confirms(original, rewritten, columns)
+    prove loose.covers(columns, columns.helpers.size)
+  }
+
+  prove every at: Assignment {
+    if at.meets_all(original.constraints) {
+      at.extend(rewritten).meets_all(rewritten.rows)
+        and at.extend(rewritten).objective(rewritten) == at.value(original.objective)
+    }
+  } by {
+    tight = Trial { at, point: at.extend(rewritten), is_tight: true }
+    prove tight.confirms(original, rewritten, columns)
+    prove tight.covers(columns, 0)
+  }
+}
+
+proof fn estimates_add(
+  a: Rational,
+  a_estimate: Rational,
+  b: Rational,
+  b_estimate: Rational,
+  relation: Relation,
+) {
+  claim if compares(a, relation, a_estimate) and compares(b, relation, b_estimate) {
+    compares(a.plus(b), relation, a_estimate.plus(b_estimate))
+  }
+
+  rational.adding_keeps_order(a, a_estimate, b)
+  rational.adding_keeps_order(a_estimate, a, b)
+  rational.adding_keeps_order(b, b_estimate, a_estimate)
+  rational.adding_keeps_order(b_estimate, b, a_estimate)
+  rational.plus_commutes(a_estimate, b)
+  rational.plus_commutes(a_estimate, b_estimate)
+  rational.order_is_transitive(a.plus(b), a_estimate.plus(b), a_estimate.plus(b_estimate))
+  rational.order_is_transitive(a_estimate.plus(b_estimate), a_estimate.plus(b), a.plus(b))
+}
+
+proof fn move_across(a: Rational, relation: Relation, b: Rational) {
+  claim compares(a.plus(b), relation, rational.zero()) == compares(a, relation, b.negated())
+
+  rational.identities(b)
+  rational.plus_commutes(b, b.negated())
+  rational.adding_keeps_order(a, b.negated(), b)
+  rational.adding_keeps_order(b.negated(), a, b)
+  rational.order_is_total(a, b.negated())
+  rational.order_is_total(a.plus(b), rational.zero())
+}
+
+// A row that compares a safe estimate of a - b with 0 restates the comparison of a with b.
+proof fn difference_restates(trial: Trial, row: Row, a: Rational, b: Rational, estimate: Rational) {
+  require trial.point.meets(row) == compares(estimate, row.relation, rational.zero())
+  require compares(
+    a.plus(b.negated()),
+    trial.toward(direction.of_left_side(row.relation)),
+    estimate,
+  )
+  claim trial.restates([row], compares(a, row.relation, b))
+
+  difference = a.plus(b.negated())
+  move_across(a, row.relation, b.negated())
+  rational.times_associates(rational.ratio(-1, 1), rational.ratio(-1, 1), b)
+  rational.product_of_ratios(-1, 1, -1, 1)
+  rational.identities(b)
+  rational.order_is_transitive(difference, estimate, rational.zero())
+  rational.order_is_transitive(rational.zero(), estimate, difference)
+}
+
+proof fn worth_of_one(at: Assignment, piece: Piece) {
+  claim worth(at, [piece]) == piece.value(at)
+
+  rational.identities(piece.value(at))
+}
+
+proof fn one_more_piece(at: Assignment, pieces: [Piece], piece: Piece) {
+  claim worth(at, pieces + [piece]) == worth(at, pieces).plus(piece.value(at))
+}
+
+proof fn reversing_keeps_worth(at: Assignment, pieces: [Piece]) {
+  claim worth(at, pieces.reversed()) == worth(at, pieces)
+
+  permutation_map(pieces.reversed(), pieces, piece => piece.value(at))
+  rational.total_ignores_order(
+    pieces.reversed().map(piece => piece.value(at)),
+    pieces.map(piece => piece.value(at)),
+  )
+}
+
+proof fn piece_changes_lists(at: Assignment, done: [Piece], rest: [Piece], piece: Piece) {
+  claim worth(at, rest + [piece]) == worth(at, rest).plus(piece.value(at))
+  claim worth(at, done + [piece]).plus(worth(at, rest))
+    == worth(at, done).plus(worth(at, rest + [piece]))
+
+  one_more_piece(at, done, piece)
+  one_more_piece(at, rest, piece)
+  rational.swap_last_two(worth(at, done), piece.value(at), worth(at, rest))
+  rational.plus_associates(worth(at, done), worth(at, rest), piece.value(at))
+}
+
+proof fn one_more_argument(
+  at: Assignment,
+  base: Rational,
+  pending: [Piece],
+  piece: Piece,
+  arguments: [Expr],
+) {
+  require arguments.size > 0, identical(piece.expression, arguments[0])
+  require worth(at, pending) == base.plus(scaled_total(at, piece.factor, arguments[1..]))
+  claim worth(at, pending + [piece]) == base.plus(scaled_total(at, piece.factor, arguments))
+
+  first = at.value(arguments[0])
+  others = at.values_of(arguments[1..])
+  one_more_piece(at, pending, piece)
+  prove at.values_of(arguments) == [first] + others
+  rational.total_of_two_lists([first], others)
+  rational.total_of_one(first)
+  rational.plus_commutes(first, rational.total(others))
+  rational.times_distributes(piece.factor.value(), rational.total(others), first)
+  rational.plus_associates(base, scaled_total(at, piece.factor, arguments[1..]), piece.value(at))
+}
+
+proof fn factor_moves_inward(at: Assignment, piece: Piece, factor: Fraction) {
+  require not is_single(piece.expression)
+  require factor.value()
+    == if piece.expression.operator() is :times(own) {
+      piece.factor.value().times(own.value())
+    } else {
+      piece.factor.value()
+    }
+
+  claim piece.value(at) == scaled_total(at, factor, piece.expression.arguments())
+
+  values = at.values_of(piece.expression.arguments())
+  if values.size == 1 {
+    prove values == [values[0]]
+    rational.total_of_one(values[0])
+  }
+
+  if piece.expression.operator() is :times(own) {
+    rational.times_associates(piece.factor.value(), own.value(), rational.total(values))
+  }
+}
+
+proof fn term_joins_form(point: Point, before: Form, after: Form, term: Term) {
+  require after.terms == before.terms + [term], after.constant.value() == before.constant.value()
+  claim after.value(point) == before.value(point).plus(point.weigh(term))
+
+  linear.one_more_term(point, before.terms, term)
+  rational.swap_last_two(point.sum(before.terms), point.weigh(term), before.constant.value())
+}
+
+proof fn constant_keeps_estimate(
+  trial: Trial,
+  pieces: [Piece],
+  piece: Piece,
+  pushed: Direction,
+  before: Form,
+  after: Form,
+) {
+  require trial.estimates(pieces, pushed, before)
+  require after.terms == before.terms
+  require after.constant.value() == before.constant.value().plus(piece.value(trial.at))
+  claim trial.estimates(pieces + [piece], pushed, after)
+
+  value = piece.value(trial.at)
+  one_more_piece(trial.at, pieces, piece)
+  rational.plus_associates(trial.point.sum(before.terms), before.constant.value(), value)
+  rational.order_is_total(value, value)
+  estimates_add(
+    worth(trial.at, pieces),
+    before.value(trial.point),
+    value,
+    value,
+    trial.toward(pushed),
+  )
+}
+
+proof fn term_keeps_estimate(
+  trial: Trial,
+  pieces: [Piece],
+  piece: Piece,
+  pushed: Direction,
+  before: Form,
+  after: Form,
+  term: Term,
+) {
+  require trial.estimates(pieces, pushed, before)
+  require after.terms == before.terms + [term], after.constant.value() == before.constant.value()
+  require term.coefficient.value() == piece.factor.value()
+  require compares(
+    trial.at.value(piece.expression),
+    trial.toward(piece.inward(pushed)),
+    trial.point.of(term.column),
+  )
+  claim trial.estimates(pieces + [piece], pushed, after)
+
+  value = trial.at.value(piece.expression)
+  one_more_piece(trial.at, pieces, piece)
+  term_joins_form(trial.point, before, after, term)
+  rational.scaling_and_order(piece.factor.value(), value, trial.point.of(term.column))
+  rational.scaling_and_order(piece.factor.value(), trial.point.of(term.column), value)
+  estimates_add(
+    worth(trial.at, pieces),
+    before.value(trial.point),
+    piece.value(trial.at),
+    trial.point.weigh(term),
+    trial.toward(pushed),
+  )
+}
+
+proof fn choices_bound_the_bend(at: Assignment, bend: Expr, options: [Choice], limit: Rational) {
+  require is_usable_bend(bend)
+  require if bend.operator() is :absolute {
+    options.size == 2
+      and options[0].position == 0
+      and options[1].position == 0
+      and options[0].factor.value() == rational.ratio(1, 1)
+      and options[1].factor.value() == rational.ratio(-1, 1)
+  } else {
+    options.size == bend.arguments().size and every position, choice in options {
+      choice.position == position and choice.factor.value() == rational.ratio(1, 1)
+    }
+  }
+
+  claim bounds_all(at, bend, options, limit)
+    == compares(at.value(bend), relation_of(side(bend)), limit)
+
+  values = at.values_of(bend.arguments())
+  prove every value in values { rational.ratio(1, 1).times(value) == value } by {
+    rational.identities(value)
+  }
+
+  if bend.operator() is :absolute {
+    prove values == [values[0]]
+    rational.total_of_one(values[0])
+    rational.greatest_is_least_upper_bound([values[0], values[0].negated()], limit)
+  } else {
+    prove every position, choice in options {
+      choice.is_bounded(at, bend, limit)
+        == compares(values[position], relation_of(side(bend)), limit)
+    }
+
+    rational.greatest_is_least_upper_bound(values, limit)
+    rational.least_is_greatest_lower_bound(values, limit)
+  }
+}
