@@ -45,8 +45,6 @@ pub fn check(problem: Problem) fails Refusal {
     proof_only(problem),
   )
   for index, constraint in problem.constraints {
-    invariant every done in problem.constraints[..index] { not constraint_has_misuse(done) }
-
     direction = of_left_side(constraint.relation)
     check_tree(constraint.left, NodePath(:left(index)), direction, proof_only(problem))
     check_tree(constraint.right, NodePath(:right(index)), direction.opposite(), proof_only(problem))

@@ -249,10 +249,7 @@ fn Operator.apply(self, values: [Fraction]) -> Fraction? {
     every at: Assignment { at.apply(self, exact(values)) == number.value() }
   }
 
-  proof if values.size == 1 {
-    rational.total_of_one(values[0].value())
-    prove exact(values) == [values[0].value()]
-  }
+  proof if values.size == 1 { rational.total_of_one(values[0].value()) }
 
   match self {
     :variable(_) => none

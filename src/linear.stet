@@ -143,7 +143,6 @@ proof fn order_is_ignored(point: Point, first: [Term], second: [Term]) {
   require is_permutation(first, second)
   claim point.sum(first) == point.sum(second)
 
-  permutation_map(first, second, term => point.weigh(term))
   rational.total_ignores_order(
     first.map(term => point.weigh(term)),
     second.map(term => point.weigh(term)),
@@ -169,7 +168,4 @@ proof fn like_terms_add_up(point: Point, others: [Term], first: Term, second: Te
   one_more_term(point, others, merged)
   rational.plus_associates(point.sum(others), point.weigh(first), point.weigh(second))
   rational.times_distributes(value, first.coefficient.value(), second.coefficient.value())
-  rational.times_commutes(value, first.coefficient.value())
-  rational.times_commutes(value, second.coefficient.value())
-  rational.times_commutes(value, merged.coefficient.value())
 }

@@ -1,7 +1,7 @@
 // Replaces each bend of a problem with a helper, and holds the helper to the bend's arguments.
 //
-// The claims on the helper functions use the definitions in proofs/rewrite.stet, which also
-// outlines the proof.
+// The private functions' claims use the definitions in proofs/rewrite.stet, which also outlines the
+// proof.
 part proofs/rewrite
 
 import ./direction { Direction, suits }
@@ -36,14 +36,10 @@ pub fn rewrite(problem: Problem) -> LinearProblem {
   var columns = Columns { variables: number_variables(problem), helpers: [] }
   whole = [Piece { factor: Fraction(1), expression: problem.objective, path: NodePath(:objective) }]
   objective = columns.form_of(whole, proof_only(direction.of_objective(problem.goal)))
-  spec after_objective = columns
   var rows = columns.constraint_rows(problem.constraints)
-  spec after_constraints = columns
-  spec constraint_rows = rows
   columns.add_helper_rows(edit rows)
 
   spec final = columns
-  spec form = objective
   rewritten = LinearProblem {
     variables: columns.variables.keys(),
     helpers: columns.helpers,
@@ -64,18 +60,8 @@ pub fn rewrite(problem: Problem) -> LinearProblem {
   } by {
     worth_of_one(trial.at, whole[0])
     rational.identities(trial.at.value(problem.objective))
-    prove trial.covers(after_objective, 0)
   }
 
-  prove every trial: Trial {
-    if trial.covers(final, 0) {
-      trial.restates(constraint_rows, trial.at.meets_all(problem.constraints))
-    }
-  } by {
-    prove trial.covers(after_constraints, after_objective.helpers.size)
-  }
-
-  prove every trial: Trial { trial.confirms(problem, rewritten, final) }
   proof trials_settle_it(problem, rewritten, final)
   rewritten
 }
@@ -116,26 +102,7 @@ fn Columns.constraint_rows(edit self, constraints: [Constraint]) -> List<Row> {
   }
 
   var rows = List<Row>()
-  for index, constraint in constraints {
-    invariant @extends(old self) and rows.size == index
-    invariant if constraints.all(is_linear) { @helpers.size == old @helpers.size }
-    invariant every trial: Trial {
-      if trial.covers(self, old @helpers.size) {
-        trial.restates(rows, trial.at.meets_all(constraints[..index]))
-      }
-    }
-
-    spec before = self
-    rows.push(@constraint_row(index, constraint))
-    prove every trial: Trial {
-      if trial.covers(self, old @helpers.size) {
-        trial.restates(rows, trial.at.meets_all(constraints[..index + 1]))
-      }
-    } by {
-      covers_both_parts(trial, before, self, old @helpers.size)
-    }
-  }
-
+  for index, constraint in constraints { rows.push(@constraint_row(index, constraint)) }
   rows
 }
 
@@ -155,7 +122,6 @@ fn Columns.constraint_row(edit self, index: Size, constraint: Constraint) -> Row
     Piece { factor: Fraction(-1), expression: constraint.right, path: NodePath(:right(index)) },
   ]
 
-  proof signs_of_units()
   form = @form_of(sides, proof_only(direction.of_left_side(constraint.relation)))
   spec sum = form
   row = form.into_row(constraint.relation, :constraint(index))
@@ -185,9 +151,9 @@ fn Columns.add_helper_rows(edit self, edit rows: List<Row>) {
 
   var next: Size = 0
   while next < @helpers.size {
-    invariant @extends(old self) and next <= @helpers.size
-    invariant if old @helpers.is_empty() { @helpers.is_empty() and rows.size == old rows.size }
+    // The rows so far hold the first helpers in place, provided that the later ones are.
     invariant every trial: Trial { trial.is_held(self, next, old rows, rows) }
+    invariant if old @helpers.is_empty() { @helpers.is_empty() and rows.size == old rows.size }
 
     spec before = self
     spec rows_before = rows
@@ -216,7 +182,6 @@ fn Columns.helper_rows(edit self, index: Size) -> List<Row> {
   options = choices(@helpers[index].expression)
   var rows = List<Row>()
   for position, choice in options {
-    invariant @extends(old self)
     invariant every trial: Trial {
       if trial.covers(self, old @helpers.size) {
         trial.restates(
@@ -226,18 +191,7 @@ fn Columns.helper_rows(edit self, index: Size) -> List<Row> {
       }
     }
 
-    spec before = self
     rows.push(@choice_row(index, choice))
-    prove every trial: Trial {
-      if trial.covers(self, old @helpers.size) {
-        trial.restates(
-          rows,
-          bounds_all(trial.at, bend, options[..position + 1], trial.point.of(column)),
-        )
-      }
-    } by {
-      covers_both_parts(trial, before, self, old @helpers.size)
-    }
   }
 
   rows
@@ -305,7 +259,6 @@ fn choices(bend: Expr) -> List<Choice> {
     List.filled_by(bend.arguments().size, position => Choice { position, factor: Fraction(1) })
   }
 
-  proof signs_of_units()
   prove every at: Assignment {
     every limit: Rational {
       bounds_all(at, bend, options, limit)
@@ -349,8 +302,6 @@ fn Columns.form_of(edit self, pieces: [Piece], pushed: ProofOnly<Direction>) -> 
   proof rational.identities(rational.zero())
   proof rational.order_is_total(rational.zero(), rational.zero())
   for position, piece in singles {
-    invariant @extends(old self)
-    invariant if pieces.all(is_flat) { @helpers.size == old @helpers.size }
     invariant every trial: Trial {
       if trial.covers(self, old @helpers.size) {
         trial.estimates(singles[..position], pushed, form)
@@ -409,10 +360,6 @@ fn Columns.column_for(edit self, piece: Piece, pushed: ProofOnly<Direction>) -> 
   }
 
   if piece.expression.operator() is :variable(name) {
-    prove every number: Rational { number.is_at_most(number) } by {
-      rational.order_is_total(number, number)
-    }
-
     return @variables.get(name) else panic("every variable was numbered")
   }
 
@@ -437,17 +384,14 @@ fn multiply_out(pieces: [Piece], pushed: ProofOnly<Direction>) -> List<Piece> {
     rational.identities(worth(at, pending))
   }
 
-  while not pending.is_empty() {
-    invariant every piece in done { piece.suits(pushed) and is_single(piece.expression) }
+  while pending.pop() is some(piece) {
     invariant every piece in pending { piece.suits(pushed) }
     invariant if pieces.all(is_flat) { done.all(is_flat) and pending.all(is_flat) }
     invariant every at: Assignment {
       worth(at, done).plus(worth(at, pending)) == worth(at, pieces)
     }
 
-    spec pending_before = pending
     spec done_before = done
-    piece = pending.remove(pending.size - 1)
     spec last = piece
     spec rest = pending
     if is_single(piece.expression) {
@@ -459,7 +403,6 @@ fn multiply_out(pieces: [Piece], pushed: ProofOnly<Direction>) -> List<Piece> {
     prove every at: Assignment {
       worth(at, done).plus(worth(at, pending)) == worth(at, pieces)
     } by {
-      prove pending_before == rest + [last]
       piece_changes_lists(at, done_before, rest, last)
     }
   }

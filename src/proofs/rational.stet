@@ -9,12 +9,8 @@ proof fn lowest_terms_are_unique(a: Int, b: Int, c: Int, d: Int) {
   whole = a.floor_div(b)
   rest = a - whole * b
   other_rest = c - whole * d
-  prove rest * d == other_rest * b
   prove 0 <= other_rest < d
   prove c.floor_div(d) == whole
-  prove (rest == 0) == (other_rest == 0)
-  unfold lowest_terms(a, b)
-  unfold lowest_terms(c, d)
   if rest != 0 { lowest_terms_are_unique(b, rest, d, other_rest) }
 }
 
@@ -23,15 +19,9 @@ pub proof fn equal_ratios(a: Int, b: Int, c: Int, d: Int) {
   claim ratio(a, b) == ratio(c, d)
 
   lowest_terms_are_unique(a, b, c, d)
-  unfold ratio(a, b)
-  unfold ratio(c, d)
 }
 
-proof fn is_own_ratio(x: Rational) {
-  claim x == ratio(x.numerator, x.denominator)
-
-  unfold ratio(x.numerator, x.denominator)
-}
+proof fn is_own_ratio(x: Rational) { claim x == ratio(x.numerator, x.denominator) }
 
 pub proof fn sum_of_ratios(a: Int, b: Int, c: Int, d: Int) {
   require b > 0, d > 0
@@ -39,9 +29,6 @@ pub proof fn sum_of_ratios(a: Int, b: Int, c: Int, d: Int) {
 
   x = ratio(a, b)
   y = ratio(c, d)
-  unfold x.plus(y)
-  multiply_both_sides(x.numerator * b, a * x.denominator, y.denominator * d)
-  multiply_both_sides(y.numerator * d, c * y.denominator, x.denominator * b)
   above = x.numerator * y.denominator + y.numerator * x.denominator
   equal_ratios(above, x.denominator * y.denominator, a * d + c * b, b * d)
 }
@@ -52,9 +39,6 @@ pub proof fn product_of_ratios(a: Int, b: Int, c: Int, d: Int) {
 
   x = ratio(a, b)
   y = ratio(c, d)
-  unfold x.times(y)
-  multiply_both_sides(x.numerator * b, a * x.denominator, y.numerator * d)
-  multiply_both_sides(y.numerator * d, c * y.denominator, a * x.denominator)
   equal_ratios(x.numerator * y.numerator, x.denominator * y.denominator, a * c, b * d)
 }
 
@@ -63,12 +47,7 @@ pub proof fn sign_of_ratio(a: Int, b: Int) {
   claim ratio(a, b).numerator.sign() == a.sign()
 }
 
-pub proof fn plus_commutes(x: Rational, y: Rational) {
-  claim x.plus(y) == y.plus(x)
-
-  unfold x.plus(y)
-  unfold y.plus(x)
-}
+pub proof fn plus_commutes(x: Rational, y: Rational) { claim x.plus(y) == y.plus(x) }
 
 pub proof fn plus_associates(x: Rational, y: Rational, z: Rational) {
   claim x.plus(y).plus(z) == x.plus(y.plus(z))
@@ -77,9 +56,6 @@ pub proof fn plus_associates(x: Rational, y: Rational, z: Rational) {
   Rational { numerator: c, denominator: d } = y
   Rational { numerator: e, denominator: f } = z
   is_own_ratio(x)
-  is_own_ratio(z)
-  unfold x.plus(y)
-  unfold y.plus(z)
   sum_of_ratios(a * d + c * b, b * d, e, f)
   sum_of_ratios(a, b, c * f + e * d, d * f)
 }
@@ -91,19 +67,11 @@ pub proof fn times_associates(x: Rational, y: Rational, z: Rational) {
   Rational { numerator: c, denominator: d } = y
   Rational { numerator: e, denominator: f } = z
   is_own_ratio(x)
-  is_own_ratio(z)
-  unfold x.times(y)
-  unfold y.times(z)
   product_of_ratios(a * c, b * d, e, f)
   product_of_ratios(a, b, c * e, d * f)
 }
 
-pub proof fn times_commutes(x: Rational, y: Rational) {
-  claim x.times(y) == y.times(x)
-
-  unfold x.times(y)
-  unfold y.times(x)
-}
+pub proof fn times_commutes(x: Rational, y: Rational) { claim x.times(y) == y.times(x) }
 
 pub proof fn times_distributes(x: Rational, y: Rational, z: Rational) {
   claim x.times(y.plus(z)) == x.times(y).plus(x.times(z))
@@ -112,9 +80,6 @@ pub proof fn times_distributes(x: Rational, y: Rational, z: Rational) {
   Rational { numerator: c, denominator: d } = y
   Rational { numerator: e, denominator: f } = z
   is_own_ratio(x)
-  unfold y.plus(z)
-  unfold x.times(y)
-  unfold x.times(z)
   product_of_ratios(a, b, c * f + e * d, d * f)
   sum_of_ratios(a * c, b * d, a * e, b * f)
   equal_ratios(a * (c * f + e * d), b * (d * f), a * c * (b * f) + a * e * (b * d), b * d * (b * f))
@@ -130,10 +95,8 @@ pub proof fn identities(x: Rational) {
   Rational { numerator: a, denominator: b } = x
   is_own_ratio(x)
   sum_of_ratios(a, b, 0, 1)
-  plus_commutes(x, zero())
   product_of_ratios(1, 1, a, b)
   product_of_ratios(0, 1, a, b)
-  times_commutes(x, zero())
   equal_ratios(0, b, 0, 1)
   product_of_ratios(-1, 1, a, b)
   sum_of_ratios(a, b, -a, b)
@@ -144,7 +107,6 @@ pub proof fn sign_of_product(x: Rational, y: Rational) {
   claim x.times(y).numerator.sign() == x.numerator.sign() * y.numerator.sign()
 
   unfold x.times(y)
-  sign_of_ratio(x.numerator * y.numerator, x.denominator * y.denominator)
 }
 
 // Two numbers are ordered by the sign of their difference.
@@ -160,17 +122,11 @@ pub proof fn order_by_difference(x: Rational, y: Rational) {
   product_of_ratios(-1, 1, c, d)
   sum_of_ratios(a, b, -c, d)
   sign_of_ratio(a * d + -c * b, b * d)
-  unfold x.is_at_most(y)
-  unfold y.is_at_most(x)
   if a * d == c * b { equal_ratios(a, b, c, d) }
 }
 
 pub proof fn order_is_transitive(x: Rational, y: Rational, z: Rational) {
   claim if x.is_at_most(y) and y.is_at_most(z) { x.is_at_most(z) }
-
-  unfold x.is_at_most(y)
-  unfold y.is_at_most(z)
-  unfold x.is_at_most(z)
 }
 
 pub proof fn adding_keeps_order(x: Rational, y: Rational, z: Rational) {
@@ -179,20 +135,12 @@ pub proof fn adding_keeps_order(x: Rational, y: Rational, z: Rational) {
   Rational { numerator: a, denominator: b } = x
   Rational { numerator: c, denominator: d } = y
   Rational { numerator: e, denominator: f } = z
-  unfold x.plus(z)
-  unfold y.plus(z)
-  unfold x.is_at_most(y)
   order_of_ratios(a * f + e * b, b * f, c * f + e * d, d * f)
 }
 
 proof fn order_of_ratios(a: Int, b: Int, c: Int, d: Int) {
   require b > 0, d > 0
   claim ratio(a, b).is_at_most(ratio(c, d)) == (a * d <= c * b)
-
-  order_by_difference(ratio(a, b), ratio(c, d))
-  product_of_ratios(-1, 1, c, d)
-  sum_of_ratios(a, b, -c, d)
-  sign_of_ratio(a * d + -c * b, b * d)
 }
 
 // A positive factor keeps the order of two numbers, and a negative one reverses it.
@@ -205,7 +153,6 @@ pub proof fn scaling_and_order(factor: Rational, x: Rational, y: Rational) {
   times_distributes(factor, x, y.negated())
   times_associates(factor, ratio(-1, 1), y)
   times_associates(ratio(-1, 1), factor, y)
-  times_commutes(factor, ratio(-1, 1))
   sign_of_product(factor, x.plus(y.negated()))
 }
 
@@ -228,11 +175,7 @@ pub proof fn greatest_is_least_upper_bound(numbers: [Rational], limit: Rational)
 
   if numbers.size > 1 {
     others = numbers[..numbers.size - 1]
-    last = numbers[numbers.size - 1]
     greatest_is_least_upper_bound(others, limit)
-    order_is_total(greatest(others), last)
-    order_is_transitive(greatest(others), last, limit)
-    order_is_transitive(last, greatest(others), limit)
   }
 }
 
@@ -242,11 +185,7 @@ pub proof fn least_is_greatest_lower_bound(numbers: [Rational], limit: Rational)
 
   if numbers.size > 1 {
     others = numbers[..numbers.size - 1]
-    last = numbers[numbers.size - 1]
     least_is_greatest_lower_bound(others, limit)
-    order_is_total(least(others), last)
-    order_is_transitive(limit, least(others), last)
-    order_is_transitive(limit, last, least(others))
   }
 }
 
@@ -257,9 +196,6 @@ pub proof fn greatest_of_both_signs(x: Rational) {
   is_own_ratio(x)
   product_of_ratios(-1, 1, x.numerator, x.denominator)
   order_of_ratios(x.numerator, x.denominator, -x.numerator, x.denominator)
-  identities(x)
-  identities(ratio(-1, 1))
-  prove greatest([x]) == x
 }
 
 pub proof fn total_of_two_lists(first: [Rational], second: [Rational]) {
@@ -270,7 +206,6 @@ pub proof fn total_of_two_lists(first: [Rational], second: [Rational]) {
     others = second[..second.size - 1]
     total_of_two_lists(first, others)
     plus_associates(total(first), total(others), last)
-    prove (first + second)[..first.size + others.size] == first + others
   }
 }
 
@@ -280,9 +215,7 @@ proof fn total_without(numbers: [Rational], index: Int) {
 
   before = numbers[..index]
   after = numbers[index + 1..]
-  prove numbers == (before + [numbers[index]]) + after and numbers.without(index) == before + after
   total_of_two_lists(before + [numbers[index]], after)
-  total_of_two_lists(before, after)
   swap_last_two(total(before), numbers[index], total(after))
 }
 
@@ -291,7 +224,6 @@ pub proof fn swap_last_two(x: Rational, y: Rational, z: Rational) {
 
   plus_associates(x, y, z)
   plus_associates(x, z, y)
-  plus_commutes(y, z)
 }
 
 pub proof fn total_ignores_order(first: [Rational], second: [Rational]) {
@@ -299,13 +231,9 @@ pub proof fn total_ignores_order(first: [Rational], second: [Rational]) {
   decreases first.size
   claim total(first) == total(second)
 
-  permutation_size(first, second)
   if first.last() is some(last) {
-    permutation_count_of(first, second, last)
-    prove second.has(last)
     index = second.find(last) else 0
     total_without(second, index)
-    prove is_permutation(first[..first.size - 1], second.without(index))
     total_ignores_order(first[..first.size - 1], second.without(index))
   }
 }

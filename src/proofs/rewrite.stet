@@ -152,13 +152,6 @@ spec fn bounds_all(at: Assignment, bend: Expr, options: [Choice], limit: Rationa
   every choice in options { choice.is_bounded(at, bend, limit) }
 }
 
-proof fn signs_of_units() {
-  claim rational.ratio(1, 1).numerator > 0 and rational.ratio(-1, 1).numerator < 0
-
-  rational.sign_of_ratio(1, 1)
-  rational.sign_of_ratio(-1, 1)
-}
-
 pub proof fn labels_are_enough(problem: Problem) {
   claim if not direction.has_misuse(problem) {
     suits(problem.objective.curvature(), direction.of_objective(problem.goal))
@@ -202,13 +195,6 @@ proof fn one_more_is_held(
   }
 
   claim trial.is_held(after, index + 1, earlier, rows + added)
-
-  covers_both_parts(trial, before, after, 0)
-  covers_both_parts(trial, before, after, index + 1)
-  value = trial.at.value(before.helpers[index].expression)
-  rational.order_is_total(value, value)
-  prove trial.point.meets_all(rows + added)
-    == (trial.point.meets_all(rows) and trial.point.meets_all(added))
 }
 
 proof fn trials_settle_it(original: Problem, rewritten: LinearProblem, columns: Columns) {
@@ -265,19 +251,15 @@ proof fn estimates_add(
   rational.adding_keeps_order(b_estimate, b, a_estimate)
   rational.plus_commutes(a_estimate, b)
   rational.plus_commutes(a_estimate, b_estimate)
-  rational.order_is_transitive(a.plus(b), a_estimate.plus(b), a_estimate.plus(b_estimate))
-  rational.order_is_transitive(a_estimate.plus(b_estimate), a_estimate.plus(b), a.plus(b))
 }
 
 proof fn move_across(a: Rational, relation: Relation, b: Rational) {
   claim compares(a.plus(b), relation, rational.zero()) == compares(a, relation, b.negated())
 
   rational.identities(b)
-  rational.plus_commutes(b, b.negated())
   rational.adding_keeps_order(a, b.negated(), b)
   rational.adding_keeps_order(b.negated(), a, b)
   rational.order_is_total(a, b.negated())
-  rational.order_is_total(a.plus(b), rational.zero())
 }
 
 // A row that compares a safe estimate of a - b with 0 restates the comparison of a with b.
@@ -293,7 +275,6 @@ proof fn difference_restates(trial: Trial, row: Row, a: Rational, b: Rational, e
   difference = a.plus(b.negated())
   move_across(a, row.relation, b.negated())
   rational.times_associates(rational.ratio(-1, 1), rational.ratio(-1, 1), b)
-  rational.product_of_ratios(-1, 1, -1, 1)
   rational.identities(b)
   rational.order_is_transitive(difference, estimate, rational.zero())
   rational.order_is_transitive(rational.zero(), estimate, difference)
@@ -312,7 +293,6 @@ proof fn one_more_piece(at: Assignment, pieces: [Piece], piece: Piece) {
 proof fn reversing_keeps_worth(at: Assignment, pieces: [Piece]) {
   claim worth(at, pieces.reversed()) == worth(at, pieces)
 
-  permutation_map(pieces.reversed(), pieces, piece => piece.value(at))
   rational.total_ignores_order(
     pieces.reversed().map(piece => piece.value(at)),
     pieces.map(piece => piece.value(at)),
@@ -325,7 +305,6 @@ proof fn piece_changes_lists(at: Assignment, done: [Piece], rest: [Piece], piece
     == worth(at, done).plus(worth(at, rest + [piece]))
 
   one_more_piece(at, done, piece)
-  one_more_piece(at, rest, piece)
   rational.swap_last_two(worth(at, done), piece.value(at), worth(at, rest))
   rational.plus_associates(worth(at, done), worth(at, rest), piece.value(at))
 }
@@ -347,7 +326,6 @@ proof fn one_more_argument(
   prove at.values_of(arguments) == [first] + others
   rational.total_of_two_lists([first], others)
   rational.total_of_one(first)
-  rational.plus_commutes(first, rational.total(others))
   rational.times_distributes(piece.factor.value(), rational.total(others), first)
   rational.plus_associates(base, scaled_total(at, piece.factor, arguments[1..]), piece.value(at))
 }
@@ -398,7 +376,6 @@ proof fn constant_keeps_estimate(
   value = piece.value(trial.at)
   one_more_piece(trial.at, pieces, piece)
   rational.plus_associates(trial.point.sum(before.terms), before.constant.value(), value)
-  rational.order_is_total(value, value)
   estimates_add(
     worth(trial.at, pieces),
     before.value(trial.point),
@@ -464,7 +441,6 @@ proof fn choices_bound_the_bend(at: Assignment, bend: Expr, options: [Choice], l
   }
 
   if bend.operator() is :absolute {
-    prove values == [values[0]]
     rational.total_of_one(values[0])
     rational.greatest_is_least_upper_bound([values[0], values[0].negated()], limit)
   } else {
