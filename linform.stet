@@ -9,16 +9,19 @@ import ./src/fraction
 import ./src/linear
 import ./src/meaning
 import ./src/problem
-import ./src/rewrite
 import ./src/rational
-
-pub type Rational = rational.Rational
+import ./src/rewrite
 
 pub type Fraction = fraction.Fraction
+
+// The number that a Fraction stands for, in claims.
+pub type Rational = rational.Rational
 
 pub type Expr = expression.Expr
 pub type Operator = expression.Operator
 pub type Curvature = expression.Curvature
+pub trait Numeric = expression.Numeric
+pub trait Operand = expression.Operand
 pub type NoArguments = expression.NoArguments
 pub type MissingValue = expression.MissingValue
 

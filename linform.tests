@@ -102,3 +102,12 @@ test "every kind of failure has a message" {
   expect "{WrongSize { columns: 3, values: 2 }}"
     == "the solution has 2 values, but there are 3 columns"
 }
+
+fn shortfall(made: Expr, wanted: any Operand, penalty: any Numeric) -> Expr {
+  made.times(-1).plus(wanted).max(0).times(penalty)
+}
+
+test "a caller's own function can take any kind of operand" {
+  expect "{shortfall(x(), 10, Fraction(1, 2))}" == "1/2 max(-x + 10, 0)"
+  expect "{shortfall(x(), y(), 3)}" == "3 max(-x + y, 0)"
+}
