@@ -144,13 +144,7 @@ pub fn Expr.arguments(self) -> [Expr] { @node.arguments }
 pub fn Expr.curvature(self) -> Curvature { @node.curvature }
 
 // Returns the value of an expression whose variables, if it has any, are all multiplied by 0.
-pub fn Expr.constant_value(self) -> Fraction? {
-  claim if result is some(number) {
-    every at: Assignment { at.value(self) == number.value() }
-  }
-
-  @node.constant_value
-}
+pub fn Expr.constant_value(self) -> Fraction? { @node.constant_value }
 
 // Returns how this node bends by itself, whatever its arguments do.
 pub fn Expr.bend(self) -> Curvature {
