@@ -18,3 +18,22 @@
 5. No coefficient is ever rounded, and none overflows.
 6. A label is never wrong: what's called convex does bend upward, and likewise for the others.
 7. Every column and row leads back to the part of my problem that it came from.
+
+## Other rules that a user would notice
+- A maximum or a minimum of one argument isn't a bend. Nor is one whose arguments are all constant,
+  or anything that's multiplied by 0. These gain no helper, and are never refused.
+- A maximum or a minimum of an empty list fails with `NoArguments`. An empty sum is 0.
+- Each bend gets one helper for each place where it's used. An expression that's used twice counts
+  as two trees, so give a large shared part a variable of its own.
+- Variables are numbered as they first appear, in the objective and then in each constraint. One
+  that cancels out, or is multiplied by 0, still gets a column.
+- A constraint's row is its left side minus its right, with the same relation. It's kept even if no
+  terms are left, since it may be impossible to meet.
+- Only the first misused bend is reported, reading the objective and then each constraint, from the
+  outside in and from left to right.
+- Trees are kept as they were built, and paths follow them. `a.minus(b)` is the sum of `a` and -1
+  times `b`, so the path to `b` ends in `[1][0]`.
+- `Fraction(n, 0)` is a caller's mistake, and panics. `parse`, `div` and `from_integers` return none
+  for a denominator of 0.
+- `Fraction.parse` takes up to 5,000 digits and exponents up to 5,000, unless it's given another
+  `max_digits`. `Fraction.from_float` keeps the float's exact binary value.
