@@ -1,3 +1,5 @@
+import random
+
 fn shown(text: Str) -> Text? { "{try Fraction.parse(text)}" }
 
 test shown {
@@ -21,6 +23,43 @@ test shown {
 test "the limit on digits can be raised" {
   expect Fraction.parse("1e6000") is none
   expect "{try Fraction.parse("1e6000", max_digits: 6000)}".size == 6001
+}
+
+// Every part of the text is held to the limit, since any one of them could fill the memory.
+test "a number is read up to the limit and no further, on either side of a slash" {
+  limit = each(3, 5000, 5100)
+  (before, after) = each(("", ""), ("", "/7"), ("7/", ""))
+  (within, beyond) = each(
+    ("1e{limit}", "1e{limit + 1}"),
+    ("1e-{limit}", "1e-{limit + 1}"),
+    ("9".repeat(limit), "9".repeat(limit + 1)),
+    ("-9.{"9".repeat(limit - 1)}", "-9.{"9".repeat(limit)}"),
+  )
+
+  expect Fraction.parse("{before}{within}{after}", limit) is not none
+  expect Fraction.parse("{before}{beyond}{after}", limit) is none
+  if limit == 5000 {
+    expect Fraction.parse("{before}{within}{after}") is not none
+    expect Fraction.parse("{before}{beyond}{after}") is none
+  }
+}
+
+test "an exponent that's too long for an Int is refused" {
+  expect Fraction.parse("{each("", "1/")}1e{each("", "-")}{"9".repeat(30)}") is none
+}
+
+fn power(base: Int, exponent: Int) -> Fraction {
+  var product = Fraction(1)
+  step = if exponent < 0 { Fraction(1, base) } else { Fraction(base) }
+  for _ in 0..exponent.abs() { product = product.mul(step) }
+  product
+}
+
+test "a decimal is read exactly" (whole: u32, millionths: u16, exponent: i8) {
+  text = "{whole}.{millionths.zero_pad(6)}e{exponent}"
+  expected = Fraction(whole).add(Fraction(millionths, 1_000_000)).mul(power(10, exponent))
+  expect Fraction.parse(text) == expected
+  expect Fraction.parse("-{text}") == expected.neg()
 }
 
 test "a tenth and two tenths make three tenths" {
@@ -63,4 +102,49 @@ test "a float is read exactly" {
 test "a float comes back as it was" (number: F64) {
   expect Fraction.from_float(number)?.to_float()
     == if number.is_finite() { some(number) } else { none }
+}
+
+test "a float's value is the one that its bits spell" (bits: u64) {
+  exponent = Int((bits >> 52) & 0x7ff)
+  mantissa = Int(bits & ((1 << 52) - 1)) + if exponent == 0 { 0 } else { 1 << 52 }
+  signed = Fraction(if bits >> 63 == 1 { -mantissa } else { mantissa })
+  expect Fraction.from_float(F64.from_bits(bits))
+    == if exponent == 0x7ff { none } else { some(signed.mul(power(2, max(exponent, 1) - 1075))) }
+}
+
+test "a fraction is rounded once, and not as a numerator and then as a quotient" {
+  expect Fraction(9007199254740993, 7).to_float() == 1286742750677284.8
+  expect Fraction(-9007199254740993, 7).to_float() == -1286742750677284.8
+  expect Fraction(1, 9007199254740993).to_float() == 1.1102230246251564e-16
+}
+
+test "a tie goes to the even float, even at the ends of their range" {
+  expect Fraction((1 << 53) + 1).to_float() == 9007199254740992.0
+  expect Fraction((1 << 53) + 3).to_float() == 9007199254740996.0
+
+  expect power(2, -1075).to_float() == 0.0
+  expect power(2, -1075).add(power(2, -1200)).to_float() == F64.from_bits(1)
+
+  overflow = power(2, 1024).sub(power(2, 970))
+  expect overflow.to_float() is none and overflow.neg().to_float() is none
+  expect overflow.sub(Fraction(1, 3)).to_float() == F64.max_value()
+}
+
+test "a fraction has a float, though its parts are too large for one" {
+  expect Fraction(3).add(power(10, -400)).to_float() == 3.0
+}
+
+fn distance(number: Fraction, bits: u64) -> Fraction {
+  number.sub(Fraction.from_float(F64.from_bits(bits)) else panic("the float is finite")).abs()
+}
+
+// Generated Ints are mostly small, and only those of more than 53 bits can be rounded twice.
+test "neither neighbor of a fraction's float is any nearer" (seed: u64) {
+  var rng = random.new(seed), number = Fraction(1)
+  for _ in 0..4 {
+    number = number.mul(Fraction(-1 - rng.below(1 << 56), 1 + rng.below(1 << rng.below(57))))
+    bits = (try number.to_float()).bits()
+    expect distance(number, bits).compare(distance(number, bits - 1)) <= 0
+    expect distance(number, bits).compare(distance(number, bits + 1)) <= 0
+  }
 }
