@@ -34,6 +34,13 @@ pub fn Fraction.new(numerator: Int, denominator: Int = 1) -> Fraction {
 
 // Returns none if the denominator is 0.
 pub fn Fraction.from_integers(numerator: Integer, denominator: Integer) -> Fraction? {
+  spec sign = denominator.value().sign()
+
+  claim (result is none) == (denominator.value() == 0)
+  claim if result is some(number) {
+    number.value() == ratio(numerator.value() * sign, denominator.value() * sign)
+  }
+
   if denominator.is_zero() { return none }
   if denominator.sign() < 0 { return reduce_large(numerator.neg(), denominator.neg()) }
   reduce_large(numerator, denominator)
@@ -166,6 +173,15 @@ pub fn Fraction.mul(self, other: Fraction) -> Fraction {
 
 // Returns none if the divisor is 0.
 pub fn Fraction.div(self, divisor: Fraction) -> Fraction? {
+  claim (result is none) == (divisor.value().numerator == 0)
+  claim if result is some(quotient) { quotient.value().times(divisor.value()) == @value() }
+
+  proof rational.quotient_of_ratios(
+    @numerator().value(),
+    @denominator().value(),
+    divisor.numerator().value(),
+    divisor.denominator().value(),
+  )
   numerator = @numerator().mul(divisor.denominator())
   Fraction.from_integers(numerator, @denominator().mul(divisor.numerator()))
 }

@@ -42,6 +42,22 @@ pub proof fn product_of_ratios(a: Int, b: Int, c: Int, d: Int) {
   equal_ratios(x.numerator * y.numerator, x.denominator * y.denominator, a * c, b * d)
 }
 
+pub proof fn quotient_of_ratios(a: Int, b: Int, c: Int, d: Int) {
+  require b > 0, d > 0
+  claim (ratio(c, d).numerator == 0) == (c == 0)
+  claim if c > 0 { ratio(a * d, b * c).times(ratio(c, d)) == ratio(a, b) }
+  claim if c < 0 { ratio(-(a * d), -(b * c)).times(ratio(c, d)) == ratio(a, b) }
+
+  sign_of_ratio(c, d)
+  if c > 0 {
+    product_of_ratios(a * d, b * c, c, d)
+    equal_ratios(a * d * c, b * c * d, a, b)
+  } else if c < 0 {
+    product_of_ratios(-(a * d), -(b * c), c, d)
+    equal_ratios(-(a * d) * c, -(b * c) * d, a, b)
+  }
+}
+
 pub proof fn sign_of_ratio(a: Int, b: Int) {
   require b > 0
   claim ratio(a, b).numerator.sign() == a.sign()
