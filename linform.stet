@@ -14,8 +14,11 @@ import ./src/rewrite
 
 pub type Fraction = fraction.Fraction
 
-// The number that a Fraction stands for, in claims.
+// These are for claims: the number that a Fraction stands for, a value for every variable, and a
+// value for every column.
 pub type Rational = rational.Rational
+pub type Assignment = meaning.Assignment
+pub type Point = meaning.Point
 
 pub type Expr = expression.Expr
 pub type Operator = expression.Operator

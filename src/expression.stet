@@ -82,60 +82,153 @@ MissingValue is Shown {
 }
 
 // An Int or a Fraction.
+//
+// The claims are on each type's line. On a trait, a caller's own types would have to prove them.
 pub trait Numeric { to_fraction(self) -> Fraction uses nothing }
 
 pub Int is Numeric {
-  fn to_fraction(self) -> Fraction { Fraction(self) }
+  fn to_fraction(self) -> Fraction {
+    claim result.value() == rational.ratio(self, 1)
+
+    Fraction(self)
+  }
 }
 
 pub Fraction is Numeric {
-  fn to_fraction(self) -> Fraction { self }
+  fn to_fraction(self) -> Fraction {
+    claim result.value() == @value()
+
+    self
+  }
 }
 
 // An Expr, an Int or a Fraction.
 pub trait Operand { to_expr(self) -> Expr uses nothing }
 
 pub Expr is Operand {
-  fn to_expr(self) -> Expr { self }
+  fn to_expr(self) -> Expr {
+    claim identical(result, self)
+
+    self
+  }
 }
 
 pub Int is Operand {
-  fn to_expr(self) -> Expr { Expr.constant(self) }
+  fn to_expr(self) -> Expr {
+    claim every at: Assignment { at.value(result) == rational.ratio(self, 1) }
+
+    Expr.constant(self)
+  }
 }
 
 pub Fraction is Operand {
-  fn to_expr(self) -> Expr { Expr.constant(self) }
+  fn to_expr(self) -> Expr {
+    claim every at: Assignment { at.value(result) == @value() }
+
+    Expr.constant(self)
+  }
 }
 
-pub fn Expr.constant(number: any Numeric) -> Expr { build(:constant(number.to_fraction()), []) }
+pub fn Expr.constant(number: any Numeric) -> Expr {
+  claim if number.to_fraction() returns fraction {
+    every at: Assignment { at.value(result) == fraction.value() }
+  }
+
+  build(:constant(number.to_fraction()), [])
+}
 
 // Two variables are the same if their names are. A variable may have either sign.
-pub fn Expr.variable(name: Str) -> Expr { build(:variable(name), []) }
+pub fn Expr.variable(name: Str) -> Expr {
+  claim every at: Assignment { at.value(result) == at.of(name) }
 
-pub fn Expr.sum(take parts: List<Expr>) -> Expr { build(:sum, parts) }
+  build(:variable(name), [])
+}
+
+pub fn Expr.sum(take parts: List<Expr>) -> Expr {
+  claim every at: Assignment { at.value(result) == rational.total(at.values_of(old parts)) }
+
+  build(:sum, parts)
+}
 
 pub fn Expr.maximum(take parts: List<Expr>) -> Expr fails NoArguments {
+  claim fails == (old parts).is_empty()
+  claim if succeeds {
+    every at: Assignment {
+      at.value(result) == rational.greatest(at.values_of(old parts))
+    }
+  }
+
   if parts.is_empty() { fail NoArguments {} }
   build(:maximum, parts)
 }
 
 pub fn Expr.minimum(take parts: List<Expr>) -> Expr fails NoArguments {
+  claim fails == (old parts).is_empty()
+  claim if succeeds {
+    every at: Assignment { at.value(result) == rational.least(at.values_of(old parts)) }
+  }
+
   if parts.is_empty() { fail NoArguments {} }
   build(:minimum, parts)
 }
 
-pub fn Expr.plus(self, other: any Operand) -> Expr { build(:sum, [self, other.to_expr()]) }
+pub fn Expr.plus(self, other: any Operand) -> Expr {
+  claim if other.to_expr() returns right {
+    every at: Assignment { at.value(result) == at.value(self).plus(at.value(right)) }
+  }
+
+  proof is_its_own_total(self)
+  build(:sum, [self, other.to_expr()])
+}
 
 // Builds the sum of this and -1 times the other.
-pub fn Expr.minus(self, other: any Operand) -> Expr { @plus(other.to_expr().times(-1)) }
+pub fn Expr.minus(self, other: any Operand) -> Expr {
+  claim if other.to_expr() returns right {
+    every at: Assignment {
+      at.value(result) == at.value(self).plus(at.value(right).negated())
+    }
+  }
 
-pub fn Expr.times(self, factor: any Numeric) -> Expr { build(:times(factor.to_fraction()), [self]) }
+  @plus(other.to_expr().times(-1))
+}
 
-pub fn Expr.max(self, other: any Operand) -> Expr { build(:maximum, [self, other.to_expr()]) }
+pub fn Expr.times(self, factor: any Numeric) -> Expr {
+  claim if factor.to_fraction() returns fraction {
+    every at: Assignment { at.value(result) == fraction.value().times(at.value(self)) }
+  }
 
-pub fn Expr.min(self, other: any Operand) -> Expr { build(:minimum, [self, other.to_expr()]) }
+  proof is_its_own_total(self)
+  build(:times(factor.to_fraction()), [self])
+}
 
-pub fn Expr.abs(self) -> Expr { build(:absolute, [self]) }
+pub fn Expr.max(self, other: any Operand) -> Expr {
+  claim if other.to_expr() returns right {
+    every at: Assignment {
+      at.value(result) == rational.greatest([at.value(self), at.value(right)])
+    }
+  }
+
+  build(:maximum, [self, other.to_expr()])
+}
+
+pub fn Expr.min(self, other: any Operand) -> Expr {
+  claim if other.to_expr() returns right {
+    every at: Assignment {
+      at.value(result) == rational.least([at.value(self), at.value(right)])
+    }
+  }
+
+  build(:minimum, [self, other.to_expr()])
+}
+
+pub fn Expr.abs(self) -> Expr {
+  claim every at: Assignment {
+    at.value(result) == rational.greatest([at.value(self), at.value(self).negated()])
+  }
+
+  proof is_its_own_total(self)
+  build(:absolute, [self])
+}
 
 pub fn Expr.operator(self) -> read Operator { @node.operator }
 
@@ -158,14 +251,30 @@ pub fn Expr.bend(self) -> Curvature {
 }
 
 pub fn Expr.at_most(self, limit: any Operand) -> Constraint {
+  claim if limit.to_expr() returns right {
+    every at: Assignment {
+      at.meets(result) == at.value(self).is_at_most(at.value(right))
+    }
+  }
+
   Constraint { left: self, relation: :at_most, right: limit.to_expr() }
 }
 
 pub fn Expr.at_least(self, limit: any Operand) -> Constraint {
+  claim if limit.to_expr() returns right {
+    every at: Assignment {
+      at.meets(result) == at.value(right).is_at_most(at.value(self))
+    }
+  }
+
   Constraint { left: self, relation: :at_least, right: limit.to_expr() }
 }
 
 pub fn Expr.equal_to(self, other: any Operand) -> Constraint {
+  claim if other.to_expr() returns right {
+    every at: Assignment { at.meets(result) == (at.value(self) == at.value(right)) }
+  }
+
   Constraint { left: self, relation: :equal, right: other.to_expr() }
 }
 
@@ -201,6 +310,10 @@ Expr is Shown {
 
 fn build(take operator: Operator, take arguments: List<Expr>) -> Expr {
   require operator.accepts(arguments.size)
+  claim identical(result.operator(), old operator) and identical(result.arguments(), old arguments)
+  claim every at: Assignment {
+    at.value(result) == at.apply(old operator, at.values_of(old arguments))
+  }
 
   constant_value = fold_constants(operator, arguments)
   curvature = if constant_value is none { label(operator, arguments) } else { Curvature.linear }
@@ -331,4 +444,12 @@ table mirror(curvature: Curvature) -> Curvature {
   :convex  => :concave
   :concave => :convex
   :unknown => :unknown
+}
+
+proof fn is_its_own_total(expression: Expr) {
+  claim every at: Assignment {
+    rational.total([at.value(expression)]) == at.value(expression)
+  } by {
+    rational.total_of_one(at.value(expression))
+  }
 }

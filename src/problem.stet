@@ -18,10 +18,16 @@ Constraint is Shown {
 pub data Problem { goal: Goal, objective: Expr, constraints: List<Constraint> = [] }
 
 pub fn Problem.minimize(objective: Expr, take constraints: List<Constraint> = []) -> Problem {
+  claim result.goal == :minimize
+  claim identical(result.objective, objective) and identical(result.constraints, old constraints)
+
   Problem { goal: :minimize, objective, constraints }
 }
 
 pub fn Problem.maximize(objective: Expr, take constraints: List<Constraint> = []) -> Problem {
+  claim result.goal == :maximize
+  claim identical(result.objective, objective) and identical(result.constraints, old constraints)
+
   Problem { goal: :maximize, objective, constraints }
 }
 

@@ -12,14 +12,16 @@ readme_block() {
   sed -n "/^\`\`\`$1\$/,/^\`\`\`\$/p" "$package/README.md" | grep -v '^```'
 }
 
-mkdir src
+mkdir -p src/caller
 cp "$package/package.stet" .
 readme_block stet > src/main.stet
+sed 's|^import linform|import plan/linform|' "$package/tests/caller.stet" > src/caller/main.stet
 stet add "$package" plan/linform
 
 # A release only proves the claims that the program relies on, so the rest are asked for too.
 stet release
 stet prove deps
 
+out/caller
 out/main > printed.txt
 readme_block text | diff - printed.txt
