@@ -2,9 +2,11 @@
 //
 // A loop such as `total = total.plus(x)` makes a tree that's as deep as the loop is long, so
 // nothing in this package walks a tree by recursion.
+part proofs/expression
+
 import ./direction { Direction, suits }
 import ./fraction { Fraction }
-import ./meaning { Assignment }
+import ./meaning { Assignment, mentions }
 import ./notation
 import ./problem { Constraint }
 import ./rational { Rational }
@@ -280,10 +282,44 @@ pub fn Expr.equal_to(self, other: any Operand) -> Constraint {
 
 // Returns the expression's exact value when its variables have these values.
 pub fn Expr.evaluate(self, values: Map<Text, Fraction>) -> Fraction fails MissingValue {
+  claim if succeeds {
+    every at: Assignment {
+      if at.includes(values) { result.value() == at.value(self) }
+    }
+  }
+
+  claim if succeeds {
+    every name: Text {
+      if mentions(self, name) { values.has(name) }
+    }
+  }
+
+  claim if fails MissingValue { variable } { mentions(self, variable) and not values.has(variable) }
+
   // Read backward, each node comes just after its arguments, which come last to first.
+  nodes = @nodes()
   var stack = List<Fraction>()
-  for node in reverse @nodes() {
+  for step, node in reverse nodes {
+    invariant stack.size == waiting(self, nodes[..step]).size
+    invariant every at: Assignment {
+      if at.includes(values) { exact(stack) == at.values_of(waiting(self, nodes[..step])) }
+    }
+
+    invariant every done in nodes[step..] {
+      if done.operator() is :variable(name) { values.has(name) }
+    }
+
+    proof step_back(self, nodes, step)
     arguments = stack.split_off(stack.size - node.arguments().size)
+    prove every at: Assignment {
+      if at.includes(values) {
+        at.apply(node.operator(), exact(arguments)) == at.value(node)
+      }
+    } by {
+      prove exact(arguments) == at.values_of(node.arguments().reversed())
+      arguments_may_be_reversed(at, node)
+    }
+
     stack.push(match node.operator() {
       :variable(name) => values.get(name) else fail MissingValue { variable: name }
       else => node.operator().apply(arguments) else panic("only a variable needs a value")
@@ -295,9 +331,30 @@ pub fn Expr.evaluate(self, values: Map<Text, Fraction>) -> Fraction fails Missin
 
 // Returns every node, from left to right, with each one before its arguments.
 pub fn Expr.nodes(self) -> List<Expr> {
+  claim is_walk(self, result) and waiting(self, result).is_empty()
+  claim every name: Text { has_variable(result, name) == mentions(self, name) }
+
   var nodes = List<Expr>(), pending: List<Expr> = [self]
   while pending.pop() is some(node) {
-    for argument in reverse node.arguments() { pending.push(argument) }
+    invariant is_walk(self, nodes) and identical(waiting(self, nodes), pending)
+    invariant every name: Text {
+      mentions(self, name) == (has_variable(nodes, name) or any_mentions(pending, name))
+    }
+
+    spec rest = pending
+    for position, argument in reverse node.arguments() {
+      invariant identical(pending, rest + node.arguments()[position..].reversed())
+
+      pending.push(argument)
+    }
+
+    proof one_more_visit(self, nodes, rest, node)
+    prove every name: Text {
+      mentions(self, name) == (has_variable(nodes + [node], name) or any_mentions(pending, name))
+    } by {
+      visit_keeps_names(nodes, rest, node, name)
+    }
+
     nodes.push(node)
   }
 
@@ -444,12 +501,4 @@ table mirror(curvature: Curvature) -> Curvature {
   :convex  => :concave
   :concave => :convex
   :unknown => :unknown
-}
-
-proof fn is_its_own_total(expression: Expr) {
-  claim every at: Assignment {
-    rational.total([at.value(expression)]) == at.value(expression)
-  } by {
-    rational.total_of_one(at.value(expression))
-  }
 }

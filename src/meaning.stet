@@ -4,6 +4,7 @@ import ./expression { Expr, Operator }
 import ./linear { LinearProblem, Row, Term }
 import ./problem { Constraint, Goal, Problem, Relation }
 import ./rational { Rational, greatest, least, total }
+import ./fraction { Fraction }
 
 // A value for every variable.
 pub spec data Assignment { values: SpecMap<Text, Rational> }
@@ -29,6 +30,16 @@ pub spec fn Assignment.apply(self, operator: Operator, arguments: [Rational]) ->
     :minimum => least(arguments)
     :absolute => greatest([total(arguments), total(arguments).negated()])
   }
+}
+
+// The variable is somewhere in the tree, even if it's multiplied by 0.
+pub spec fn mentions(expression: Expr, name: Text) -> Bool {
+  (expression.operator() is :variable(own) and own == name)
+    or any argument in expression.arguments() { mentions(argument, name) }
+}
+
+pub spec fn Assignment.includes(self, values: Map<Text, Fraction>) -> Bool {
+  every name, number in values { @of(name) == number.value() }
 }
 
 pub spec fn Assignment.meets(self, constraint: Constraint) -> Bool {

@@ -253,3 +253,32 @@ pub proof fn total_ignores_order(first: [Rational], second: [Rational]) {
     total_ignores_order(first[..first.size - 1], second.without(index))
   }
 }
+
+pub proof fn reversing_changes_nothing(numbers: [Rational]) {
+  claim total(numbers.reversed()) == total(numbers)
+  claim greatest(numbers.reversed()) == greatest(numbers)
+  claim least(numbers.reversed()) == least(numbers)
+
+  reversed = numbers.reversed()
+  total_ignores_order(reversed, numbers)
+  if numbers.size > 0 {
+    extremes_are_bounds(numbers)
+    extremes_are_bounds(reversed)
+    greatest_is_least_upper_bound(numbers, greatest(reversed))
+    greatest_is_least_upper_bound(reversed, greatest(numbers))
+    order_is_total(greatest(numbers), greatest(reversed))
+    least_is_greatest_lower_bound(numbers, least(reversed))
+    least_is_greatest_lower_bound(reversed, least(numbers))
+    order_is_total(least(numbers), least(reversed))
+  }
+}
+
+pub proof fn extremes_are_bounds(numbers: [Rational]) {
+  require numbers.size > 0
+  claim every number in numbers {
+    least(numbers).is_at_most(number) and number.is_at_most(greatest(numbers))
+  }
+
+  greatest_is_least_upper_bound(numbers, greatest(numbers))
+  least_is_greatest_lower_bound(numbers, least(numbers))
+}
