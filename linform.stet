@@ -3,6 +3,7 @@
 
 pub module
 
+import ./src/bending
 import ./src/direction
 import ./src/expression
 import ./src/fraction
@@ -12,6 +13,8 @@ import ./src/problem
 import ./src/rational
 import ./src/rewrite
 
+pub type Weights = bending.Weights
+
 pub type Fraction = fraction.Fraction
 
 // These are for claims: the number that a Fraction stands for, a value for every variable, and a
@@ -19,6 +22,8 @@ pub type Fraction = fraction.Fraction
 pub type Rational = rational.Rational
 pub type Assignment = meaning.Assignment
 pub type Point = meaning.Point
+
+pub type Segment = bending.Segment
 
 pub type Expr = expression.Expr
 pub type Operator = expression.Operator
@@ -66,4 +71,21 @@ pub fn linearize(original: Problem) -> LinearProblem fails Refusal {
   proof rewrite.labels_are_enough(original)
   direction.check(original)
   rewrite.rewrite(original)
+}
+
+// Between any two assignments, a convex expression is never above the chord that joins its values
+// at the two, a concave one is never below it, and a linear one is on it.
+pub proof fn labels_are_true(node: Expr, segment: Segment) {
+  spec value = segment.between.value(node)
+  spec chord = segment.chord(node)
+
+  require segment.is_straight()
+
+  claim if node.curvature() == :convex { value.is_at_most(chord) }
+  claim if node.curvature() == :concave { chord.is_at_most(value) }
+  claim if node.curvature() == :linear { value == chord }
+
+  bending.bends_as_labeled(node, segment, :down)
+  bending.bends_as_labeled(node, segment, :up)
+  bending.bends_as_labeled(node, segment, :both_ways)
 }

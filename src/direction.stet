@@ -183,6 +183,15 @@ pub spec fn inward(operator: Operator, pushed: Direction) -> Direction {
   if (pushed == :down) != is_reversed { :down } else { :up }
 }
 
+// How a value compares with one that errs on the safe side of it.
+pub spec fn relation_of(pushed: Direction) -> Relation {
+  match pushed {
+    :down => :at_most
+    :up => :at_least
+    :both_ways => :equal
+  }
+}
+
 // The node has no variables, apart from any that are multiplied by 0.
 spec fn is_fixed(node: Expr) -> Bool {
   match node.operator() {

@@ -120,3 +120,22 @@ pub spec fn loses_no_solutions(original: Problem, rewritten: LinearProblem) -> B
     }
   }
 }
+
+pub proof fn estimates_add(
+  a: Rational,
+  a_estimate: Rational,
+  b: Rational,
+  b_estimate: Rational,
+  relation: Relation,
+) {
+  claim if compares(a, relation, a_estimate) and compares(b, relation, b_estimate) {
+    compares(a.plus(b), relation, a_estimate.plus(b_estimate))
+  }
+
+  rational.adding_keeps_order(a, a_estimate, b)
+  rational.adding_keeps_order(a_estimate, a, b)
+  rational.adding_keeps_order(b, b_estimate, a_estimate)
+  rational.adding_keeps_order(b_estimate, b, a_estimate)
+  rational.plus_commutes(a_estimate, b)
+  rational.plus_commutes(a_estimate, b_estimate)
+}

@@ -4,7 +4,7 @@
 // proof.
 part proofs/rewrite
 
-import ./direction { Direction, suits }
+import ./direction { Direction, relation_of, suits }
 import ./expression { Expr }
 import ./fraction { Fraction }
 import ./linear { Helper, LinearProblem, Row, Source, Term }
@@ -229,7 +229,7 @@ fn Columns.choice_row(edit self, index: Size, choice: Choice) -> Row {
     piece = pieces[0]
     worth_of_one(trial.at, piece)
     term_joins_form(trial.point, without_helper, sum, sum.terms[sum.terms.size - 1])
-    estimates_add(
+    meaning.estimates_add(
       piece.value(trial.at),
       without_helper.value(trial.point),
       limit.negated(),

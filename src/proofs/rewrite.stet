@@ -12,14 +12,6 @@ part of rewrite
 
 spec data Trial { at: Assignment, point: Point, is_tight: Bool }
 
-spec fn relation_of(pushed: Direction) -> Relation {
-  match pushed {
-    :down => :at_most
-    :up => :at_least
-    :both_ways => :equal
-  }
-}
-
 // How a true value has to compare with what stands for it.
 spec fn Trial.toward(self, pushed: Direction) -> Relation {
   if @is_tight { :equal } else { relation_of(pushed) }
@@ -234,25 +226,6 @@ proof fn trials_settle_it(original: Problem, rewritten: LinearProblem, columns: 
   }
 }
 
-proof fn estimates_add(
-  a: Rational,
-  a_estimate: Rational,
-  b: Rational,
-  b_estimate: Rational,
-  relation: Relation,
-) {
-  claim if compares(a, relation, a_estimate) and compares(b, relation, b_estimate) {
-    compares(a.plus(b), relation, a_estimate.plus(b_estimate))
-  }
-
-  rational.adding_keeps_order(a, a_estimate, b)
-  rational.adding_keeps_order(a_estimate, a, b)
-  rational.adding_keeps_order(b, b_estimate, a_estimate)
-  rational.adding_keeps_order(b_estimate, b, a_estimate)
-  rational.plus_commutes(a_estimate, b)
-  rational.plus_commutes(a_estimate, b_estimate)
-}
-
 proof fn move_across(a: Rational, relation: Relation, b: Rational) {
   claim compares(a.plus(b), relation, rational.zero()) == compares(a, relation, b.negated())
 
@@ -376,7 +349,7 @@ proof fn constant_keeps_estimate(
   value = piece.value(trial.at)
   one_more_piece(trial.at, pieces, piece)
   rational.plus_associates(trial.point.sum(before.terms), before.constant.value(), value)
-  estimates_add(
+  meaning.estimates_add(
     worth(trial.at, pieces),
     before.value(trial.point),
     value,
@@ -409,7 +382,7 @@ proof fn term_keeps_estimate(
   term_joins_form(trial.point, before, after, term)
   rational.scaling_and_order(piece.factor.value(), value, trial.point.of(term.column))
   rational.scaling_and_order(piece.factor.value(), trial.point.of(term.column), value)
-  estimates_add(
+  meaning.estimates_add(
     worth(trial.at, pieces),
     before.value(trial.point),
     piece.value(trial.at),
