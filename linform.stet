@@ -59,6 +59,14 @@ pub fn linearize(original: Problem) -> LinearProblem fails Refusal {
     result.goal == original.goal and result.has_distinct_variables()
   }
 
+  claim if succeeds {
+    every name: Text {
+      result.variables.has(name) == meaning.is_variable_of(original, name)
+    }
+  }
+
+  claim if succeeds { result.is_tidy() }
+
   claim fails == direction.has_misuse(original)
   claim if fails Refusal { path, expression: bend, pushed } {
     direction.is_misuse(original, path, bend, pushed)

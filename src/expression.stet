@@ -6,7 +6,7 @@ part proofs/expression
 
 import ./direction { Direction, suits }
 import ./fraction { Fraction }
-import ./meaning { Assignment, mentions }
+import ./meaning { Assignment, has_variable, mentions }
 import ./notation
 import ./problem { Constraint }
 import ./rational { Rational }

@@ -48,6 +48,31 @@ pub spec fn LinearProblem.has_distinct_variables(self) -> Bool {
   }
 }
 
+pub spec fn LinearProblem.is_tidy(self) -> Bool {
+  count = @variables.size + @helpers.size
+  are_tidy(@objective, count) and rows_are_tidy(@rows, count)
+}
+
+pub spec fn rows_are_tidy(rows: [Row], column_count: Int) -> Bool {
+  every row in rows { are_tidy(row.terms, column_count) }
+}
+
+pub spec fn are_tidy(terms: [Term], column_count: Int) -> Bool {
+  columns_exist(terms, column_count) and are_collected(terms)
+}
+
+pub spec fn columns_exist(terms: [Term], column_count: Int) -> Bool {
+  every term in terms { term.column < column_count }
+}
+
+// The terms are in order of column, with no column twice and no coefficient of 0.
+pub spec fn are_collected(terms: [Term]) -> Bool {
+  opaque
+  every j, term in terms {
+    term.coefficient.value().numerator != 0 and every i in 0..j { terms[i].column < term.column }
+  }
+}
+
 // Takes a value for each column, in whatever type the solver uses, and returns the variables' own.
 pub fn LinearProblem.drop_helpers<T: Copy + Owned>(self, solution: [T]) -> Map<Text, T>
     fails WrongSize {
@@ -68,6 +93,10 @@ pub fn LinearProblem.drop_helpers<T: Copy + Owned>(self, solution: [T]) -> Map<T
 // Sorts the terms by column, adds up each column's, and leaves out those that come to 0.
 pub fn collect_terms(take terms: List<Term>) -> List<Term> {
   claim every point: Point { point.sum(result) == point.sum(old terms) }
+  claim are_collected(result)
+  claim every count: Int {
+    if columns_exist(old terms, count) { columns_exist(result, count) }
+  }
 
   var sorted = terms, collected = List<Term>()
   sorted.sort_by_int(term => term.column)
@@ -77,6 +106,10 @@ pub fn collect_terms(take terms: List<Term>) -> List<Term> {
 
   for position, term in sorted {
     invariant every point: Point { point.sum(collected) == point.sum(sorted[..position]) }
+    invariant are_collected(collected)
+    invariant every kept in collected {
+      position > 0 and kept.column <= sorted[position - 1].column
+    }
 
     spec before = collected
     var coefficient = term.coefficient

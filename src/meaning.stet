@@ -38,6 +38,16 @@ pub spec fn mentions(expression: Expr, name: Text) -> Bool {
     or any argument in expression.arguments() { mentions(argument, name) }
 }
 
+pub spec fn has_variable(nodes: [Expr], name: Text) -> Bool {
+  any node in nodes { node.operator() is :variable(own) and own == name }
+}
+
+pub spec fn is_variable_of(problem: Problem, name: Text) -> Bool {
+  mentions(problem.objective, name) or any constraint in problem.constraints {
+    mentions(constraint.left, name) or mentions(constraint.right, name)
+  }
+}
+
 pub spec fn Assignment.includes(self, values: Map<Text, Fraction>) -> Bool {
   every name, number in values { @of(name) == number.value() }
 }

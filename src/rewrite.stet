@@ -7,7 +7,7 @@ part proofs/rewrite
 import ./direction { Direction, relation_of, suits }
 import ./expression { Expr }
 import ./fraction { Fraction }
-import ./linear { Helper, LinearProblem, Row, Source, Term }
+import ./linear { Helper, LinearProblem, Row, Source, Term, are_tidy, columns_exist, rows_are_tidy }
 import ./meaning { Assignment, Point, compares }
 import ./problem { Constraint, NodePath, Problem, Relation }
 import ./rational { Rational }
@@ -20,6 +20,7 @@ data Form { terms: List<Term>, constant: Fraction }
 
 type Columns { variables: Map<Text, Size>, helpers: List<Helper> }
   claim every helper in @helpers { is_usable_bend(helper.expression) }
+  claim every _, column in @variables { column < @variables.size }
 
 // One of the values that a bend chooses among: the argument at this position, times 1 or -1.
 data Choice { position: Size, factor: Fraction }
@@ -28,6 +29,11 @@ pub fn rewrite(problem: Problem) -> LinearProblem {
   proved require not direction.has_misuse(problem)
   claim meaning.adds_no_solutions(problem, result) and meaning.loses_no_solutions(problem, result)
   claim result.goal == problem.goal and result.has_distinct_variables()
+  claim every name: Text {
+    result.variables.has(name) == meaning.is_variable_of(problem, name)
+  }
+
+  claim result.is_tidy()
   claim if direction.has_no_bends(problem) {
     result.helpers.is_empty() and result.rows.size == problem.constraints.size
   }
@@ -69,6 +75,7 @@ pub fn rewrite(problem: Problem) -> LinearProblem {
 // A variable gets a column even if it cancels out, so that a solution gives it a value.
 fn number_variables(problem: Problem) -> Map<Text, Size> {
   claim is_numbered(result)
+  claim every name: Text { result.has(name) == meaning.is_variable_of(problem, name) }
 
   var variables = Map<Text, Size>()
   number_new_variables(edit variables, problem.objective)
@@ -83,8 +90,17 @@ fn number_variables(problem: Problem) -> Map<Text, Size> {
 fn number_new_variables(edit variables: Map<Text, Size>, expression: Expr) {
   proved require is_numbered(variables)
   claim is_numbered(variables)
+  claim every name: Text {
+    variables.has(name) == ((old variables).has(name) or meaning.mentions(expression, name))
+  }
 
-  for node in expression.nodes() {
+  nodes = expression.nodes()
+  for position, node in nodes {
+    invariant every name: Text {
+      variables.has(name)
+        == ((old variables).has(name) or meaning.has_variable(nodes[..position], name))
+    }
+
     if node.operator() is :variable(name) and not variables.has(name) {
       variables[name] = variables.size
     }
@@ -94,6 +110,7 @@ fn number_new_variables(edit variables: Map<Text, Size>, expression: Expr) {
 fn Columns.constraint_rows(edit self, constraints: [Constraint]) -> List<Row> {
   proved require constraints.all(is_usable)
   claim @extends(old self) and result.size == constraints.size
+  claim rows_are_tidy(result, @count())
   claim if constraints.all(is_linear) { @helpers.size == old @helpers.size }
   claim every trial: Trial {
     if trial.covers(self, old @helpers.size) {
@@ -109,7 +126,7 @@ fn Columns.constraint_rows(edit self, constraints: [Constraint]) -> List<Row> {
 // Compares the left side minus the right side with 0.
 fn Columns.constraint_row(edit self, index: Size, constraint: Constraint) -> Row {
   proved require is_usable(constraint)
-  claim @extends(old self)
+  claim @extends(old self) and are_tidy(result.terms, @count())
   claim if is_linear(constraint) { @helpers.size == old @helpers.size }
   claim every trial: Trial {
     if trial.covers(self, old @helpers.size) {
@@ -146,6 +163,7 @@ fn Columns.constraint_row(edit self, index: Size, constraint: Constraint) -> Row
 // A helper's rows may bring in more helpers, which then get their turn.
 fn Columns.add_helper_rows(edit self, edit rows: List<Row>) {
   claim @extends(old self)
+  claim if rows_are_tidy(old rows, (old self).count()) { rows_are_tidy(rows, @count()) }
   claim if old @helpers.is_empty() { @helpers.is_empty() and rows.size == old rows.size }
   claim every trial: Trial { trial.is_held(self, @helpers.size, old rows, rows) }
 
@@ -154,6 +172,7 @@ fn Columns.add_helper_rows(edit self, edit rows: List<Row>) {
     // The rows so far hold the first helpers in place, provided that the later ones are.
     invariant every trial: Trial { trial.is_held(self, next, old rows, rows) }
     invariant if old @helpers.is_empty() { @helpers.is_empty() and rows.size == old rows.size }
+    invariant if rows_are_tidy(old rows, (old self).count()) { rows_are_tidy(rows, @count()) }
 
     spec before = self
     spec rows_before = rows
@@ -170,7 +189,7 @@ fn Columns.add_helper_rows(edit self, edit rows: List<Row>) {
 
 fn Columns.helper_rows(edit self, index: Size) -> List<Row> {
   proved require index < @helpers.size
-  claim @extends(old self)
+  claim @extends(old self) and rows_are_tidy(result, @count())
   claim every trial: Trial {
     if trial.covers(self, old @helpers.size) {
       trial.restates(result, trial.bounds(old self, index))
@@ -182,6 +201,7 @@ fn Columns.helper_rows(edit self, index: Size) -> List<Row> {
   options = choices(@helpers[index].expression)
   var rows = List<Row>()
   for position, choice in options {
+    invariant rows_are_tidy(rows, @count())
     invariant every trial: Trial {
       if trial.covers(self, old @helpers.size) {
         trial.restates(
@@ -203,7 +223,7 @@ fn Columns.choice_row(edit self, index: Size, choice: Choice) -> Row {
   spec column = old @variables.size + index
 
   proved require index < @helpers.size and choice.is_usable_in(bend)
-  claim @extends(old self)
+  claim @extends(old self) and are_tidy(result.terms, @count())
   claim every trial: Trial {
     if trial.covers(self, old @helpers.size) {
       trial.restates([result], choice.is_bounded(trial.at, bend, trial.point.of(column)))
@@ -273,6 +293,10 @@ fn choices(bend: Expr) -> List<Choice> {
 
 fn Form.into_row(take self, relation: Relation, source: Source) -> Row {
   claim result.relation == relation
+  claim every count: Int {
+    if columns_exist(old @terms, count) { are_tidy(result.terms, count) }
+  }
+
   claim every point: Point {
     point.meets(result) == compares((old self).value(point), relation, rational.zero())
   }
@@ -291,7 +315,7 @@ fn Form.into_row(take self, relation: Relation, source: Source) -> Row {
 // Returns the sum of the pieces, with a new helper in place of each outermost bend.
 fn Columns.form_of(edit self, pieces: [Piece], pushed: ProofOnly<Direction>) -> Form {
   proved require every piece in pieces { piece.suits(pushed) }
-  claim @extends(old self)
+  claim @extends(old self) and columns_exist(result.terms, @count())
   claim if pieces.all(is_flat) { @helpers.size == old @helpers.size }
   claim every trial: Trial {
     if trial.covers(self, old @helpers.size) { trial.estimates(pieces, pushed, result) }
@@ -302,6 +326,7 @@ fn Columns.form_of(edit self, pieces: [Piece], pushed: ProofOnly<Direction>) -> 
   proof rational.identities(rational.zero())
   proof rational.order_is_total(rational.zero(), rational.zero())
   for position, piece in singles {
+    invariant columns_exist(form.terms, @count())
     invariant every trial: Trial {
       if trial.covers(self, old @helpers.size) {
         trial.estimates(singles[..position], pushed, form)
@@ -347,7 +372,7 @@ fn Columns.column_for(edit self, piece: Piece, pushed: ProofOnly<Direction>) -> 
   proved require piece.suits(pushed)
     and is_single(piece.expression)
     and piece.expression.constant_value() is none
-  claim @extends(old self)
+  claim @extends(old self) and result < @count()
   claim if is_flat(piece) { @helpers.size == old @helpers.size }
   claim every trial: Trial {
     if trial.covers(self, old @helpers.size) {

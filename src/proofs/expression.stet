@@ -21,10 +21,6 @@ spec fn is_walk(top: Expr, visited: [Expr]) -> Bool {
   every step, node in visited { identical(waiting(top, visited[..step]).last(), some(node)) }
 }
 
-spec fn has_variable(nodes: [Expr], name: Text) -> Bool {
-  any node in nodes { node.operator() is :variable(own) and own == name }
-}
-
 spec fn any_mentions(trees: [Expr], name: Text) -> Bool {
   any tree in trees { mentions(tree, name) }
 }

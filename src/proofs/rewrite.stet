@@ -41,6 +41,8 @@ spec fn is_numbered(variables: Map<Text, Size>) -> Bool {
   every column, entry in variables.entry_list() { entry.value == column }
 }
 
+spec fn Columns.count(self) -> Int { @variables.size + @helpers.size }
+
 spec fn Columns.extends(self, earlier: Columns) -> Bool {
   identical(@variables, earlier.variables)
     and @helpers.size >= earlier.helpers.size
