@@ -66,6 +66,7 @@ pub fn linearize(original: Problem) -> LinearProblem fails Refusal {
   }
 
   claim if succeeds { result.is_tidy() }
+  claim if succeeds { meaning.helpers_lead_back(original, result) }
 
   claim fails == direction.has_misuse(original)
   claim if fails Refusal { path, expression: bend, pushed } {

@@ -131,6 +131,13 @@ pub spec fn loses_no_solutions(original: Problem, rewritten: LinearProblem) -> B
   }
 }
 
+pub spec fn helpers_lead_back(original: Problem, rewritten: LinearProblem) -> Bool {
+  every helper in rewritten.helpers {
+    original.has_at(helper.path, helper.expression)
+      and helper.expression.operator() is :maximum | :minimum | :absolute
+  }
+}
+
 pub proof fn estimates_add(
   a: Rational,
   a_estimate: Rational,

@@ -53,6 +53,11 @@ pub fn Problem.node_at(self, path: NodePath) -> Expr? {
   node
 }
 
+pub spec fn Problem.has_at(self, path: NodePath, node: Expr) -> Bool {
+  opaque
+  identical(@follow(path.root, path.positions()), some(node))
+}
+
 pub spec fn Problem.follow(self, root: Root, steps: [Size]) -> Expr? {
   if steps.last() is some(position) {
     return (try @follow(root, steps[..steps.size - 1])).arguments().get(position)

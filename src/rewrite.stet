@@ -18,7 +18,8 @@ data Piece { factor: Fraction, expression: Expr, path: NodePath }
 // A sum of terms and a constant. A column may be in it more than once.
 data Form { terms: List<Term>, constant: Fraction }
 
-type Columns { variables: Map<Text, Size>, helpers: List<Helper> }
+type Columns { variables: Map<Text, Size>, helpers: List<Helper>, original: ProofOnly<Problem> }
+  claim every helper in @helpers { @original.has_at(helper.path, helper.expression) }
   claim every helper in @helpers { is_usable_bend(helper.expression) }
   claim every _, column in @variables { column < @variables.size }
 
@@ -34,12 +35,18 @@ pub fn rewrite(problem: Problem) -> LinearProblem {
   }
 
   claim result.is_tidy()
+  claim meaning.helpers_lead_back(problem, result)
   claim if direction.has_no_bends(problem) {
     result.helpers.is_empty() and result.rows.size == problem.constraints.size
   }
 
   proof labels_are_enough(problem)
-  var columns = Columns { variables: number_variables(problem), helpers: [] }
+  var columns = Columns {
+    variables: number_variables(problem),
+    helpers: [],
+    original: proof_only(problem),
+  }
+
   whole = [Piece { factor: Fraction(1), expression: problem.objective, path: NodePath(:objective) }]
   objective = columns.form_of(whole, proof_only(direction.of_objective(problem.goal)))
   var rows = columns.constraint_rows(problem.constraints)
@@ -108,7 +115,7 @@ fn number_new_variables(edit variables: Map<Text, Size>, expression: Expr) {
 }
 
 fn Columns.constraint_rows(edit self, constraints: [Constraint]) -> List<Row> {
-  proved require constraints.all(is_usable)
+  proved require constraints.all(is_usable) and identical(constraints, @original.constraints)
   claim @extends(old self) and result.size == constraints.size
   claim rows_are_tidy(result, @count())
   claim if constraints.all(is_linear) { @helpers.size == old @helpers.size }
@@ -126,6 +133,7 @@ fn Columns.constraint_rows(edit self, constraints: [Constraint]) -> List<Row> {
 // Compares the left side minus the right side with 0.
 fn Columns.constraint_row(edit self, index: Size, constraint: Constraint) -> Row {
   proved require is_usable(constraint)
+  proved require identical(@original.constraints.get(index), some(constraint))
   claim @extends(old self) and are_tidy(result.terms, @count())
   claim if is_linear(constraint) { @helpers.size == old @helpers.size }
   claim every trial: Trial {
@@ -315,6 +323,7 @@ fn Form.into_row(take self, relation: Relation, source: Source) -> Row {
 // Returns the sum of the pieces, with a new helper in place of each outermost bend.
 fn Columns.form_of(edit self, pieces: [Piece], pushed: ProofOnly<Direction>) -> Form {
   proved require every piece in pieces { piece.suits(pushed) }
+  proved require are_from(pieces, @original)
   claim @extends(old self) and columns_exist(result.terms, @count())
   claim if pieces.all(is_flat) { @helpers.size == old @helpers.size }
   claim every trial: Trial {
@@ -372,6 +381,7 @@ fn Columns.column_for(edit self, piece: Piece, pushed: ProofOnly<Direction>) -> 
   proved require piece.suits(pushed)
     and is_single(piece.expression)
     and piece.expression.constant_value() is none
+  proved require piece.is_from(@original)
   claim @extends(old self) and result < @count()
   claim if is_flat(piece) { @helpers.size == old @helpers.size }
   claim every trial: Trial {
@@ -399,6 +409,10 @@ fn multiply_out(pieces: [Piece], pushed: ProofOnly<Direction>) -> List<Piece> {
   proved require every piece in pieces { piece.suits(pushed) }
   claim every piece in result { piece.suits(pushed) and is_single(piece.expression) }
   claim if pieces.all(is_flat) { result.all(is_flat) }
+  claim every problem: Problem {
+    if are_from(pieces, problem) { are_from(result, problem) }
+  }
+
   claim every at: Assignment { worth(at, result) == worth(at, pieces) }
 
   var done = List<Piece>(), pending = pieces.reversed()
@@ -412,6 +426,10 @@ fn multiply_out(pieces: [Piece], pushed: ProofOnly<Direction>) -> List<Piece> {
   while pending.pop() is some(piece) {
     invariant every piece in pending { piece.suits(pushed) }
     invariant if pieces.all(is_flat) { done.all(is_flat) and pending.all(is_flat) }
+    invariant every problem: Problem {
+      if are_from(pieces, problem) { are_from(done, problem) and are_from(pending, problem) }
+    }
+
     invariant every at: Assignment {
       worth(at, done).plus(worth(at, pending)) == worth(at, pieces)
     }
@@ -445,6 +463,10 @@ fn push_arguments(edit pending: List<Piece>, piece: Piece, pushed: ProofOnly<Dir
   proved require every other in pending { other.suits(pushed) }
   claim every other in pending { other.suits(pushed) }
   claim if is_flat(piece) and (old pending).all(is_flat) { pending.all(is_flat) }
+  claim every problem: Problem {
+    if piece.is_from(problem) and are_from(old pending, problem) { are_from(pending, problem) }
+  }
+
   claim every at: Assignment {
     worth(at, pending) == worth(at, old pending).plus(piece.value(at))
   }
@@ -467,6 +489,10 @@ fn push_arguments(edit pending: List<Piece>, piece: Piece, pushed: ProofOnly<Dir
   for position, argument in reverse arguments {
     invariant every other in pending { other.suits(pushed) }
     invariant if is_flat(piece) and (old pending).all(is_flat) { pending.all(is_flat) }
+    invariant every problem: Problem {
+      if piece.is_from(problem) and are_from(old pending, problem) { are_from(pending, problem) }
+    }
+
     invariant every at: Assignment {
       worth(at, pending)
         == worth(at, old pending).plus(scaled_total(at, factor, arguments[position..]))

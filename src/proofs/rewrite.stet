@@ -43,8 +43,15 @@ spec fn is_numbered(variables: Map<Text, Size>) -> Bool {
 
 spec fn Columns.count(self) -> Int { @variables.size + @helpers.size }
 
+spec fn Piece.is_from(self, problem: Problem) -> Bool { problem.has_at(@path, @expression) }
+
+spec fn are_from(pieces: [Piece], problem: Problem) -> Bool {
+  every piece in pieces { piece.is_from(problem) }
+}
+
 spec fn Columns.extends(self, earlier: Columns) -> Bool {
   identical(@variables, earlier.variables)
+    and identical(@original, earlier.original)
     and @helpers.size >= earlier.helpers.size
     and every index, helper in earlier.helpers { identical(@helpers[index], helper) }
 }
