@@ -66,7 +66,12 @@ pub fn linearize(original: Problem) -> LinearProblem fails Refusal {
   }
 
   claim if succeeds { result.is_tidy() }
+
   claim if succeeds { meaning.helpers_lead_back(original, result) }
+  claim if succeeds { meaning.rows_lead_back(original, result) }
+  claim if succeeds {
+    linear.constraints_come_first(result.rows, original.constraints.size)
+  }
 
   claim fails == direction.has_misuse(original)
   claim if fails Refusal { path, expression: bend, pushed } {

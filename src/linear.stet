@@ -73,6 +73,16 @@ pub spec fn are_collected(terms: [Term]) -> Bool {
   }
 }
 
+// The rows begin with one for each of this many constraints, in order, and the rest are helpers'.
+pub spec fn constraints_come_first(rows: [Row], count: Int) -> Bool {
+  rows.size >= count and every index, row in rows {
+    match row.source {
+      :constraint(own) => own == index and index < count
+      :helper(_, _) => index >= count
+    }
+  }
+}
+
 // Takes a value for each column, in whatever type the solver uses, and returns the variables' own.
 pub fn LinearProblem.drop_helpers<T: Copy + Owned>(self, solution: [T]) -> Map<Text, T>
     fails WrongSize {

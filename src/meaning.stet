@@ -1,7 +1,7 @@
 // What expressions and rows mean, for use in claims. Nothing here relies on the labels or on the
 // code's arithmetic.
 import ./expression { Expr, Operator }
-import ./linear { LinearProblem, Row, Term }
+import ./linear { Helper, LinearProblem, Row, Term }
 import ./problem { Constraint, Goal, Problem, Relation }
 import ./rational { Rational, greatest, least, total }
 import ./fraction { Fraction }
@@ -75,6 +75,11 @@ pub spec fn Point.meets(self, row: Row) -> Bool {
   compares(@sum(row.terms), row.relation, row.bound.value())
 }
 
+// How far the row's sum is above its bound.
+pub spec fn Point.excess(self, row: Row) -> Rational {
+  @sum(row.terms).plus(row.bound.value().negated())
+}
+
 pub spec fn Point.meets_all(self, rows: [Row]) -> Bool {
   every row in rows { @meets(row) }
 }
@@ -136,6 +141,50 @@ pub spec fn helpers_lead_back(original: Problem, rewritten: LinearProblem) -> Bo
     original.has_at(helper.path, helper.expression)
       and helper.expression.operator() is :maximum | :minimum | :absolute
   }
+}
+
+pub spec fn rows_lead_back(original: Problem, rewritten: LinearProblem) -> Bool {
+  every at: Assignment {
+    every row in rewritten.rows {
+      at.explains(row, at.extend(rewritten), original, rewritten.helpers)
+    }
+  }
+}
+
+// The row compares just what its source names: a constraint's left side with its right, or a bend's
+// argument with the bend. An absolute value's argument may be negated.
+pub spec fn Assignment.explains(
+  self,
+  row: Row,
+  point: Point,
+  original: Problem,
+  helpers: [Helper],
+) -> Bool {
+  opaque
+  match row.source {
+    :constraint(index) => {
+      Constraint { left, relation, right } = original.constraints.get(index) else return false
+      point.reads_as(row, @value(left), relation, @value(right))
+    }
+    :helper(index, position) => {
+      bend = helpers.get(index)?.expression else return false
+      argument = bend.arguments().get(position) else return false
+      relation: Relation = if bend.operator() is :minimum { :at_least } else { :at_most }
+      point.reads_as(row, @value(argument), relation, @value(bend))
+        or (bend.operator() is :absolute
+          and point.reads_as(row, @value(argument).negated(), relation, @value(bend)))
+    }
+  }
+}
+
+spec fn Point.reads_as(
+  self,
+  row: Row,
+  left: Rational,
+  relation: Relation,
+  right: Rational,
+) -> Bool {
+  row.relation == relation and @excess(row) == left.plus(right.negated())
 }
 
 pub proof fn estimates_add(

@@ -35,7 +35,8 @@ pub fn rewrite(problem: Problem) -> LinearProblem {
   }
 
   claim result.is_tidy()
-  claim meaning.helpers_lead_back(problem, result)
+  claim meaning.helpers_lead_back(problem, result) and meaning.rows_lead_back(problem, result)
+  claim linear.constraints_come_first(result.rows, problem.constraints.size)
   claim if direction.has_no_bends(problem) {
     result.helpers.is_empty() and result.rows.size == problem.constraints.size
   }
@@ -76,6 +77,7 @@ pub fn rewrite(problem: Problem) -> LinearProblem {
   }
 
   proof trials_settle_it(problem, rewritten, final)
+  proof explained_rows_lead_back(rewritten, final)
   rewritten
 }
 
@@ -118,6 +120,7 @@ fn Columns.constraint_rows(edit self, constraints: [Constraint]) -> List<Row> {
   proved require constraints.all(is_usable) and identical(constraints, @original.constraints)
   claim @extends(old self) and result.size == constraints.size
   claim rows_are_tidy(result, @count())
+  claim @explains(result) and linear.constraints_come_first(result, constraints.size)
   claim if constraints.all(is_linear) { @helpers.size == old @helpers.size }
   claim every trial: Trial {
     if trial.covers(self, old @helpers.size) {
@@ -126,7 +129,15 @@ fn Columns.constraint_rows(edit self, constraints: [Constraint]) -> List<Row> {
   }
 
   var rows = List<Row>()
-  for index, constraint in constraints { rows.push(@constraint_row(index, constraint)) }
+  for index, constraint in constraints {
+    invariant @explains(rows) and linear.constraints_come_first(rows, index)
+
+    spec before = self
+    row = @constraint_row(index, constraint)
+    proof rows_stay_explained(before, self, rows, [row])
+    rows.push(row)
+  }
+
   rows
 }
 
@@ -135,6 +146,7 @@ fn Columns.constraint_row(edit self, index: Size, constraint: Constraint) -> Row
   proved require is_usable(constraint)
   proved require identical(@original.constraints.get(index), some(constraint))
   claim @extends(old self) and are_tidy(result.terms, @count())
+  claim @explains([result]) and result.source == :constraint(index)
   claim if is_linear(constraint) { @helpers.size == old @helpers.size }
   claim every trial: Trial {
     if trial.covers(self, old @helpers.size) {
@@ -150,12 +162,23 @@ fn Columns.constraint_row(edit self, index: Size, constraint: Constraint) -> Row
   form = @form_of(sides, proof_only(direction.of_left_side(constraint.relation)))
   spec sum = form
   row = form.into_row(constraint.relation, :constraint(index))
+  prove every at: Assignment {
+    worth(at, sides) == at.value(constraint.left).plus(at.value(constraint.right).negated())
+  } by {
+    worth_of_one(at, sides[0])
+    one_more_piece(at, [sides[0]], sides[1])
+    rational.identities(at.value(constraint.left))
+  }
+
+  prove every trial: Trial {
+    if trial.is_exact(self) { trial.at.explains(row, trial.point, @original, @helpers) }
+  } by {
+    prove trial.covers(self, old @helpers.size)
+  }
+
   prove every trial: Trial {
     if trial.covers(self, old @helpers.size) { trial.restates([row], trial.at.meets(constraint)) }
   } by {
-    worth_of_one(trial.at, sides[0])
-    one_more_piece(trial.at, [sides[0]], sides[1])
-    rational.identities(trial.at.value(constraint.left))
     difference_restates(
       trial,
       row,
@@ -170,8 +193,8 @@ fn Columns.constraint_row(edit self, index: Size, constraint: Constraint) -> Row
 
 // A helper's rows may bring in more helpers, which then get their turn.
 fn Columns.add_helper_rows(edit self, edit rows: List<Row>) {
-  claim @extends(old self)
-  claim if rows_are_tidy(old rows, (old self).count()) { rows_are_tidy(rows, @count()) }
+  proved require @accounts_for(rows)
+  claim @extends(old self) and @accounts_for(rows)
   claim if old @helpers.is_empty() { @helpers.is_empty() and rows.size == old rows.size }
   claim every trial: Trial { trial.is_held(self, @helpers.size, old rows, rows) }
 
@@ -180,12 +203,13 @@ fn Columns.add_helper_rows(edit self, edit rows: List<Row>) {
     // The rows so far hold the first helpers in place, provided that the later ones are.
     invariant every trial: Trial { trial.is_held(self, next, old rows, rows) }
     invariant if old @helpers.is_empty() { @helpers.is_empty() and rows.size == old rows.size }
-    invariant if rows_are_tidy(old rows, (old self).count()) { rows_are_tidy(rows, @count()) }
+    invariant @accounts_for(rows)
 
     spec before = self
     spec rows_before = rows
     added = @helper_rows(next)
     spec new_rows = added
+    proof rows_stay_explained(before, self, rows, added)
     rows.append(added)
     prove every trial: Trial { trial.is_held(self, next + 1, old rows, rows) } by {
       one_more_is_held(trial, before, self, next, old rows, rows_before, new_rows)
@@ -198,6 +222,7 @@ fn Columns.add_helper_rows(edit self, edit rows: List<Row>) {
 fn Columns.helper_rows(edit self, index: Size) -> List<Row> {
   proved require index < @helpers.size
   claim @extends(old self) and rows_are_tidy(result, @count())
+  claim @explains(result) and result.all(row => row.source is :helper(_, _))
   claim every trial: Trial {
     if trial.covers(self, old @helpers.size) {
       trial.restates(result, trial.bounds(old self, index))
@@ -209,7 +234,7 @@ fn Columns.helper_rows(edit self, index: Size) -> List<Row> {
   options = choices(@helpers[index].expression)
   var rows = List<Row>()
   for position, choice in options {
-    invariant rows_are_tidy(rows, @count())
+    invariant rows_are_tidy(rows, @count()) and @explains(rows)
     invariant every trial: Trial {
       if trial.covers(self, old @helpers.size) {
         trial.restates(
@@ -219,7 +244,10 @@ fn Columns.helper_rows(edit self, index: Size) -> List<Row> {
       }
     }
 
-    rows.push(@choice_row(index, choice))
+    spec before = self
+    row = @choice_row(index, choice)
+    proof rows_stay_explained(before, self, rows, [row])
+    rows.push(row)
   }
 
   rows
@@ -232,6 +260,7 @@ fn Columns.choice_row(edit self, index: Size, choice: Choice) -> Row {
 
   proved require index < @helpers.size and choice.is_usable_in(bend)
   claim @extends(old self) and are_tidy(result.terms, @count())
+  claim @explains([result]) and result.source is :helper(_, _)
   claim every trial: Trial {
     if trial.covers(self, old @helpers.size) {
       trial.restates([result], choice.is_bounded(trial.at, bend, trial.point.of(column)))
@@ -248,6 +277,16 @@ fn Columns.choice_row(edit self, index: Size, choice: Choice) -> Row {
   spec sum = form
   relation: Relation = if helper.expression.bend() == :convex { :at_most } else { :at_least }
   row = form.into_row(relation, :helper(index, choice.position))
+  prove every trial: Trial {
+    if trial.is_exact(self) { trial.at.explains(row, trial.point, @original, @helpers) }
+  } by {
+    prove trial.covers(self, old @helpers.size)
+    prove trial.point.of(column) == trial.at.value(bend)
+    worth_of_one(trial.at, pieces[0])
+    term_joins_form(trial.point, without_helper, sum, sum.terms[sum.terms.size - 1])
+    rational.identities(trial.at.value(argument))
+  }
+
   prove every trial: Trial {
     if trial.covers(self, old @helpers.size) {
       trial.restates([row], choice.is_bounded(trial.at, bend, trial.point.of(column)))
@@ -300,7 +339,8 @@ fn choices(bend: Expr) -> List<Choice> {
 }
 
 fn Form.into_row(take self, relation: Relation, source: Source) -> Row {
-  claim result.relation == relation
+  claim result.relation == relation and result.source == source
+  claim every point: Point { point.excess(result) == (old self).value(point) }
   claim every count: Int {
     if columns_exist(old @terms, count) { are_tidy(result.terms, count) }
   }
@@ -310,6 +350,7 @@ fn Form.into_row(take self, relation: Relation, source: Source) -> Row {
   }
 
   spec form = self
+  proof rational.negating_twice(@constant.value())
   row = Row { terms: linear.collect_terms(@terms), relation, bound: @constant.neg(), source }
   prove every point: Point {
     point.meets(row) == compares(form.value(point), relation, rational.zero())

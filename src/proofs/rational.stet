@@ -119,6 +119,14 @@ pub proof fn identities(x: Rational) {
   equal_ratios(0, b * b, 0, 1)
 }
 
+pub proof fn negating_twice(x: Rational) {
+  claim x.negated().negated() == x
+
+  times_associates(ratio(-1, 1), ratio(-1, 1), x)
+  product_of_ratios(-1, 1, -1, 1)
+  identities(x)
+}
+
 pub proof fn sign_of_product(x: Rational, y: Rational) {
   claim x.times(y).numerator.sign() == x.numerator.sign() * y.numerator.sign()
 

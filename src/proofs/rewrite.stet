@@ -92,6 +92,24 @@ spec fn Trial.is_held(self, columns: Columns, count: Int, earlier: [Row], rows: 
     or (@covers(columns, 0) and @point.meets_all(earlier))
 }
 
+// Every helper equals its bend.
+spec fn Trial.is_exact(self, columns: Columns) -> Bool { @is_tight and @covers(columns, 0) }
+
+spec fn Columns.explains(self, rows: [Row]) -> Bool {
+  opaque
+  every trial: Trial {
+    every row in rows {
+      if trial.is_exact(self) { trial.at.explains(row, trial.point, @original, @helpers) }
+    }
+  }
+}
+
+spec fn Columns.accounts_for(self, rows: [Row]) -> Bool {
+  rows_are_tidy(rows, @count())
+    and @explains(rows)
+    and linear.constraints_come_first(rows, @original.constraints.size)
+}
+
 spec fn Trial.confirms(
   self,
   original: Problem,
@@ -140,6 +158,8 @@ spec fn Piece.suits(self, pushed: Direction) -> Bool {
 
 spec fn Choice.is_usable_in(self, bend: Expr) -> Bool {
   @factor.value().numerator != 0
+    and (@factor.value() == rational.ratio(1, 1)
+      or (bend.operator() is :absolute and @factor.value() == rational.ratio(-1, 1)))
     and bend.arguments().get(@position) is some(argument)
     and suits(argument.curvature(), through(@factor, side(bend)))
 }
@@ -178,6 +198,39 @@ proof fn covers_both_parts(trial: Trial, earlier: Columns, later: Columns, first
   require later.extends(earlier), first <= earlier.helpers.size
   claim trial.covers(later, first)
     == (trial.covers(earlier, first) and trial.covers(later, earlier.helpers.size))
+}
+
+proof fn rows_stay_explained(earlier: Columns, later: Columns, rows: [Row], added: [Row]) {
+  require later.extends(earlier), earlier.explains(rows), later.explains(added)
+  claim later.explains(rows + added)
+
+  prove every trial: Trial {
+    every row in rows {
+      if trial.is_exact(later) {
+        trial.at.explains(row, trial.point, later.original, later.helpers)
+      }
+    }
+  } by {
+    covers_both_parts(trial, earlier, later, 0)
+    prove trial.is_exact(earlier)
+    prove trial.at.explains(row, trial.point, earlier.original, earlier.helpers)
+  }
+}
+
+proof fn explained_rows_lead_back(rewritten: LinearProblem, columns: Columns) {
+  require is_numbered(columns.variables), columns.explains(rewritten.rows)
+  require rewritten.variables == columns.variables.keys(),
+    identical(rewritten.helpers, columns.helpers)
+  claim meaning.rows_lead_back(columns.original, rewritten)
+
+  prove every at: Assignment {
+    every row in rewritten.rows {
+      at.explains(row, at.extend(rewritten), columns.original, rewritten.helpers)
+    }
+  } by {
+    tight = Trial { at, point: at.extend(rewritten), is_tight: true }
+    prove tight.is_exact(columns)
+  }
 }
 
 proof fn one_more_is_held(
@@ -256,8 +309,7 @@ proof fn difference_restates(trial: Trial, row: Row, a: Rational, b: Rational, e
 
   difference = a.plus(b.negated())
   move_across(a, row.relation, b.negated())
-  rational.times_associates(rational.ratio(-1, 1), rational.ratio(-1, 1), b)
-  rational.identities(b)
+  rational.negating_twice(b)
   rational.order_is_transitive(difference, estimate, rational.zero())
   rational.order_is_transitive(rational.zero(), estimate, difference)
 }
