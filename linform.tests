@@ -62,6 +62,18 @@ test "each row says where it came from" {
   expect rewritten.helpers.map(helper => "{helper.expression}") == ["max(x, y)", "abs(y)"]
 }
 
+test "the third row of a maximum leads back to its third argument" {
+  rewritten = linearize(Problem.minimize(Expr.maximum([x(), y(), Expr.variable("z")])))
+  expect rewritten.rows.map(row => row.source) == [:helper(0, 0), :helper(0, 1), :helper(0, 2)]
+}
+
+test "an expression that's used twice gets a helper for each place" {
+  gap = x().abs()
+  rewritten = linearize(Problem.minimize(gap.plus(gap), [gap.at_most(1)]))
+  expect rewritten.helpers.map(helper => "{helper.path}")
+    == ["objective[0]", "objective[1]", "constraints[0].left"]
+}
+
 test "variables are numbered as they first appear, even those that cancel out" {
   z = Expr.variable("z")
   rewritten = linearize(Problem.minimize(y().minus(y()), [z.times(0).at_most(x().plus(y()))]))

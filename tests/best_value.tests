@@ -27,6 +27,12 @@ test "the linear problem has the same best value" (seed: Int) {
   expect least_by_rows(model) == model.least()
 }
 
+test "the best value is the same with numbers near and past 64 bits" (seed: Int) {
+  var generator = Generator(seed, slip_percent: 0, scale: Int.max_value() / 4)
+  model = generator.model()
+  expect least_by_rows(model) == model.least()
+}
+
 type Coordinate = Int where -3 <= it <= 3
 
 test "at each point, the rows allow just what the original does" (

@@ -127,11 +127,12 @@ pub fn limits(form: Affine, relation: Relation) -> List<Affine> {
 }
 
 // The regions multiply with each bend, so a problem only gets a few.
-pub type Generator { rng: random.Rng, bends_left: Int, slip_percent: Int }
+pub type Generator { rng: random.Rng, bends_left: Int, slip_percent: Int, scale: Int }
 
-// This percentage of the bends are chosen with no regard for their direction.
-pub fn Generator.new(seed: Int, slip_percent: Int) -> Generator {
-  Generator { rng: random.new(u64.wrap(seed)), bends_left: 4, slip_percent }
+// This percentage of the bends are chosen with no regard for their direction. Each constant and
+// factor is multiplied by the scale.
+pub fn Generator.new(seed: Int, slip_percent: Int, scale: Int = 1) -> Generator {
+  Generator { rng: random.new(u64.wrap(seed)), bends_left: 4, slip_percent, scale }
 }
 
 pub fn Generator.model(edit self) -> Model {
@@ -155,14 +156,14 @@ pub fn Generator.model(edit self) -> Model {
 // The curve is 1 for a convex formula, -1 for a concave one and 0 for a linear one.
 pub fn Generator.formula(edit self, depth: Int, wanted_curve: Int) -> Formula {
   if depth == 0 {
-    return [Formula.x, :y, :number(@rng.below(9) - 4)][@rng.below(3)]
+    return [Formula.x, :y, :number((@rng.below(9) - 4) * @scale)][@rng.below(3)]
   }
 
   curve = if @rng.below(100) < @slip_percent { @rng.below(3) - 1 } else { wanted_curve }
   kind = @rng.below(if curve != 0 and @bends_left > 0 { 4 } else { 2 })
   if kind == 0 { return :sum(@formulas(@rng.below(4), depth - 1, curve)) }
   if kind == 1 {
-    factor = Fraction(@rng.below(7) - 3, 1 + @rng.below(3))
+    factor = Fraction((@rng.below(7) - 3) * @scale, 1 + @rng.below(3))
     return :times(factor, @formula(depth - 1, curve * factor.sign()))
   }
 
