@@ -160,7 +160,6 @@ proof fn least_stays_above(
   rational.extremes_are_bounds(ends)
   prove every i, value in values { chord.is_at_most(value) } by {
     average_keeps_order(weights, least(starts), least(ends), starts[i], ends[i])
-    rational.order_is_transitive(chord, weights.average(starts[i], ends[i]), value)
   }
 
   rational.least_is_greatest_lower_bound(values, chord)
@@ -170,8 +169,6 @@ proof fn average_of_equals(weights: Weights, a: Rational) {
   claim weights.average(a, a) == a
 
   rational.times_distributes(a, weights.first, weights.second)
-  rational.times_commutes(a, weights.first)
-  rational.times_commutes(a, weights.second)
   rational.times_commutes(a, ratio(1, 1))
   rational.identities(a)
 }
@@ -191,7 +188,6 @@ proof fn average_of_multiples(weights: Weights, factor: Rational, a: Rational, b
   claim weights.average(factor.times(a), factor.times(b)) == factor.times(weights.average(a, b))
 
   factors_swap(weights.first, factor, a)
-  factors_swap(weights.second, factor, b)
   rational.times_distributes(factor, weights.first.times(a), weights.second.times(b))
 }
 

@@ -116,7 +116,6 @@ pub fn collect_terms(take terms: List<Term>) -> List<Term> {
 
   for position, term in sorted {
     invariant every point: Point { point.sum(collected) == point.sum(sorted[..position]) }
-    invariant are_collected(collected)
     invariant every kept in collected {
       position > 0 and kept.column <= sorted[position - 1].column
     }

@@ -203,5 +203,4 @@ pub proof fn estimates_add(
   rational.adding_keeps_order(b, b_estimate, a_estimate)
   rational.adding_keeps_order(b_estimate, b, a_estimate)
   rational.plus_commutes(a_estimate, b)
-  rational.plus_commutes(a_estimate, b_estimate)
 }

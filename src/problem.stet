@@ -35,7 +35,6 @@ pub fn Problem.maximize(objective: Expr, take constraints: List<Constraint> = []
 pub fn Problem.node_at(self, path: NodePath) -> Expr? {
   claim identical(result, @follow(path.root, path.positions()))
 
-  proof dead_ends_stay_dead(self, path.root, path.positions(), 0)
   var node = match path.root {
     :objective => @objective
     :left(index) => (try @constraints.get(index)).left

@@ -129,15 +129,7 @@ fn Columns.constraint_rows(edit self, constraints: [Constraint]) -> List<Row> {
   }
 
   var rows = List<Row>()
-  for index, constraint in constraints {
-    invariant @explains(rows) and linear.constraints_come_first(rows, index)
-
-    spec before = self
-    row = @constraint_row(index, constraint)
-    proof rows_stay_explained(before, self, rows, [row])
-    rows.push(row)
-  }
-
+  for index, constraint in constraints { rows.push(@constraint_row(index, constraint)) }
   rows
 }
 
@@ -172,8 +164,6 @@ fn Columns.constraint_row(edit self, index: Size, constraint: Constraint) -> Row
 
   prove every trial: Trial {
     if trial.is_exact(self) { trial.at.explains(row, trial.point, @original, @helpers) }
-  } by {
-    prove trial.covers(self, old @helpers.size)
   }
 
   prove every trial: Trial {
@@ -202,8 +192,6 @@ fn Columns.add_helper_rows(edit self, edit rows: List<Row>) {
   while next < @helpers.size {
     // The rows so far hold the first helpers in place, provided that the later ones are.
     invariant every trial: Trial { trial.is_held(self, next, old rows, rows) }
-    invariant if old @helpers.is_empty() { @helpers.is_empty() and rows.size == old rows.size }
-    invariant @accounts_for(rows)
 
     spec before = self
     spec rows_before = rows
@@ -234,7 +222,6 @@ fn Columns.helper_rows(edit self, index: Size) -> List<Row> {
   options = choices(@helpers[index].expression)
   var rows = List<Row>()
   for position, choice in options {
-    invariant rows_are_tidy(rows, @count()) and @explains(rows)
     invariant every trial: Trial {
       if trial.covers(self, old @helpers.size) {
         trial.restates(
@@ -280,8 +267,6 @@ fn Columns.choice_row(edit self, index: Size, choice: Choice) -> Row {
   prove every trial: Trial {
     if trial.is_exact(self) { trial.at.explains(row, trial.point, @original, @helpers) }
   } by {
-    prove trial.covers(self, old @helpers.size)
-    prove trial.point.of(column) == trial.at.value(bend)
     worth_of_one(trial.at, pieces[0])
     term_joins_form(trial.point, without_helper, sum, sum.terms[sum.terms.size - 1])
     rational.identities(trial.at.value(argument))
@@ -294,7 +279,6 @@ fn Columns.choice_row(edit self, index: Size, choice: Choice) -> Row {
   } by {
     limit = trial.point.of(column)
     piece = pieces[0]
-    worth_of_one(trial.at, piece)
     term_joins_form(trial.point, without_helper, sum, sum.terms[sum.terms.size - 1])
     meaning.estimates_add(
       piece.value(trial.at),
@@ -376,7 +360,6 @@ fn Columns.form_of(edit self, pieces: [Piece], pushed: ProofOnly<Direction>) -> 
   proof rational.identities(rational.zero())
   proof rational.order_is_total(rational.zero(), rational.zero())
   for position, piece in singles {
-    invariant columns_exist(form.terms, @count())
     invariant every trial: Trial {
       if trial.covers(self, old @helpers.size) {
         trial.estimates(singles[..position], pushed, form)

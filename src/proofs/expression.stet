@@ -29,19 +29,12 @@ proof fn one_more_visit(top: Expr, visited: [Expr], rest: [Expr], node: Expr) {
   require is_walk(top, visited), identical(waiting(top, visited), rest + [node])
   claim is_walk(top, visited + [node])
   claim identical(waiting(top, visited + [node]), rest + node.arguments().reversed())
-
-  prove every step in 0..=visited.size { identical((visited + [node])[..step], visited[..step]) }
 }
 
 proof fn visit_keeps_names(visited: [Expr], rest: [Expr], node: Expr, name: Text) {
   claim (has_variable(visited, name) or any_mentions(rest + [node], name))
     == (has_variable(visited + [node], name)
       or any_mentions(rest + node.arguments().reversed(), name))
-
-  prove any_mentions(node.arguments().reversed(), name) == any_mentions(node.arguments(), name)
-  prove any_mentions(rest + node.arguments().reversed(), name)
-    == (any_mentions(rest, name) or any_mentions(node.arguments().reversed(), name))
-  prove any_mentions(rest + [node], name) == (any_mentions(rest, name) or mentions(node, name))
 }
 
 proof fn step_back(top: Expr, visited: [Expr], step: Int) {

@@ -48,12 +48,10 @@ pub proof fn quotient_of_ratios(a: Int, b: Int, c: Int, d: Int) {
   claim if c > 0 { ratio(a * d, b * c).times(ratio(c, d)) == ratio(a, b) }
   claim if c < 0 { ratio(-(a * d), -(b * c)).times(ratio(c, d)) == ratio(a, b) }
 
-  sign_of_ratio(c, d)
   if c > 0 {
     product_of_ratios(a * d, b * c, c, d)
     equal_ratios(a * d * c, b * c * d, a, b)
   } else if c < 0 {
-    product_of_ratios(-(a * d), -(b * c), c, d)
     equal_ratios(-(a * d) * c, -(b * c) * d, a, b)
   }
 }
@@ -123,14 +121,11 @@ pub proof fn negating_twice(x: Rational) {
   claim x.negated().negated() == x
 
   times_associates(ratio(-1, 1), ratio(-1, 1), x)
-  product_of_ratios(-1, 1, -1, 1)
   identities(x)
 }
 
 pub proof fn sign_of_product(x: Rational, y: Rational) {
   claim x.times(y).numerator.sign() == x.numerator.sign() * y.numerator.sign()
-
-  unfold x.times(y)
 }
 
 // Two numbers are ordered by the sign of their difference.
@@ -219,7 +214,6 @@ pub proof fn greatest_of_both_signs(x: Rational) {
 
   is_own_ratio(x)
   product_of_ratios(-1, 1, x.numerator, x.denominator)
-  order_of_ratios(x.numerator, x.denominator, -x.numerator, x.denominator)
 }
 
 pub proof fn total_of_two_lists(first: [Rational], second: [Rational]) {
@@ -272,7 +266,6 @@ pub proof fn reversing_changes_nothing(numbers: [Rational]) {
   if numbers.size > 0 {
     extremes_are_bounds(numbers)
     extremes_are_bounds(reversed)
-    greatest_is_least_upper_bound(numbers, greatest(reversed))
     greatest_is_least_upper_bound(reversed, greatest(numbers))
     order_is_total(greatest(numbers), greatest(reversed))
     least_is_greatest_lower_bound(numbers, least(reversed))

@@ -8,6 +8,9 @@
 //
 // If each helper equals its bend, the same steps hold with `=` throughout, which shows that no
 // solution is lost. A Trial says which of the two arguments is being made.
+//
+// The map back comes from the second argument too: where each helper equals its bend, a row's form
+// is worth exactly the pieces that it was made from, which are those that its source names.
 part of rewrite
 
 spec data Trial { at: Assignment, point: Point, is_tight: Bool }
@@ -203,18 +206,6 @@ proof fn covers_both_parts(trial: Trial, earlier: Columns, later: Columns, first
 proof fn rows_stay_explained(earlier: Columns, later: Columns, rows: [Row], added: [Row]) {
   require later.extends(earlier), earlier.explains(rows), later.explains(added)
   claim later.explains(rows + added)
-
-  prove every trial: Trial {
-    every row in rows {
-      if trial.is_exact(later) {
-        trial.at.explains(row, trial.point, later.original, later.helpers)
-      }
-    }
-  } by {
-    covers_both_parts(trial, earlier, later, 0)
-    prove trial.is_exact(earlier)
-    prove trial.at.explains(row, trial.point, earlier.original, earlier.helpers)
-  }
 }
 
 proof fn explained_rows_lead_back(rewritten: LinearProblem, columns: Columns) {
@@ -310,7 +301,6 @@ proof fn difference_restates(trial: Trial, row: Row, a: Rational, b: Rational, e
   difference = a.plus(b.negated())
   move_across(a, row.relation, b.negated())
   rational.negating_twice(b)
-  rational.order_is_transitive(difference, estimate, rational.zero())
   rational.order_is_transitive(rational.zero(), estimate, difference)
 }
 
