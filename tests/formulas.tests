@@ -70,6 +70,9 @@ fn Formula.regions(self) -> List<Region> {
       for part in parts[1..] {
         others = part.regions()
         regions = regions.flat_map(a => others.flat_map(b => meet(a, b, self is :max(_))))
+
+        // Most ways can't happen, and keeping them would square the count at each absolute value.
+        regions.retain(region => solver.least(region.value, region.conditions) != :infeasible)
       }
 
       regions

@@ -25,7 +25,13 @@ test "each node bends the way that its label says" (seed: Int, a: Point, b: Poin
   }
 }
 
-test "evaluating agrees with the model" (seed: Int, point: Point) {
+test "evaluating agrees with the model" (seed: Int, point: Point) { check_evaluation(seed, point) }
+
+test "the model keeps up with abs(abs(min(x + 1, min(-3, -1, x), -4 + y)))" {
+  check_evaluation(-6448329870, (6, 0))
+}
+
+fn check_evaluation(seed: Int, point: Point) {
   var generator = Generator(seed, slip_percent: 50)
   objective = generator.formula(4, 1)
   pinned = Model { goal: :minimize, objective, conditions: formulas.pin(point.0, point.1) }
