@@ -18,6 +18,8 @@
 5. No coefficient is ever rounded, and none overflows.
 6. A label is never wrong: what's called convex does bend upward, and likewise for the others.
 7. Every column and row leads back to the part of my problem that it came from.
+8. Each of my variables has one column. A row names only columns that exist, and none twice.
+9. A formula means what I wrote, and `evaluate` gives that value.
 
 ## Other rules that a user would notice
 - A maximum or a minimum of one argument isn't a bend. Nor is one whose arguments are all constant,
@@ -35,5 +37,7 @@
   times `b`, so the path to `b` ends in `[1][0]`.
 - `Fraction(n, 0)` is a caller's mistake, and panics. `parse`, `div` and `from_integers` return none
   for a denominator of 0.
-- `Fraction.parse` takes up to 5,000 digits and exponents up to 5,000, unless it's given another
-  `max_digits`. `Fraction.from_float` keeps the float's exact binary value.
+- `Fraction.parse` takes up to 5,000 digits and exponents from -5,000 to 5,000, on each side of a
+  slash, unless it's given another `max_digits`.
+- `Fraction.from_float` keeps the float's exact binary value. `to_float` rounds a tie to even.
+- `evaluate` needs a value for every variable, even one that's multiplied by 0.

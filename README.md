@@ -64,7 +64,8 @@ A path gives the argument to take at each level, from 0, and `problem.node_at(pa
 - **The objective** is `goal`, the terms in `objective`, and the constant `offset`.
 - **Each row** has `terms`, a `relation`, a `bound` and its `source`. Row i restates constraint i,
   and the helpers' rows follow.
-- **A coefficient** has `numerator()` and `denominator()`, of any size, and `to_float()`.
+- **A coefficient** has `numerator()` and `denominator()`, of any size, and `to_float()`, which
+  gives the nearest float, or none if that would be infinite.
 - **Each helper** has the `expression` that it stands for, and its `path`. A solver may leave slack
   in a helper, so use `evaluate` for the expression's true value.
 
@@ -72,25 +73,52 @@ Trees may be of any depth. The worst of 200,000 absolute errors, which makes 600
 about half a second.
 
 ## What's proved
-These hold of every call of `linearize` that returns or is refused, for all rational values of the
-variables. Its claims are in linform.stet, in terms that src/meaning.stet and src/direction.stet
-define.
+These hold of every call that returns or fails, for all rational values of the variables. The main
+claims are in linform.stet, and those on the builders and `evaluate` are in src/expression.stet.
+src/meaning.stet, src/direction.stet and src/bending.stet define their terms.
+
+**Your formula**
+- Each call that builds an expression, a constraint or a problem means what its name says. For
+  example, `a.minus(b)` always has a's value minus b's. If you pass a `Numeric` or an `Operand` of
+  your own, the proof starts from what it converts itself to.
+- `evaluate` gives that same value. It fails exactly when a variable has no value, and names one.
+- Between any two points, a node that's labeled convex is never above the straight line that joins
+  its values there, a concave one is never below it, and a linear one is on it.
+
+**The rewriting**
 - Any solution of the rows is, with its helpers dropped, a solution of your problem, and is at least
   as good there. Any solution of your problem extends to one of the rows, with the same value. So
   the two problems have the same best value, if they have one.
 - A problem is refused exactly when it uses a bend in the wrong direction, and the refusal's path
   leads to such a bend.
 - A problem with no bends is accepted, and gains no helpers and no rows.
-- Fractions add, subtract, multiply and compare exactly. Beyond 64 bits, that a fraction is reduced
+- `variables` lists each variable of your problem once, and no others. In the objective and in each
+  row, every term's column exists, the columns are in order with none twice, and no coefficient is 0.
+
+**The map back**
+- Each helper's path leads to the maximum, minimum or absolute value that it stands for.
+- Row i has constraint i as its source, and the remaining rows have helpers.
+- Each row compares just what its source names. When the helpers equal their bends, its sum minus
+  its bound is that constraint's left side minus its right, or that argument minus its bend. An
+  absolute value's argument may be negated.
+
+**Numbers**
+- Fractions are made from integers, and add, subtract, multiply, divide and `compare`, exactly.
+  Beyond 64 bits, this relies on the claims of Stet's `big` package, and that a fraction is reduced
   by a true common divisor is checked on every call.
 
-## What's only tested
-- That the calls which build a tree build the one that you meant, and that `linearize` always
-  finishes without a panic.
-- That a convex label means bending upward, and likewise for the others.
-- The helpers' paths, the rows' sources and order, and which misuse is reported first.
-- That terms are in order of column with no repeats or zeros, and fractions in lowest terms.
-- `evaluate`, printing, and a fraction's division, parsing and conversion to and from floats.
+Your own claims can build on these, by naming `Assignment` and `Point`, as tests/caller.stet does.
 
-The tests also solve random problems twice, by their rows and by trying every way that their bends
-could go, and compare the best values.
+## What's only tested
+- That every call finishes without a panic.
+- The order of the variables and of the helpers' rows, that each bend gets just one helper, and
+  which misuse is reported first.
+- The shape of the tree that a builder makes, which decides how a path is spelled.
+- That fractions are in lowest terms, and so that `==` compares their values.
+- Printing, `parse` and its limits, that `from_float` is exact, and that `to_float` is the nearest.
+- That the example above is proved and released in a program that imports the package, and that the
+  package's claims are proved there too (test/imported.sh).
+
+The tests also solve small random problems twice, by their rows and by trying every way that their
+bends could go, and compare the best values. Larger ones, with 12 variables and dozens of bends, are
+checked row by row. Both kinds include coefficients past 64 bits. No outside solver has been tried.

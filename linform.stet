@@ -23,6 +23,7 @@ pub type Rational = rational.Rational
 pub type Assignment = meaning.Assignment
 pub type Point = meaning.Point
 
+// A point on the line between two others, for `labels_are_true`.
 pub type Segment = bending.Segment
 
 pub type Expr = expression.Expr
@@ -53,12 +54,14 @@ pub type WrongSize = linear.WrongSize
 // Returns a linear problem that has the same best value, or fails at the first maximum, minimum or
 // absolute value that's used in the wrong direction.
 pub fn linearize(original: Problem) -> LinearProblem fails Refusal {
+  // The two problems have the same best value.
   claim if succeeds { meaning.adds_no_solutions(original, result) }
   claim if succeeds { meaning.loses_no_solutions(original, result) }
   claim if succeeds {
     result.goal == original.goal and result.has_distinct_variables()
   }
 
+  // Each variable has a column, and a row names only columns that exist, once each.
   claim if succeeds {
     every name: Text {
       result.variables.has(name) == meaning.is_variable_of(original, name)
@@ -67,12 +70,14 @@ pub fn linearize(original: Problem) -> LinearProblem fails Refusal {
 
   claim if succeeds { result.is_tidy() }
 
+  // Each helper and row leads back to the part of the problem that it came from.
   claim if succeeds { meaning.helpers_lead_back(original, result) }
   claim if succeeds { meaning.rows_lead_back(original, result) }
   claim if succeeds {
     linear.constraints_come_first(result.rows, original.constraints.size)
   }
 
+  // Only a misused bend is refused, and the refusal leads to one.
   claim fails == direction.has_misuse(original)
   claim if fails Refusal { path, expression: bend, pushed } {
     direction.is_misuse(original, path, bend, pushed)
