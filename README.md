@@ -93,7 +93,8 @@ src/meaning.stet, src/direction.stet and src/bending.stet define their terms.
   leads to such a bend.
 - A problem with no bends is accepted, and gains no helpers and no rows.
 - `variables` lists each variable of your problem once, and no others. In the objective and in each
-  row, every term's column exists, the columns are in order with none twice, and no coefficient is 0.
+  row, every term's column exists, the columns are in order with none twice, and no coefficient
+  is 0.
 
 **The map back**
 - Each helper's path leads to the maximum, minimum or absolute value that it stands for.

@@ -13,8 +13,6 @@ import ./src/problem
 import ./src/rational
 import ./src/rewrite
 
-pub type Weights = bending.Weights
-
 pub type Fraction = fraction.Fraction
 
 // These are for claims: the number that a Fraction stands for, a value for every variable, and a
@@ -25,6 +23,7 @@ pub type Point = meaning.Point
 
 // A point on the line between two others, for `labels_are_true`.
 pub type Segment = bending.Segment
+pub type Weights = bending.Weights
 
 pub type Expr = expression.Expr
 pub type Operator = expression.Operator
