@@ -4,17 +4,24 @@ import linform { Expr, Fraction, Problem, linearize }
 
 const size = 200_000
 
+// Each case takes about a second at most, so this leaves room for a slow or busy machine.
+const time_limit = 20s
+
 fn main() {
   timed("the worst of many errors", fit_many_readings)
   timed("a sum built one term at a time", add_one_at_a_time)
   timed("maximums nested in each other", carry_a_backlog)
   timed("a misuse at the bottom of a deep tree", refuse_deep_down)
+  timed("a stock that decays for ten years", decay_daily)
+  timed("a sum with many denominators", add_relative_errors)
 }
 
 fn timed<E>(title: Str, work: fn() -> Bool fails E) fails E {
   start = Clock.monotonic()
   if not work() { panic("wrong answer for {title}") }
-  Console.print("{title}: {Clock.monotonic() - start}")
+  elapsed = Clock.monotonic() - start
+  Console.print("{title}: {elapsed}")
+  if elapsed > time_limit { panic("that took too long") }
 }
 
 fn fit_many_readings() -> Bool {
@@ -53,4 +60,24 @@ fn refuse_deep_down() -> Bool {
   for _ in 0..size { nested = nested.max(x) }
   _ = linearize(Problem.minimize(nested)) catch refusal { return refusal.path.steps().size == size }
   false
+}
+
+fn decay_daily() -> Bool {
+  days = 3650
+  kept = Fraction.from_float(0.999) else return false
+  var stock = Expr.variable("opening")
+  for day in 0..days { stock = stock.times(kept).plus(Expr.variable("made{day}")) }
+  left = linearize(Problem.maximize(stock)).objective[0].coefficient
+  left.numerator() == kept.numerator().pow(days)
+    and left.denominator() == kept.denominator().pow(days)
+}
+
+fn add_relative_errors() -> Bool {
+  readings = List.filled_by(10_000, i => 100_000 + 79 * i)
+  errors =
+    readings.map(reading => Expr.variable("guess").minus(reading).times(Fraction(1, reading)))
+  row = linearize(Problem.minimize(Expr.sum(errors).abs())).rows[0]
+  weight = row.terms[0].coefficient.to_float() else return false
+  row.bound == Fraction(readings.size)
+    and (weight - readings.sum(reading => 1.0 / F64(reading))).abs() < 1e-12
 }
