@@ -92,6 +92,32 @@ test "equal values are ==, however they were reached" (a: Int, b: Nonzero, c: In
   expect Fraction.parse("{x.mul(y)}") == x.mul(y)
 }
 
+// These share factors often, and fall on both sides of where a fraction changes its form.
+fn draw_product(edit rng: random.Rng) -> Integer {
+  factors = [-1, 2, 3, 6, 35, 1 << 62, Int.max_value(), Int.min_value()]
+  var product = Integer.from_int(1)
+  for _ in 0..rng.below(5) { product = product.mul_int(factors[rng.below(factors.size)]) }
+  product
+}
+
+test "each result is the schoolbook one, in lowest terms" (seed: u64) {
+  var rng = random.new(seed)
+  for _ in 0..20 {
+    a = draw_product(edit rng).mul_int(rng.below(8))
+    b = draw_product(edit rng)
+    c = draw_product(edit rng).mul_int(rng.below(8))
+    d = draw_product(edit rng)
+    x = try Fraction.from_integers(a, b)
+    y = try Fraction.from_integers(c, d)
+    expect "{x.numerator().magnitude.gcd(x.denominator().magnitude)}" == "1"
+    expect x.add(y) == Fraction.from_integers(a.mul(d).add(c.mul(b)), b.mul(d))
+    expect x.sub(y) == Fraction.from_integers(a.mul(d).sub(c.mul(b)), b.mul(d))
+    expect x.mul(y) == Fraction.from_integers(a.mul(c), b.mul(d))
+    expect x.div(y) == Fraction.from_integers(a.mul(d), b.mul(c))
+    expect x.sub(x) == Fraction(0) and x.add(y).sub(y) == x
+  }
+}
+
 test "a float is read exactly" {
   expect Fraction.from_float(-0.75) == Fraction(-3, 4)
   expect Fraction.from_float(0.1) == Fraction(3602879701896397, 1 << 55)
