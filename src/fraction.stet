@@ -145,8 +145,7 @@ pub fn Fraction.add(self, other: Fraction) -> Fraction {
     return reduce(i128(a) * d + i128(c) * b, i128(b) * d)
   }
 
-  numerator = @numerator().mul(other.denominator()).add(other.numerator().mul(@denominator()))
-  reduce_large(numerator, @denominator().mul(other.denominator()))
+  add_large(@numerator(), @denominator(), other.numerator(), other.denominator())
 }
 
 pub fn Fraction.sub(self, other: Fraction) -> Fraction {
@@ -168,7 +167,7 @@ pub fn Fraction.mul(self, other: Fraction) -> Fraction {
     return reduce(i128(a) * c, i128(b) * d)
   }
 
-  reduce_large(@numerator().mul(other.numerator()), @denominator().mul(other.denominator()))
+  mul_large(@numerator(), @denominator(), other.numerator(), other.denominator())
 }
 
 // Returns none if the divisor is 0.
@@ -182,8 +181,9 @@ pub fn Fraction.div(self, divisor: Fraction) -> Fraction? {
     divisor.numerator().value(),
     divisor.denominator().value(),
   )
-  numerator = @numerator().mul(divisor.denominator())
-  Fraction.from_integers(numerator, @denominator().mul(divisor.numerator()))
+  if divisor.is_zero() { return none }
+  above = divisor.denominator().mul_int(divisor.sign())
+  mul_large(@numerator(), @denominator(), above, divisor.numerator().abs())
 }
 
 Fraction is Shown {
@@ -212,15 +212,69 @@ fn reduce_large(numerator: Integer, denominator: Integer) -> Fraction {
   require denominator.sign() > 0
   claim result.value() == ratio(numerator.value(), denominator.value())
 
-  common = numerator.magnitude.gcd(denominator.magnitude).to_integer()
-  above = divide_exactly(numerator, common)
-  below = divide_exactly(denominator, common)
+  (above, below, _) = cancel(numerator, denominator)
   proof rational.equal_ratios(above.value(), below.value(), numerator.value(), denominator.value())
-  if above.to_int() is some(a) and a > Int.min_value() and below.to_int() is some(b) {
+  from_lowest_terms(above, below)
+}
+
+// The gcd of two long numbers takes time that grows with the square of their length, so the next
+// two don't reduce their results. They take a/b and c/d in lowest terms, and cancel only where a
+// common factor could be, which is quick if either is short (Knuth, volume 2, section 4.5.1).
+
+fn add_large(a: Integer, b: Integer, c: Integer, d: Integer) -> Fraction {
+  require b.sign() > 0, d.sign() > 0
+  claim result.value()
+    == ratio(a.value() * d.value() + c.value() * b.value(), b.value() * d.value())
+
+  (only_b, only_d, common) = cancel(b, d)
+  (above, rest_of_common, _) = cancel(a.mul(only_d).add(c.mul(only_b)), common)
+  below = only_b.mul(only_d).mul(rest_of_common)
+  proof rational.equal_ratios(
+    above.value(),
+    below.value(),
+    a.value() * d.value() + c.value() * b.value(),
+    b.value() * d.value(),
+  )
+  from_lowest_terms(above, below)
+}
+
+fn mul_large(a: Integer, b: Integer, c: Integer, d: Integer) -> Fraction {
+  require b.sign() > 0, d.sign() > 0
+  claim result.value() == ratio(a.value() * c.value(), b.value() * d.value())
+
+  (only_a, only_d, _) = cancel(a, d)
+  (only_c, only_b, _) = cancel(c, b)
+  above = only_a.mul(only_c)
+  below = only_b.mul(only_d)
+  proof rational.equal_ratios(
+    above.value(),
+    below.value(),
+    a.value() * c.value(),
+    b.value() * d.value(),
+  )
+  from_lowest_terms(above, below)
+}
+
+// Returns each number divided by their greatest common divisor, and then that divisor.
+fn cancel(first: Integer, second: Integer) -> (Integer, Integer, Integer) {
+  require second.sign() > 0
+  claim result.0.value() * result.2.value() == first.value()
+  claim result.1.value() * result.2.value() == second.value()
+  claim result.1.value() > 0 and result.2.value() > 0
+
+  common = first.magnitude.gcd(second.magnitude).to_integer()
+  (divide_exactly(first, common), divide_exactly(second, common), common)
+}
+
+fn from_lowest_terms(take numerator: Integer, take denominator: Integer) -> Fraction {
+  require denominator.sign() > 0
+  claim result.value() == ratio((old numerator).value(), (old denominator).value())
+
+  if numerator.to_int() is some(a) and a > Int.min_value() and denominator.to_int() is some(b) {
     return Fraction { parts: :small(a, b) }
   }
 
-  Fraction { parts: :large(Frozen.of(Large { numerator: above, denominator: below })) }
+  Fraction { parts: :large(Frozen.of(Large { numerator, denominator })) }
 }
 
 fn divide_exactly(number: Integer, divisor: Integer) -> Integer {
