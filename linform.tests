@@ -93,6 +93,13 @@ test "coefficients stay exact past 64 bits" {
   expect "{linearize(Problem.minimize(scaled)).objective[0].coefficient}" == "1{"0".repeat(36)}/343"
 }
 
+test "a total of many errors that's built in a loop can be printed" {
+  var total = Expr.constant(0)
+  for reading in 0..2000 { total = total.plus(x().minus(reading).abs()) }
+  size = "{linearize(Problem.minimize(total))}".size
+  expect size < 500_000
+}
+
 test "a misused bend is refused" {
   expect linearize(Problem.minimize(x(), [x().abs().at_least(1)])) fails Refusal { pushed: :up, .. }
 }
