@@ -35,6 +35,8 @@
   outside in and from left to right.
 - Trees are kept as they were built, and paths follow them. `a.minus(b)` is the sum of `a` and -1
   times `b`, so the path to `b` ends in `[1][0]`.
+- A printed linear problem shows the last 16 steps of a helper's path, after a count of any others,
+  such as `[84 steps]`. A path that's printed by itself or in a refusal is always whole.
 - `Fraction(n, 0)` is a caller's mistake, and panics. `parse`, `div` and `from_integers` return none
   for a denominator of 0.
 - `Fraction.parse` takes up to 5,000 digits and exponents from -5,000 to 5,000, on each side of a

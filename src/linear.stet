@@ -148,6 +148,9 @@ pub fn collect_terms(take terms: List<Term>) -> List<Term> {
   collected
 }
 
+// A loop that adds n bends makes paths of up to n steps, and all of those wouldn't fit in memory.
+const max_steps_shown = 16
+
 // This is for people to read. Helpers are written #0, #1 and so on.
 LinearProblem is Shown {
   fn text(self) -> Text {
@@ -156,7 +159,10 @@ LinearProblem is Shown {
       text.add("\n  {@weighted_sum(row.terms, Fraction(0))} {row.relation.symbol} {row.bound}")
     }
 
-    for index, helper in @helpers { text.add("\n#{index} is {helper.path}") }
+    for index, helper in @helpers {
+      text.add("\n#{index} is {helper.path.abridged(max_steps_shown)}")
+    }
+
     text
   }
 }

@@ -49,6 +49,19 @@ test "a linear problem prints its rows, and where its helpers are from" {
     """
 }
 
+test "a helper's long path is printed as a count and its last 16 steps" {
+  (depth, skipped) = each((16, ""), (17, "[1 step]"), (100, "[84 steps]"))
+  var rewritten = sample(), path = NodePath(:right(7))
+  for position in 0..depth { path = path.child(position) }
+  rewritten.helpers[0].path = path
+
+  steps = List.filled_by(depth, position => "[{position}]")
+  expect "{rewritten}".ends_with(
+    "#0 is constraints[7].right{skipped}{steps.last_items(16).join("")}"
+  )
+  expect "{path}" == "constraints[7].right{steps.join("")}"
+}
+
 test "dropping the helpers leaves each variable's value" {
   expect sample().drop_helpers([1.5, -2.0, 9.0])
     == Map<Text, F64>.of_pairs([("x", 1.5), ("y", -2.0)])

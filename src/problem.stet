@@ -78,7 +78,8 @@ proof fn dead_ends_stay_dead(problem: Problem, root: Root, steps: [Size], depth:
 pub type Root = objective | left(Size) | right(Size)
 
 // The way to a node from the top of its tree.
-pub type NodePath { pub readonly root: Root, trail: Trail }
+pub type NodePath { pub readonly root: Root, trail: Trail, depth: Int }
+  claim @depth == @trail.positions().size
 
 // A path shares all but its last step with its parent's, so a deep tree's paths take little room.
 type Trail = top | below(Frozen<Trail>, Size)
@@ -92,12 +93,12 @@ spec fn Trail.positions(self) -> [Size] {
   }
 }
 
-pub fn NodePath.new(root: Root) -> NodePath { NodePath { root, trail: :top } }
+pub fn NodePath.new(root: Root) -> NodePath { NodePath { root, trail: :top, depth: 0 } }
 
 pub fn NodePath.child(self, position: Size) -> NodePath {
   claim result.root == @root and result.positions() == @positions() + [position]
 
-  NodePath { root: @root, trail: :below(Frozen.of(@trail), position) }
+  NodePath { root: @root, trail: :below(Frozen.of(@trail), position), depth: @depth + 1 }
 }
 
 // Returns which argument to take at each level, counting from 0.
@@ -117,14 +118,27 @@ pub fn NodePath.steps(self) -> List<Size> {
 }
 
 NodePath is Shown {
-  fn text(self) -> Text {
-    var text: Text = match @root {
-      :objective => "objective"
-      :left(index) => "constraints[{index}].left"
-      :right(index) => "constraints[{index}].right"
-    }
+  fn text(self) -> Text { @abridged(@depth) }
+}
 
-    for position in @steps() { text.add("[{position}]") }
-    text
+// Writes only the last few steps, and counts the others, as in "objective[98 steps][0][1]".
+internal fn NodePath.abridged(self, max_steps: Int) -> Text {
+  var text: Text = match @root {
+    :objective => "objective"
+    :left(index) => "constraints[{index}].left"
+    :right(index) => "constraints[{index}].right"
   }
+
+  var shown = List<Size>(), trail: read Trail = @trail
+  while shown.size < max_steps and trail is :below(parent, position) {
+    shown.push(position)
+    trail = parent.value
+  }
+
+  if shown.size < @depth {
+    text.add("[{(@depth - shown.size).with_noun("step", "steps")}]")
+  }
+
+  for position in reverse shown { text.add("[{position}]") }
+  text
 }

@@ -51,7 +51,9 @@ fn carry_a_backlog() -> Bool {
   original = Problem.minimize(backlog)
   rewritten = linearize(original)
   first_hour = original.node_at(rewritten.helpers[size - 1].path) else return false
-  rewritten.rows.size == 2 * size and "{first_hour}" == "max(0 + 5 - made0, 0)"
+  rewritten.rows.size == 2 * size
+    and "{first_hour}" == "max(0 + 5 - made0, 0)"
+    and "{rewritten}".count("\n") == 3 * size
 }
 
 fn refuse_deep_down() -> Bool {
