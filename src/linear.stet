@@ -87,6 +87,10 @@ pub spec fn constraints_come_first(rows: [Row], count: Int) -> Bool {
 pub fn LinearProblem.drop_helpers<T: Copy + Owned>(self, solution: [T]) -> Map<Text, T>
     fails WrongSize {
   claim fails == (solution.size != @variables.size + @helpers.size)
+  claim if succeeds {
+    every name: Text { result.has(name) == @variables.has(name) }
+  }
+
   claim if succeeds and @has_distinct_variables() {
     every column, name in @variables { identical(result.get(name), some(solution[column])) }
   }
