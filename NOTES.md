@@ -1,6 +1,10 @@
 # Notes
 
 ## Open questions about the spec
+- **Should an expression that's used twice be rewritten just once?** Today it counts as two trees,
+  since the spec speaks of trees. So each `balance = balance.plus(balance.times(rate))` doubles the
+  work, and 22 of them take 7 s and 1.2 GB. Sharing the work would need a way to tell that two nodes
+  are the same one, and a helper would then have many paths. README.md shows the way around it.
 - **How hard should the labels look?** They follow the tree's shape and its constants, and nothing
   else. So `max(x, x)` is convex and gains a helper, and `abs(abs(x))` and `abs(x) - abs(x)` are
   unknown and are refused, though algebra could save them. The rule is short enough for a planner
@@ -25,8 +29,6 @@
 - A maximum or a minimum of one argument isn't a bend. Nor is one whose arguments are all constant,
   or anything that's multiplied by 0. These gain no helper, and are never refused.
 - A maximum or a minimum of an empty list fails with `NoArguments`. An empty sum is 0.
-- Each bend gets one helper for each place where it's used. An expression that's used twice counts
-  as two trees, so give a large shared part a variable of its own.
 - Variables are numbered as they first appear, in the objective and then in each constraint. One
   that cancels out, or is multiplied by 0, still gets a column.
 - A constraint's row is its left side minus its right, with the same relation. It's kept even if no
@@ -41,5 +43,6 @@
   for a denominator of 0.
 - `Fraction.parse` takes up to 5,000 digits and exponents from -5,000 to 5,000, on each side of a
   slash, unless it's given another `max_digits`.
-- `Fraction.from_float` keeps the float's exact binary value. `to_float` rounds a tie to even.
+- `Fraction.from_float` keeps the float's exact binary value. `to_float` rounds a tie to even, and
+  gives 0 for a number that's too small for a float.
 - `evaluate` needs a value for every variable, even one that's multiplied by 0.

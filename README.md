@@ -69,8 +69,18 @@ A path gives the argument to take at each level, from 0, and `problem.node_at(pa
 - **Each helper** has the `expression` that it stands for, and its `path`. A solver may leave slack
   in a helper, so use `evaluate` for the expression's true value.
 
+## Large problems
 Trees may be of any depth. The worst of 200,000 absolute errors, which makes 600,000 rows, takes
-about half a second.
+under a second. Two things cost far more:
+- **An expression that's used twice counts as two trees,** and its bends get helpers in each place.
+  In a loop, `balance = balance.plus(balance.times(rate))` doubles the tree each time, and 30 of
+  those won't fit in memory when they're rewritten, evaluated or printed.
+- **A chain of factors makes long coefficients,** which are slow to add to each other. A stock that
+  decays and meets a demand in each of a year's 8,760 hours takes about 20 seconds.
+
+To avoid both, give each period a variable of its own, and tie it to the last by a constraint, such
+as `next.equal_to(balance.plus(balance.times(rate)))`. Where a smaller value is always as good, a
+convex formula can be tied by `at_least`, and where a larger one is, a concave one by `at_most`.
 
 ## What's proved
 These hold of every call that returns or fails, for all rational values of the variables. The main
@@ -97,6 +107,8 @@ src/meaning.stet, src/direction.stet and src/bending.stet define their terms.
   is 0.
 
 **The map back**
+- `drop_helpers` gives each variable its column's value, and returns no other names. This is proved
+  for a solution of Fractions, and the same code serves other types.
 - Each helper's path leads to the maximum, minimum or absolute value that it stands for.
 - Row i has constraint i as its source, and the remaining rows have helpers.
 - Each row compares just what its source names. When the helpers equal their bends, its sum minus
@@ -111,10 +123,12 @@ src/meaning.stet, src/direction.stet and src/bending.stet define their terms.
 Your own claims can build on these, by naming `Assignment` and `Point`, as tests/caller.stet does.
 
 ## What's only tested
-- That every call finishes without a panic.
+- That every call finishes without a panic, and how long it takes.
 - The order of the variables and of the helpers' rows, that each bend gets just one helper, and
   which misuse is reported first.
-- The shape of the tree that a builder makes, which decides how a path is spelled.
+- The shape of the tree that a builder makes, and which side of a constraint is which. Only their
+  values are proved, and the claims on the rewriting start from the tree. So it's only tested that
+  the tree has just the bends and the variables that you wrote, at the paths that you'd expect.
 - That fractions are in lowest terms, and so that `==` compares their values.
 - Printing, `parse` and its limits, that `from_float` is exact, and that `to_float` is the nearest.
 - That the example above is proved and released in a program that imports the package, and that the
@@ -122,4 +136,4 @@ Your own claims can build on these, by naming `Assignment` and `Point`, as tests
 
 The tests also solve small random problems twice, by their rows and by trying every way that their
 bends could go, and compare the best values. Larger ones, with 12 variables and dozens of bends, are
-checked row by row. Both kinds include coefficients past 64 bits. No outside solver has been tried.
+checked row by row. Both kinds include coefficients past 64 bits. They use no outside solver.

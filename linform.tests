@@ -74,6 +74,18 @@ test "an expression that's used twice gets a helper for each place" {
     == ["objective[0]", "objective[1]", "constraints[0].left"]
 }
 
+test "a balance with a variable for each month makes one short row a month" {
+  var balance = Expr.variable("b0"), months = List<Constraint>()
+  for month in 1..=360 {
+    next = Expr.variable("b{month}")
+    months.push(next.equal_to(balance.plus(balance.times(Fraction(1, 100)))))
+    balance = next
+  }
+
+  rewritten = linearize(Problem.maximize(balance, months))
+  expect rewritten.rows.size == 360 and "{rewritten}".ends_with("\n  b360 - 101/100 b359 = 0")
+}
+
 test "variables are numbered as they first appear, even those that cancel out" {
   z = Expr.variable("z")
   rewritten = linearize(Problem.minimize(y().minus(y()), [z.times(0).at_most(x().plus(y()))]))
