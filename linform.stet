@@ -9,6 +9,7 @@ import ./src/expression
 import ./src/fraction
 import ./src/linear
 import ./src/meaning
+import ./src/naming
 import ./src/problem
 import ./src/rational
 import ./src/rewrite
@@ -32,6 +33,11 @@ pub trait Numeric = expression.Numeric
 pub trait Operand = expression.Operand
 pub type NoArguments = expression.NoArguments
 pub type MissingValue = expression.MissingValue
+
+pub type Definition = naming.Definition
+pub type Definitions = naming.Definitions
+pub type BadName = naming.BadName
+pub type NameMistake = naming.NameMistake
 
 pub type Problem = problem.Problem
 pub type Goal = problem.Goal

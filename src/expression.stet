@@ -361,6 +361,21 @@ pub fn Expr.nodes(self) -> List<Expr> {
   nodes
 }
 
+// Returns the name in each variable's node, from left to right.
+internal fn Expr.names(self) -> List<Text> {
+  claim every name: Text { result.has(name) == mentions(self, name) }
+
+  nodes = @nodes()
+  var names = List<Text>()
+  for position, node in nodes {
+    invariant every name: Text { names.has(name) == has_variable(nodes[..position], name) }
+
+    if node.operator() is :variable(name) { names.push(name) }
+  }
+
+  names
+}
+
 Expr is Shown {
   fn text(self) -> Text { notation.formula(self) }
 }

@@ -2,6 +2,7 @@
 // code's arithmetic.
 import ./expression { Expr, Operator }
 import ./linear { Helper, LinearProblem, Row, Term }
+import ./naming { Definition, NameMistake }
 import ./problem { Constraint, Goal, Problem, Relation }
 import ./rational { Rational, greatest, least, total }
 import ./fraction { Fraction }
@@ -40,6 +41,34 @@ pub spec fn mentions(expression: Expr, name: Text) -> Bool {
 
 pub spec fn has_variable(nodes: [Expr], name: Text) -> Bool {
   any node in nodes { node.operator() is :variable(own) and own == name }
+}
+
+pub spec fn defines(definitions: [Definition], name: Text) -> Bool {
+  any definition in definitions { definition.name == name }
+}
+
+pub spec fn is_mistake(
+  definitions: [Definition],
+  index: Int,
+  name: Text,
+  mistake: NameMistake,
+) -> Bool {
+  own = definitions.get(index) else return false
+  is_known = defines(definitions[..index], name)
+  match mistake {
+    :defined_twice => own.name == name and is_known
+    :used_too_early => mentions(own.formula, name) and defines(definitions, name) and not is_known
+  }
+}
+
+// None of the first few definitions is at fault.
+pub spec fn are_well_named(definitions: [Definition], count: Int) -> Bool {
+  every index in 0..count {
+    every name: Text {
+      not is_mistake(definitions, index, name, :defined_twice)
+        and not is_mistake(definitions, index, name, :used_too_early)
+    }
+  }
 }
 
 pub spec fn is_variable_of(problem: Problem, name: Text) -> Bool {

@@ -1,0 +1,82 @@
+// Quantities that are named once, and then used by name as variables are.
+part proofs/naming
+
+import ./expression { Expr }
+import ./meaning { are_well_named, defines, is_mistake }
+
+pub data Definition { name: Text, formula: Expr }
+
+Definition is Shown {
+  fn text(self) -> Text { "{@name} = {@formula}" }
+}
+
+// A name is used too early if it's in its own definition or an earlier one.
+pub type NameMistake = defined_twice | used_too_early
+
+// The index is that of the first definition at fault.
+pub data BadName { index: Size, name: Text, mistake: NameMistake }
+
+BadName is Shown {
+  fn text(self) -> Text {
+    match @mistake {
+      :defined_twice => "{@name} is defined a second time at definitions[{@index}]"
+      :used_too_early => "{@name} is used in definitions[{@index}] before it's defined"
+    }
+  }
+}
+
+// A list in which each definition has a name of its own, and uses only those before it.
+pub type Definitions { pub readonly list: List<Definition>, indexes: Map<Text, Size> }
+  claim are_well_named(@list, @list.size) and is_index(@indexes, @list)
+
+pub fn Definitions.empty() -> Definitions {
+  claim result.list.is_empty()
+
+  Definitions { list: [], indexes: Map() }
+}
+
+pub fn Definitions.new(list: [Definition]) -> Definitions fails BadName {
+  claim succeeds == are_well_named(list, list.size)
+  claim if succeeds { identical(result.list, list) }
+  claim if fails BadName { index, name, mistake } {
+    is_mistake(list, index, name, mistake) and are_well_named(list, index)
+  }
+
+  Definitions { list, indexes: index_names(list) }
+}
+
+Definitions is Shown {
+  fn text(self) -> Text { "{@list}" }
+}
+
+fn index_names(list: [Definition]) -> Map<Text, Size> fails BadName {
+  claim if succeeds { are_well_named(list, list.size) and is_index(result, list) }
+  claim if fails BadName { index, name, mistake } {
+    is_mistake(list, index, name, mistake) and are_well_named(list, index)
+  }
+
+  var indexes = Map<Text, Size>()
+  for index, definition in list {
+    invariant is_index(indexes, list[..index])
+
+    if not indexes.has(definition.name) { indexes[definition.name] = index }
+  }
+
+  for index, definition in list {
+    invariant are_well_named(list, index)
+
+    proof index_finds_names(indexes, list, index)
+    proof index_finds_names(indexes, list, list.size)
+    if indexes[definition.name] < index {
+      fail BadName { index, name: definition.name, mistake: :defined_twice }
+    }
+
+    for name in definition.formula.names() {
+      if indexes.get(name) is some(first) and first >= index {
+        fail BadName { index, name, mistake: :used_too_early }
+      }
+    }
+  }
+
+  indexes
+}
