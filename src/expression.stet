@@ -6,7 +6,7 @@ part proofs/expression
 
 import ./direction { Direction, suits }
 import ./fraction { Fraction }
-import ./meaning { Assignment, has_variable, mentions }
+import ./meaning { Assignment, has_variable, is_substituted, mentions }
 import ./notation
 import ./problem { Constraint }
 import ./rational { Rational }
@@ -374,6 +374,37 @@ internal fn Expr.names(self) -> List<Text> {
   }
 
   names
+}
+
+// Puts each formula in place of its name. The formulas are shared, and aren't read.
+internal fn Expr.substitute(self, formulas: Map<Text, Expr>) -> Expr {
+  claim is_substituted(self, formulas, result)
+
+  if formulas.is_empty() {
+    proof nothing_to_substitute(self, formulas)
+    return self
+  }
+
+  nodes = @nodes()
+  var stack = List<Expr>()
+  for step, node in reverse nodes {
+    invariant are_substituted(waiting(self, nodes[..step]), formulas, stack)
+
+    proof step_back(self, nodes, step)
+    var arguments = stack.split_off(stack.size - node.arguments().size)
+    prove are_substituted(node.arguments().reversed(), formulas, arguments)
+    arguments.reverse()
+    prove are_substituted(node.arguments(), formulas, arguments)
+    full = match node.operator() {
+      :variable(name) => formulas.get(name) else node
+      else => build(node.operator(), arguments)
+    }
+
+    prove is_substituted(node, formulas, full)
+    stack.push(full)
+  }
+
+  stack[0]
 }
 
 Expr is Shown {

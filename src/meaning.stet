@@ -71,6 +71,24 @@ pub spec fn are_well_named(definitions: [Definition], count: Int) -> Bool {
   }
 }
 
+// The full tree is the node with each of the formulas in place of its name.
+pub spec fn is_substituted(node: Expr, formulas: Map<Text, Expr>, full: Expr) -> Bool {
+  if node.operator() is :variable(name) and formulas.get(name) is some(formula) {
+    return identical(full, formula)
+  }
+
+  identical(full.operator(), node.operator())
+    and full.arguments().size == node.arguments().size
+    and every i, argument in node.arguments() {
+      is_substituted(argument, formulas, full.arguments()[i])
+    }
+}
+
+// Each defined name has the value of its formula.
+pub spec fn Assignment.obeys(self, definitions: [Definition]) -> Bool {
+  every definition in definitions { @of(definition.name) == @value(definition.formula) }
+}
+
 pub spec fn is_variable_of(problem: Problem, name: Text) -> Bool {
   mentions(problem.objective, name) or any constraint in problem.constraints {
     mentions(constraint.left, name) or mentions(constraint.right, name)

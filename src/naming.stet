@@ -2,7 +2,7 @@
 part proofs/naming
 
 import ./expression { Expr }
-import ./meaning { are_well_named, defines, is_mistake }
+import ./meaning { are_well_named, defines, is_mistake, is_substituted, mentions }
 
 pub data Definition { name: Text, formula: Expr }
 
@@ -26,13 +26,38 @@ BadName is Shown {
 }
 
 // A list in which each definition has a name of its own, and uses only those before it.
-pub type Definitions { pub readonly list: List<Definition>, indexes: Map<Text, Size> }
-  claim are_well_named(@list, @list.size) and is_index(@indexes, @list)
+pub type Definitions {
+  pub readonly list: List<Definition>,
+  indexes: Map<Text, Size>,
+  in_full: Map<Text, Expr>,
+}
+  claim are_consistent(@list, @indexes, @in_full)
+
+spec fn are_consistent(
+  list: [Definition],
+  indexes: Map<Text, Size>,
+  in_full: Map<Text, Expr>,
+) -> Bool {
+  opaque
+  are_well_named(list, list.size) and is_index(indexes, list) and are_written_out(list, in_full)
+}
+
+// The map has just the defined names, each with its formula written out.
+spec fn are_written_out(list: [Definition], in_full: Map<Text, Expr>) -> Bool {
+  (every name: Text { in_full.has(name) == defines(list, name) }) and every definition in list {
+    in_full.get(definition.name) is some(full) and is_substituted(definition.formula, in_full, full)
+  }
+}
+
+// The full tree is the formula with every use written out.
+pub spec fn Definitions.writes_out(self, formula: Expr, full: Expr) -> Bool {
+  is_substituted(formula, @in_full, full)
+}
 
 pub fn Definitions.empty() -> Definitions {
   claim result.list.is_empty()
 
-  Definitions { list: [], indexes: Map() }
+  Definitions { list: [], indexes: Map(), in_full: Map() }
 }
 
 pub fn Definitions.new(list: [Definition]) -> Definitions fails BadName {
@@ -42,7 +67,16 @@ pub fn Definitions.new(list: [Definition]) -> Definitions fails BadName {
     is_mistake(list, index, name, mistake) and are_well_named(list, index)
   }
 
-  Definitions { list, indexes: index_names(list) }
+  indexes = index_names(list)
+  Definitions { list, indexes, in_full: write_all_out(list) }
+}
+
+// The result shares each definition's tree among its uses, so it's quick to make and has the right
+// labels. But it may have more paths than could ever be walked, so it never leaves the package.
+internal fn Definitions.write_out(self, formula: Expr) -> Expr {
+  claim @writes_out(formula, result)
+
+  formula.substitute(@in_full)
 }
 
 Definitions is Shown {
@@ -79,4 +113,20 @@ fn index_names(list: [Definition]) -> Map<Text, Size> fails BadName {
   }
 
   indexes
+}
+
+fn write_all_out(list: [Definition]) -> Map<Text, Expr> {
+  proved require are_well_named(list, list.size)
+  claim are_written_out(list, result)
+
+  var in_full = Map<Text, Expr>()
+  for index, definition in list {
+    invariant are_written_out(list[..index], in_full)
+
+    spec before = in_full
+    in_full[definition.name] = definition.formula.substitute(in_full)
+    proof one_more_is_written_out(list, index, before, in_full)
+  }
+
+  in_full
 }

@@ -1,3 +1,5 @@
+import ./fraction { Fraction }
+
 fn v(name: Str) -> Expr { Expr.variable(name) }
 fn define(name: Str, formula: Expr) -> Definition { Definition { name, formula } }
 
@@ -34,4 +36,26 @@ test "the first mistake is the one that's reported" {
     == "c is used in definitions[1] before it's defined"
   expect verdict([a, define("b", v("a")), define("a", v("c")), define("c", v("x"))])
     == "a is defined a second time at definitions[2]"
+}
+
+test "a use is written out through any number of definitions" {
+  definitions = Definitions([
+    define("a", v("x").max(1)),
+    define("b", v("a")),
+    define("c", v("y").minus(v("b"))),
+  ])
+  full = definitions.write_out(v("c").min(v("z")))
+  expect "{full}" == "min(y - max(x, 1), z)" and full.curvature() == :concave
+}
+
+test "constants count through definitions" {
+  definitions =
+    Definitions([define("base", v("x").times(0).plus(3)), define("cap", v("base").plus(2))])
+  expect definitions.write_out(v("cap").max(4)).constant_value() == Fraction(5)
+}
+
+test "writing out shares each definition among its uses" {
+  var list: List<Definition> = [define("a0", v("x").abs())]
+  for t in 1..=200 { list.push(define("a{t}", v("a{t - 1}").plus(v("a{t - 1}")))) }
+  expect Definitions(list).write_out(v("a200")).curvature() == :convex
 }

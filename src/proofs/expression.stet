@@ -25,6 +25,10 @@ spec fn any_mentions(trees: [Expr], name: Text) -> Bool {
   any tree in trees { mentions(tree, name) }
 }
 
+spec fn are_substituted(trees: [Expr], formulas: Map<Text, Expr>, full: [Expr]) -> Bool {
+  full.size == trees.size and every i, tree in trees { is_substituted(tree, formulas, full[i]) }
+}
+
 proof fn one_more_visit(top: Expr, visited: [Expr], rest: [Expr], node: Expr) {
   require is_walk(top, visited), identical(waiting(top, visited), rest + [node])
   claim is_walk(top, visited + [node])
@@ -55,4 +59,13 @@ proof fn arguments_may_be_reversed(at: Assignment, node: Expr) {
   values = at.values_of(node.arguments())
   prove at.values_of(node.arguments().reversed()) == values.reversed()
   rational.reversing_changes_nothing(values)
+}
+
+proof fn nothing_to_substitute(node: Expr, formulas: Map<Text, Expr>) {
+  require formulas.is_empty()
+  claim is_substituted(node, formulas, node)
+
+  prove every argument in node.arguments() { is_substituted(argument, formulas, argument) } by {
+    nothing_to_substitute(argument, formulas)
+  }
 }

@@ -15,3 +15,61 @@ proof fn index_finds_names(indexes: Map<Text, Size>, list: [Definition], count: 
     defines(list[..count], name) == (indexes.get(name) is some(first) and first < count)
   }
 }
+
+proof fn is_not_used_yet(list: [Definition], index: Int) {
+  require are_well_named(list, list.size), 0 <= index < list.size
+  claim not defines(list[..index], list[index].name)
+  claim every i in 0..=index { not mentions(list[i].formula, list[index].name) }
+
+  name = list[index].name
+  prove not is_mistake(list, index, name, :defined_twice)
+  prove every i in 0..=index { not mentions(list[i].formula, name) } by {
+    prove not is_mistake(list, i, name, :used_too_early)
+  }
+}
+
+proof fn only_its_names_matter(
+  node: Expr,
+  before: Map<Text, Expr>,
+  after: Map<Text, Expr>,
+  full: Expr,
+) {
+  require is_substituted(node, before, full)
+  require every name: Text {
+    if mentions(node, name) { identical(after.get(name), before.get(name)) }
+  }
+
+  claim is_substituted(node, after, full)
+
+  if node.operator() is not :variable(_) {
+    prove every i, argument in node.arguments() {
+      is_substituted(argument, after, full.arguments()[i])
+    } by {
+      only_its_names_matter(argument, before, after, full.arguments()[i])
+    }
+  }
+}
+
+proof fn one_more_is_written_out(
+  list: [Definition],
+  index: Int,
+  before: Map<Text, Expr>,
+  after: Map<Text, Expr>,
+) {
+  require are_well_named(list, list.size), 0 <= index < list.size
+  require are_written_out(list[..index], before)
+  require after.get(list[index].name) is some(full)
+    and is_substituted(list[index].formula, before, full)
+  require every name: Text {
+    name == list[index].name or identical(after.get(name), before.get(name))
+  }
+
+  claim are_written_out(list[..index + 1], after)
+
+  is_not_used_yet(list, index)
+  prove every definition in list[..index + 1] {
+    after.has(definition.name) and is_substituted(definition.formula, after, after[definition.name])
+  } by {
+    only_its_names_matter(definition.formula, before, after, after[definition.name])
+  }
+}
