@@ -99,6 +99,16 @@ pub spec fn Assignment.includes(self, values: Map<Text, Fraction>) -> Bool {
   every name, number in values { @of(name) == number.value() }
 }
 
+// The variables have these values, and each defined name has its formula's, whatever the map says.
+pub spec fn Assignment.follows(
+  self,
+  definitions: [Definition],
+  values: Map<Text, Fraction>,
+) -> Bool {
+  @obeys(definitions)
+    and every name, number in values { defines(definitions, name) or @of(name) == number.value() }
+}
+
 pub spec fn Assignment.meets(self, constraint: Constraint) -> Bool {
   compares(@value(constraint.left), constraint.relation, @value(constraint.right))
 }

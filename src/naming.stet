@@ -1,8 +1,9 @@
 // Quantities that are named once, and then used by name as variables are.
 part proofs/naming
 
-import ./expression { Expr }
-import ./meaning { are_well_named, defines, is_mistake, is_substituted, mentions }
+import ./expression { Expr, MissingValue }
+import ./fraction { Fraction }
+import ./meaning { Assignment, are_well_named, defines, is_mistake, is_substituted, mentions }
 
 pub data Definition { name: Text, formula: Expr }
 
@@ -54,6 +55,40 @@ pub spec fn Definitions.writes_out(self, formula: Expr, full: Expr) -> Bool {
   is_substituted(formula, @in_full, full)
 }
 
+// The name is this variable's, or is defined by a formula that has the variable when written out.
+pub spec fn Definitions.depends_on(self, name: Text, variable: Text) -> Bool {
+  if @in_full.get(name) is some(full) { mentions(full, variable) } else { name == variable }
+}
+
+pub spec fn Definitions.needs(self, formula: Expr, variable: Text) -> Bool {
+  any name: Text { mentions(formula, name) and @depends_on(name, variable) }
+}
+
+// The values cover all the variables that the formula needs, and make it equal the number.
+pub spec fn Definitions.is_value(
+  self,
+  formula: Expr,
+  values: Map<Text, Fraction>,
+  number: Fraction,
+) -> Bool {
+  (every variable: Text {
+    if @needs(formula, variable) { values.has(variable) }
+  })
+    and every at: Assignment {
+      if at.follows(@list, values) { at.value(formula) == number.value() }
+    }
+}
+
+pub spec fn Definitions.are_values(
+  self,
+  values: Map<Text, Fraction>,
+  numbers: Map<Text, Fraction>,
+) -> Bool {
+  (every name, _ in numbers { defines(@list, name) }) and every definition in @list {
+    numbers.get(definition.name) is some(number) and @is_value(definition.formula, values, number)
+  }
+}
+
 pub fn Definitions.empty() -> Definitions {
   claim result.list.is_empty()
 
@@ -77,6 +112,108 @@ internal fn Definitions.write_out(self, formula: Expr) -> Expr {
   claim @writes_out(formula, result)
 
   formula.substitute(@in_full)
+}
+
+internal fn Definitions.evaluate(self, formula: Expr, values: Map<Text, Fraction>) -> Fraction
+    fails MissingValue {
+  claim if succeeds { @is_value(formula, values, result) }
+  claim if fails MissingValue { variable } {
+    @needs(formula, variable) and not values.has(variable)
+  }
+
+  known = @work_out(formula.names(), values)
+  formula.evaluate(known)
+}
+
+internal fn Definitions.evaluate_all(self, values: Map<Text, Fraction>) -> Map<Text, Fraction>
+    fails MissingValue {
+  claim if succeeds { @are_values(values, result) }
+  claim if fails MissingValue { variable } {
+    not values.has(variable) and any definition in @list { @needs(definition.formula, variable) }
+  }
+
+  prove every index, definition in @list {
+    every variable: Text {
+      @depends_on(definition.name, variable) == @needs(definition.formula, variable)
+    }
+  } by {
+    needs_what_it_names(self, index)
+  }
+
+  names = @list.map(definition => definition.name)
+  known = @work_out(names, values)
+  Map.of(names, name => (name, known[name]))
+}
+
+// Returns the values of these names and of all that they use. Each is worked out once, and other
+// definitions aren't read, so their variables don't need values.
+fn Definitions.work_out(self, names: [Text], values: Map<Text, Fraction>) -> Map<Text, Fraction>
+    fails MissingValue {
+  claim if succeeds {
+    names.all(name => result.has(name)) and @gives(values, result)
+  }
+
+  claim if fails MissingValue { variable } {
+    @any_depends_on(names, variable) and not values.has(variable)
+  }
+
+  var known = Map<Text, Fraction>(), pending = copy names
+  while pending.pop() is some(name) {
+    invariant every wanted in names { known.has(wanted) or pending.has(wanted) }
+    invariant every waiting in pending { @serves(waiting, names) }
+    invariant @gives(values, known)
+
+    if known.has(name) { continue }
+    unknown = @used_by(name).filter(used => not known.has(used))
+    if unknown.is_empty() {
+      known[name] = @value_of(name, values, known)
+    } else {
+      pending.push(name)
+      pending.append(unknown)
+    }
+  }
+
+  known
+}
+
+// Returns none for a variable.
+internal fn Definitions.index_of(self, name: Str) -> Size? {
+  claim (result is not none) == defines(@list, name)
+  claim if result is some(index) { index < @list.size and @list[index].name == name }
+
+  @indexes.get(name)
+}
+
+fn Definitions.used_by(self, name: Text) -> List<Text> {
+  claim every used in result {
+    every variable: Text {
+      if @depends_on(used, variable) { @depends_on(name, variable) }
+    }
+  }
+
+  index = @index_of(name) else return []
+  proof needs_what_it_names(self, index)
+  @list[index].formula.names()
+}
+
+fn Definitions.value_of(
+  self,
+  name: Text,
+  values: Map<Text, Fraction>,
+  known: Map<Text, Fraction>,
+) -> Fraction fails MissingValue {
+  proved require @gives(values, known)
+  claim if succeeds { @gives_one(values, name, result) }
+  claim if fails MissingValue { variable } {
+    @depends_on(name, variable) and not values.has(variable)
+  }
+
+  index = @index_of(name) else {
+    return values.get(name) else fail MissingValue { variable: name }
+  }
+
+  proof needs_what_it_names(self, index)
+  @list[index].formula.evaluate(known) catch _ { panic("the names that it uses come first") }
 }
 
 Definitions is Shown {

@@ -1,5 +1,3 @@
-import ./fraction { Fraction }
-
 fn v(name: Str) -> Expr { Expr.variable(name) }
 fn define(name: Str, formula: Expr) -> Definition { Definition { name, formula } }
 
@@ -58,4 +56,30 @@ test "writing out shares each definition among its uses" {
   var list: List<Definition> = [define("a0", v("x").abs())]
   for t in 1..=200 { list.push(define("a{t}", v("a{t - 1}").plus(v("a{t - 1}")))) }
   expect Definitions(list).write_out(v("a200")).curvature() == :convex
+}
+
+fn numbers(pairs: [(Text, Int)]) -> Map<Text, Fraction> {
+  Map.of(pairs, ((name, number)) => (name, Fraction(number)))
+}
+
+fn report() -> Definitions {
+  Definitions([
+    define("gap", v("x").minus(5).abs()),
+    define("idle", v("z").times(0)),
+    define("twice", v("gap").plus(v("gap"))),
+  ])
+}
+
+test "each definition gets its value, in order, whatever was supplied for it" {
+  values = report().evaluate_all(numbers([("z", 7), ("gap", 99), ("x", 2), ("other", 1)]))
+  expect values.keys() == ["gap", "idle", "twice"]
+  expect values == numbers([("gap", 3), ("idle", 0), ("twice", 6)])
+}
+
+test "a formula needs just the variables that it would have written out" {
+  only_x = numbers([("x", 2), ("idle", 0)])
+  expect report().evaluate(v("twice").plus(v("x")), only_x) == Fraction(8)
+  expect report().evaluate(v("idle"), only_x) fails MissingValue { variable: "z" }
+  expect report().evaluate(v("gap").plus(v("y")), only_x) fails MissingValue { variable: "y" }
+  expect report().evaluate_all(only_x) fails MissingValue { variable: "z" }
 }

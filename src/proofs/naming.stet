@@ -73,3 +73,64 @@ proof fn one_more_is_written_out(
     only_its_names_matter(definition.formula, before, after, after[definition.name])
   }
 }
+
+spec fn Definitions.any_depends_on(self, names: [Text], variable: Text) -> Bool {
+  any name in names { @depends_on(name, variable) }
+}
+
+// The name depends on no variable that the wanted ones don't.
+spec fn Definitions.serves(self, name: Text, wanted: [Text]) -> Bool {
+  every variable: Text {
+    if @depends_on(name, variable) { @any_depends_on(wanted, variable) }
+  }
+}
+
+// The values cover all the variables that the name depends on, and make it equal the number.
+spec fn Definitions.gives_one(
+  self,
+  values: Map<Text, Fraction>,
+  name: Text,
+  number: Fraction,
+) -> Bool {
+  (every variable: Text {
+    if @depends_on(name, variable) { values.has(variable) }
+  })
+    and every at: Assignment {
+      if at.follows(@list, values) { at.of(name) == number.value() }
+    }
+}
+
+spec fn Definitions.gives(self, values: Map<Text, Fraction>, known: Map<Text, Fraction>) -> Bool {
+  every name, number in known { @gives_one(values, name, number) }
+}
+
+proof fn needs_its_full_variables(
+  definitions: Definitions,
+  node: Expr,
+  full: Expr,
+  variable: Text,
+) {
+  require definitions.writes_out(node, full)
+  claim definitions.needs(node, variable) == mentions(full, variable)
+
+  if node.operator() is :variable(name) {
+    prove mentions(node, name)
+  } else {
+    prove every i, argument in node.arguments() {
+      definitions.needs(argument, variable) == mentions(full.arguments()[i], variable)
+    } by {
+      needs_its_full_variables(definitions, argument, full.arguments()[i], variable)
+    }
+  }
+}
+
+proof fn needs_what_it_names(definitions: Definitions, index: Size) {
+  require index < definitions.list.size
+  claim every variable: Text {
+    definitions.depends_on(definitions.list[index].name, variable)
+      == definitions.needs(definitions.list[index].formula, variable)
+  } by {
+    Definition { name, formula } = definitions.list[index]
+    needs_its_full_variables(definitions, formula, definitions.in_full[name], variable)
+  }
+}
