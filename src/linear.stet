@@ -191,7 +191,7 @@ fn LinearProblem.column_name(self, column: Size) -> Text {
   if column < @variables.size { @variables[column] } else { "#{column - @variables.size}" }
 }
 
-proof fn order_is_ignored(point: Point, first: [Term], second: [Term]) {
+pub proof fn order_is_ignored(point: Point, first: [Term], second: [Term]) {
   require is_permutation(first, second)
   claim point.sum(first) == point.sum(second)
 
@@ -210,7 +210,13 @@ pub proof fn one_more_term(point: Point, terms: [Term], term: Term) {
   rational.identities(point.sum(terms))
 }
 
-proof fn like_terms_add_up(point: Point, others: [Term], first: Term, second: Term, merged: Term) {
+pub proof fn like_terms_add_up(
+  point: Point,
+  others: [Term],
+  first: Term,
+  second: Term,
+  merged: Term,
+) {
   require first.column == second.column and second.column == merged.column
   require merged.coefficient.value() == first.coefficient.value().plus(second.coefficient.value())
   claim point.sum(others + [merged]) == point.sum(others + [first]).plus(point.weigh(second))
