@@ -47,6 +47,7 @@ pub type NodePath = problem.NodePath
 pub type Root = problem.Root
 
 pub type Refusal = direction.Refusal
+pub type Use = direction.Use
 pub type Direction = direction.Direction
 
 pub type LinearProblem = linear.LinearProblem
@@ -84,8 +85,8 @@ pub fn linearize(original: Problem) -> LinearProblem fails Refusal {
 
   // Only a misused bend is refused, and the refusal leads to one.
   claim fails == direction.has_misuse(original)
-  claim if fails Refusal { path, expression: bend, pushed } {
-    direction.is_misuse(original, path, bend, pushed)
+  claim if fails Refusal { path, expression: bend, pushed, use } {
+    direction.is_misuse(original, path, bend, pushed, use)
   }
 
   claim if direction.has_no_bends(original) {

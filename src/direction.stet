@@ -4,13 +4,19 @@
 // A helper for a maximum is only held at or above each argument. That's enough where a smaller
 // value is always as good. Anywhere else, a solver would raise the helper to whatever it liked.
 import ./expression { Curvature, Expr, Operator }
-import ./problem { Constraint, Goal, NodePath, Problem, Relation, Root }
+import ./naming { Definitions }
+import ./problem { Constraint, Goal, NodePath, Problem, Relation, Root, Subtree }
 
 // A node is pushed down if a smaller value suits the problem, and up if a larger one does.
 pub type Direction = down | up | both_ways
 
-// A maximum, a minimum or an absolute value that's used in the wrong direction.
-pub data Refusal { path: NodePath, expression: Expr, pushed: Direction }
+// A maximum, a minimum or an absolute value that's used in the wrong direction. It has a use if
+// it's in a definition.
+pub data Refusal { path: NodePath, expression: Expr, pushed: Direction, use: Use? = none }
+
+// The name of the definition that holds a bend, and the place in the objective or a constraint that
+// pushes it. The name at that place may be of a later definition, which uses this one.
+pub data Use { definition: Text, path: NodePath }
 
 Refusal is Shown {
   fn text(self) -> Text {
@@ -21,7 +27,8 @@ Refusal is Shown {
     }
 
     allowed = if @expression.bend() == :convex { Direction.down } else { Direction.up }
-    "the {name} at {@path} can only be {usage(allowed)}, but it's {usage(@pushed)}"
+    context = if @use is some(use) { ", in {use.definition}, used at {use.path}," } else { "" }
+    "the {name} at {@path}{context} can only be {usage(allowed)}, but it's {usage(@pushed)}"
   }
 }
 
@@ -34,48 +41,96 @@ table usage(direction: Direction) -> Str {
 // Fails at the first misused bend, reading the objective and then each constraint from the left.
 pub fn check(problem: Problem) fails Refusal {
   claim fails == has_misuse(problem)
-  claim if fails Refusal { path, expression, pushed } {
-    is_misuse(problem, path, expression, pushed)
+  claim if fails Refusal { path, expression, pushed, use } {
+    is_misuse(problem, path, expression, pushed, use)
   }
 
-  check_tree(
-    problem.objective,
-    NodePath(:objective),
-    of_objective(problem.goal),
-    proof_only(problem),
-  )
+  check_tree(problem, :objective, of_objective(problem.goal))
   for index, constraint in problem.constraints {
     direction = of_left_side(constraint.relation)
-    check_tree(constraint.left, NodePath(:left(index)), direction, proof_only(problem))
-    check_tree(constraint.right, NodePath(:right(index)), direction.opposite(), proof_only(problem))
+    check_tree(problem, :left(index), direction)
+    check_tree(problem, :right(index), direction.opposite())
   }
 }
 
-// The labels say which subtrees hold a misused bend, so this only has to go down one branch.
-fn check_tree(top: Expr, top_path: NodePath, top_direction: Direction, problem: ProofOnly<Problem>)
-    fails Refusal {
-  proved require leads_to(problem, top_path, top, top_direction)
-  claim fails == tree_has_misuse(top, top_direction)
-  claim if fails Refusal { path, expression, pushed } {
-    is_misuse(problem, path, expression, pushed)
+fn check_tree(problem: Problem, root: Root, top_direction: Direction) fails Refusal {
+  proved require root is not :definition(_) and top_direction == at_top(problem, root)
+  claim problem.follow(root, []) is some(top)
+    and fails == formula_has_misuse(problem.definitions, top, top_direction)
+  claim if fails Refusal { path, expression, pushed, use } {
+    is_misuse(problem, path, expression, pushed, use)
   }
 
-  proof labels_find_misuse(top, top_direction)
-  if suits(top.curvature(), top_direction) { return }
+  var node = problem.top(root), direction = top_direction
+  proof full_labels_find_misuse(problem.definitions, node.written, node.full, direction)
+  if suits(node.full.curvature(), direction) { return }
 
-  var node = top, path = top_path, direction = top_direction
-  while suits(node.bend(), direction) {
-    invariant leads_to(problem, path, node, direction) and not suits(node.curvature(), direction)
+  descend_to_fault(edit node, edit direction, proof_only(problem))
+  outermost = node
+  spec outer_direction = direction
+  var use: Use? = none
+  while node.written.operator() is :variable(name) {
+    invariant node.is_from(problem) and is_at_fault(node, direction)
+    invariant pushes(outermost.full, outer_direction, node.full, direction)
+    invariant if use is some(found) {
+      identical(found.path, outermost.path)
+        and outermost.written.operator() is :variable(_)
+        and starts_in(problem, node.path, found.definition)
+    } else {
+      identical(node, outermost) and direction == outer_direction
+    }
 
-    direction = of_arguments(node.operator(), direction)
-    position = node.arguments().find_where(argument => not suits(argument.curvature(), direction))
+    spec used = node.full
+    spec used_direction = direction
+    use = Use { definition: name, path: outermost.path }
+    index = problem.definitions.index_of(name) else panic("a variable suits every direction")
+    node = problem.top(:definition(index))
+    descend_to_fault(edit node, edit direction, proof_only(problem))
+    proof pushing_carries_on(
+      outermost.full, outer_direction, used, used_direction, node.full, direction,
+    )
+  }
+
+  proof fixed_parts_are_folded(node.full)
+  fail Refusal { path: node.path, expression: node.written, pushed: direction, use }
+}
+
+// Goes down to the first misused bend, or to the use of a definition that has it. The labels say
+// which subtrees hold one, so this only has to follow one branch.
+fn descend_to_fault(edit node: Subtree, edit direction: Direction, problem: ProofOnly<Problem>) {
+  proved require node.is_from(problem) and not suits(node.full.curvature(), direction)
+  claim node.is_from(problem)
+    and is_at_fault(node, direction)
+    and node.path.root == old node.path.root
+  claim pushes(old node.full, old direction, node.full, direction)
+  claim if is_pushed(problem, old node.path, old direction) {
+    is_pushed(problem, node.path, direction)
+  }
+
+  while node.written.operator() is not :variable(_) and suits(node.full.bend(), direction) {
+    invariant node.is_from(problem) and not suits(node.full.curvature(), direction)
+    invariant pushes(old node.full, old direction, node.full, direction)
+    invariant if is_pushed(problem, old node.path, old direction) {
+      is_pushed(problem, node.path, direction)
+    }
+
+    proof fixed_parts_are_folded(node.full)
+    spec parent = node.full
+    spec parent_direction = direction
+    direction = of_arguments(node.full.operator(), direction)
+    position = node.full.arguments()
+        .find_where(argument => not suits(argument.curvature(), direction))
       else panic("a label that doesn't suit comes from the node or from an argument")
-    node = node.arguments()[position]
-    path = path.child(position)
+    node = node.child(position)
+    proof pushing_carries_on(
+      old node.full,
+      old direction,
+      parent,
+      parent_direction,
+      node.full,
+      direction,
+    )
   }
-
-  proof fixed_parts_are_folded(node)
-  fail Refusal { path, expression: node, pushed: direction }
 }
 
 pub table suits(curvature: Curvature, direction: Direction) -> Bool {
@@ -113,13 +168,24 @@ pub table Direction.opposite(self) -> Direction {
 // The claims are written in terms of these definitions, which don't use the labels.
 
 pub spec fn has_misuse(problem: Problem) -> Bool {
-  tree_has_misuse(problem.objective, at_top(problem, :objective))
-    or any constraint in problem.constraints { constraint_has_misuse(constraint) }
+  formula_has_misuse(problem.definitions, problem.objective, at_top(problem, :objective))
+    or any constraint in problem.constraints {
+      constraint_has_misuse(problem.definitions, constraint)
+    }
 }
 
-pub spec fn constraint_has_misuse(constraint: Constraint) -> Bool {
-  tree_has_misuse(constraint.left, of_left_side(constraint.relation))
-    or tree_has_misuse(constraint.right, of_left_side(constraint.relation).opposite())
+pub spec fn constraint_has_misuse(definitions: Definitions, constraint: Constraint) -> Bool {
+  pushed = of_left_side(constraint.relation)
+  formula_has_misuse(definitions, constraint.left, pushed)
+    or formula_has_misuse(definitions, constraint.right, pushed.opposite())
+}
+
+// The formula has a misuse when it's written out.
+pub spec fn formula_has_misuse(definitions: Definitions, formula: Expr, pushed: Direction) -> Bool {
+  opaque
+  any full: Expr {
+    definitions.writes_out(formula, full) and tree_has_misuse(full, pushed)
+  }
 }
 
 pub spec fn tree_has_misuse(node: Expr, pushed: Direction) -> Bool {
@@ -132,22 +198,62 @@ pub spec fn tree_has_misuse(node: Expr, pushed: Direction) -> Bool {
 
 // Any bend at all is a misuse if it's pushed both ways.
 pub spec fn has_no_bends(problem: Problem) -> Bool {
-  not tree_has_misuse(problem.objective, :both_ways) and every constraint in problem.constraints {
-    not tree_has_misuse(constraint.left, :both_ways)
-      and not tree_has_misuse(constraint.right, :both_ways)
-  }
+  not formula_has_misuse(problem.definitions, problem.objective, :both_ways)
+    and every constraint in problem.constraints {
+      not formula_has_misuse(problem.definitions, constraint.left, :both_ways)
+        and not formula_has_misuse(problem.definitions, constraint.right, :both_ways)
+    }
 }
 
 // The path leads to the node, which is a bend that the problem pushes the wrong way.
-pub spec fn is_misuse(problem: Problem, path: NodePath, node: Expr, pushed: Direction) -> Bool {
-  leads_to(problem, path, node, pushed)
-    and not is_fixed(node)
+pub spec fn is_misuse(
+  problem: Problem,
+  path: NodePath,
+  node: Expr,
+  pushed: Direction,
+  use: Use?,
+) -> Bool {
+  opaque
+  problem.has_at(path, node)
     and not allows(node.operator(), node.arguments().size, pushed)
+    and any full: Expr {
+      problem.definitions.writes_out(node, full)
+        and not is_fixed(full)
+        and if use is some(found) {
+          starts_in(problem, path, found.definition)
+            and is_use_of(problem, found.path, full, pushed)
+        } else {
+          is_pushed(problem, path, pushed)
+        }
+    }
 }
 
-spec fn leads_to(problem: Problem, path: NodePath, node: Expr, pushed: Direction) -> Bool {
-  identical(problem.follow(path.root, path.positions()), some(node))
-    and pushed == pushed_at(problem, path.root, path.positions())
+spec fn starts_in(problem: Problem, path: NodePath, name: Text) -> Bool {
+  path.root is :definition(index)
+    and problem.definitions.list.get(index) is some(definition)
+    and definition.name == name
+}
+
+// The path leads to a name which, when it's written out there, pushes the bend this way.
+spec fn is_use_of(problem: Problem, path: NodePath, bend: Expr, pushed: Direction) -> Bool {
+  node = problem.follow(path.root, path.positions()) else return false
+  path.root is not :definition(_)
+    and node.operator() is :variable(name)
+    and problem.definitions.full_of(name) is some(full)
+    and pushes(full, pushed_at(problem, path.root, path.positions()), bend, pushed)
+}
+
+// The node is in the tree, which pushes it this way.
+spec fn pushes(top: Expr, top_pushed: Direction, node: Expr, pushed: Direction) -> Bool {
+  (identical(top, node) and top_pushed == pushed)
+    or (not is_fixed(top) and any argument in top.arguments() {
+      pushes(argument, inward(top.operator(), top_pushed), node, pushed)
+    })
+}
+
+// The path is in the objective or a constraint, which pushes its node this way.
+spec fn is_pushed(problem: Problem, path: NodePath, pushed: Direction) -> Bool {
+  path.root is not :definition(_) and pushed == pushed_at(problem, path.root, path.positions())
 }
 
 spec fn pushed_at(problem: Problem, root: Root, steps: [Size]) -> Direction {
@@ -164,6 +270,7 @@ spec fn at_top(problem: Problem, root: Root) -> Direction {
       some(:at_least) => if root is :left(_) { :up } else { :down }
       else => :both_ways
     }
+    :definition(_) => :both_ways  // It depends on the use, so no claim asks this.
   }
 }
 
@@ -220,5 +327,69 @@ pub proof fn labels_find_misuse(node: Expr, pushed: Direction) {
     tree_has_misuse(argument, inner) == not suits(argument.curvature(), inner)
   } by {
     labels_find_misuse(argument, inner)
+  }
+}
+
+spec fn is_at_fault(node: Subtree, pushed: Direction) -> Bool {
+  not suits(node.full.curvature(), pushed)
+    and (node.written.operator() is :variable(_) or not suits(node.full.bend(), pushed))
+}
+
+proof fn pushing_carries_on(
+  top: Expr,
+  top_pushed: Direction,
+  middle: Expr,
+  middle_pushed: Direction,
+  node: Expr,
+  pushed: Direction,
+) {
+  claim if pushes(top, top_pushed, middle, middle_pushed)
+      and pushes(middle, middle_pushed, node, pushed) {
+    pushes(top, top_pushed, node, pushed)
+  }
+
+  inner = inward(top.operator(), top_pushed)
+  prove every argument in top.arguments() {
+    if pushes(argument, inner, middle, middle_pushed)
+        and pushes(middle, middle_pushed, node, pushed) {
+      pushes(argument, inner, node, pushed)
+    }
+  } by {
+    pushing_carries_on(argument, inner, middle, middle_pushed, node, pushed)
+  }
+}
+
+// It doesn't matter which copy of the written-out tree is judged.
+proof fn copies_agree(definitions: Definitions, node: Expr, a: Expr, b: Expr, pushed: Direction) {
+  require definitions.writes_out(node, a), definitions.writes_out(node, b)
+  claim is_fixed(a) == is_fixed(b) and tree_has_misuse(a, pushed) == tree_has_misuse(b, pushed)
+
+  inner = inward(node.operator(), pushed)
+  if node.operator() is not :variable(_) {
+    prove every i, argument in node.arguments() {
+      is_fixed(a.arguments()[i]) == is_fixed(b.arguments()[i])
+        and tree_has_misuse(a.arguments()[i], inner) == tree_has_misuse(b.arguments()[i], inner)
+    } by {
+      copies_agree(definitions, argument, a.arguments()[i], b.arguments()[i], inner)
+    }
+  }
+}
+
+pub proof fn full_labels_find_misuse(
+  definitions: Definitions,
+  node: Expr,
+  full: Expr,
+  pushed: Direction,
+) {
+  require definitions.writes_out(node, full)
+  claim formula_has_misuse(definitions, node, pushed) == not suits(full.curvature(), pushed)
+
+  labels_find_misuse(full, pushed)
+  prove every other: Expr {
+    if definitions.writes_out(node, other) {
+      tree_has_misuse(other, pushed) == tree_has_misuse(full, pushed)
+    }
+  } by {
+    copies_agree(definitions, node, other, full, pushed)
   }
 }

@@ -1,3 +1,5 @@
+import ./naming { Definition }
+
 fn x() -> Expr { Expr.variable("x") }
 fn y() -> Expr { Expr.variable("y") }
 
@@ -6,7 +8,8 @@ fn verdict(problem: Problem) -> Text {
   check(problem) catch refusal {
     found = problem.node_at(refusal.path) else return "a path that leads nowhere"
     if "{found}" != "{refusal.expression}" { return "a path that leads to {found}" }
-    return "{found} at {refusal.path}, pushed {refusal.pushed}"
+    context = if refusal.use is some(use) { " in {use.definition}, used at {use.path}" } else { "" }
+    return "{found} at {refusal.path}{context}, pushed {refusal.pushed}"
   }
 
   "accepted"
@@ -79,4 +82,33 @@ test "a refusal explains itself" {
 test "a path from another problem may lead nowhere" {
   expect Problem.minimize(x()).node_at(NodePath(:left(0))) is none
   expect Problem.minimize(x().abs()).node_at(NodePath(:objective).child(1)) is none
+  expect Problem.minimize(x()).node_at(NodePath(:definition(0))) is none
+}
+
+fn sales() -> Definitions {
+  Definitions([
+    Definition { name: "cap", formula: Expr.constant(8) },
+    Definition { name: "sold", formula: x().min(Expr.variable("cap")) },
+    Definition { name: "alias", formula: Expr.variable("sold") },
+    Definition { name: "loss", formula: y().abs().minus(Expr.variable("alias")) },
+  ])
+}
+
+fn verdict_on_sales(objective: Expr) -> Text { verdict(Problem.minimize(objective, [], sales())) }
+
+test "a bend in a definition is refused with its name, and the use that pushes it the wrong way" {
+  sold = Expr.variable("sold")
+  expect verdict_on_sales(x().minus(sold)) == "accepted"
+  expect verdict_on_sales(sold.minus(sold))
+    == "min(x, cap) at definitions[1] in sold, used at objective[0], pushed down"
+  expect verdict_on_sales(sold.times(-1).plus(Expr.variable("alias")))
+    == "min(x, cap) at definitions[1] in sold, used at objective[1], pushed down"
+  expect verdict_on_sales(Expr.variable("loss").abs())
+    == "abs(y) at definitions[3][0] in loss, used at objective[0], pushed both_ways"
+}
+
+test "a bend around a use is judged as it would be written out" {
+  expect verdict_on_sales(Expr.variable("cap").min(3)) == "accepted"
+  expect verdict_on_sales(Expr.variable("sold").times(0)) == "accepted"
+  expect verdict_on_sales(Expr.variable("sold").min(3)) == "min(sold, 3) at objective, pushed down"
 }

@@ -50,6 +50,9 @@ spec fn are_written_out(list: [Definition], in_full: Map<Text, Expr>) -> Bool {
   }
 }
 
+// A defined name's formula, written out.
+pub spec fn Definitions.full_of(self, name: Text) -> Expr? { @in_full.get(name) }
+
 // The full tree is the formula with every use written out.
 pub spec fn Definitions.writes_out(self, formula: Expr, full: Expr) -> Bool {
   is_substituted(formula, @in_full, full)
@@ -112,6 +115,14 @@ internal fn Definitions.write_out(self, formula: Expr) -> Expr {
   claim @writes_out(formula, result)
 
   formula.substitute(@in_full)
+}
+
+internal fn Definitions.full_formula(self, index: Size) -> Expr {
+  require index < @list.size
+  claim @writes_out(@list[index].formula, result)
+  claim identical(@full_of(@list[index].name), some(result))
+
+  @in_full[@list[index].name]
 }
 
 internal fn Definitions.evaluate(self, formula: Expr, values: Map<Text, Fraction>) -> Fraction

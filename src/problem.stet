@@ -1,5 +1,7 @@
 // The problem as its author states it, and paths to its parts.
-import ./expression { Expr }
+import ./expression { Curvature, Expr, MissingValue }
+import ./fraction { Fraction }
+import ./naming { Definitions }
 
 pub type Goal = minimize | maximize
 
@@ -15,32 +17,82 @@ Constraint is Shown {
   fn text(self) -> Text { "{@left} {@relation.symbol} {@right}" }
 }
 
-pub data Problem { goal: Goal, objective: Expr, constraints: List<Constraint> = [] }
-
-pub fn Problem.minimize(objective: Expr, take constraints: List<Constraint> = []) -> Problem {
-  claim result.goal == :minimize
-  claim identical(result.objective, objective) and identical(result.constraints, old constraints)
-
-  Problem { goal: :minimize, objective, constraints }
+// The problem means what it would with every use of a definition written out.
+pub data Problem {
+  goal: Goal,
+  objective: Expr,
+  constraints: List<Constraint> = [],
+  definitions: Definitions = Definitions.empty(),
 }
 
-pub fn Problem.maximize(objective: Expr, take constraints: List<Constraint> = []) -> Problem {
-  claim result.goal == :maximize
+Problem is Shown {
+  fn text(self) -> Text {
+    named = if @definitions.list.is_empty() { "" } else { ", definitions: {@definitions}" }
+    "Problem \{ goal: {@goal}, objective: {@objective}, constraints: {@constraints}{named} }"
+  }
+}
+
+pub fn Problem.minimize(
+  objective: Expr,
+  take constraints: List<Constraint> = [],
+  take definitions: Definitions = Definitions.empty(),
+) -> Problem {
+  claim result.goal == :minimize and identical(result.definitions, old definitions)
   claim identical(result.objective, objective) and identical(result.constraints, old constraints)
 
-  Problem { goal: :maximize, objective, constraints }
+  Problem { goal: :minimize, objective, constraints, definitions }
+}
+
+pub fn Problem.maximize(
+  objective: Expr,
+  take constraints: List<Constraint> = [],
+  take definitions: Definitions = Definitions.empty(),
+) -> Problem {
+  claim result.goal == :maximize and identical(result.definitions, old definitions)
+  claim identical(result.objective, objective) and identical(result.constraints, old constraints)
+
+  Problem { goal: :maximize, objective, constraints, definitions }
+}
+
+// Returns the label that the formula would have written out. For a definition's own label, pass
+// `Expr.variable(name)`.
+pub fn Problem.curvature_of(self, formula: Expr) -> Curvature {
+  claim any full: Expr {
+    @definitions.writes_out(formula, full) and result == full.curvature()
+  }
+
+  @definitions.write_out(formula).curvature()
+}
+
+// Returns the exact value that the formula would have written out. A value that's supplied for a
+// defined name is ignored.
+pub fn Problem.evaluate(self, formula: Expr, values: Map<Text, Fraction>) -> Fraction
+    fails MissingValue {
+  claim if succeeds { @definitions.is_value(formula, values, result) }
+  claim if fails MissingValue { variable } {
+    @definitions.needs(formula, variable) and not values.has(variable)
+  }
+
+  @definitions.evaluate(formula, values)
+}
+
+// Returns the exact value of every definition, in order.
+pub fn Problem.definition_values(self, values: Map<Text, Fraction>) -> Map<Text, Fraction>
+    fails MissingValue {
+  claim if succeeds { @definitions.are_values(values, result) }
+  claim if fails MissingValue { variable } {
+    not values.has(variable)
+      and any definition in @definitions.list { @definitions.needs(definition.formula, variable) }
+  }
+
+  @definitions.evaluate_all(values)
 }
 
 // Returns none if the path, which must then be from another problem, leads nowhere in this one.
 pub fn Problem.node_at(self, path: NodePath) -> Expr? {
   claim identical(result, @follow(path.root, path.positions()))
 
-  var node = match path.root {
-    :objective => @objective
-    :left(index) => (try @constraints.get(index)).left
-    :right(index) => (try @constraints.get(index)).right
-  }
-
+  var node = try @tree(path.root)
   steps = path.steps()
   for depth, position in steps {
     invariant identical(some(node), @follow(path.root, steps[..depth]))
@@ -50,6 +102,54 @@ pub fn Problem.node_at(self, path: NodePath) -> Expr? {
   }
 
   node
+}
+
+fn Problem.tree(self, root: Root) -> Expr? {
+  match root {
+    :objective => @objective
+    :left(index) => (try @constraints.get(index)).left
+    :right(index) => (try @constraints.get(index)).right
+    :definition(index) => (try @definitions.list.get(index)).formula
+  }
+}
+
+// A node of a problem, both as its author wrote it and with its uses written out. Labels and
+// constants come from the full tree, but a walk has to stop where the written one does.
+internal data Subtree { written: Expr, full: Expr, path: NodePath }
+
+internal fn Problem.top(self, root: Root) -> Subtree {
+  claim result.is_from(self) and identical(@follow(root, []), some(result.written))
+  claim result.path.root == root and result.path.positions().is_empty()
+  claim if root is :definition(index) {
+    @definitions.list.get(index) is some(definition)
+      and identical(@definitions.full_of(definition.name), some(result.full))
+  }
+
+  written = @tree(root) else panic("the root is one of this problem's")
+  full = if root is :definition(index) {
+    @definitions.full_formula(index)
+  } else {
+    @definitions.write_out(written)
+  }
+
+  Subtree { written, full, path: NodePath(root) }
+}
+
+internal fn Subtree.child(self, position: Size) -> Subtree {
+  claim every problem: Problem {
+    if @is_from(problem) { result.is_from(problem) }
+  }
+
+  Subtree {
+    written: @written.arguments()[position],
+    full: @full.arguments()[position],
+    path: @path.child(position),
+  }
+}
+
+internal spec fn Subtree.is_from(self, problem: Problem) -> Bool {
+  opaque
+  problem.has_at(@path, @written) and problem.definitions.writes_out(@written, @full)
 }
 
 pub spec fn Problem.has_at(self, path: NodePath, node: Expr) -> Bool {
@@ -66,6 +166,7 @@ pub spec fn Problem.follow(self, root: Root, steps: [Size]) -> Expr? {
     :objective => @objective
     :left(index) => (try @constraints.get(index)).left
     :right(index) => (try @constraints.get(index)).right
+    :definition(index) => (try @definitions.list.get(index)).formula
   }
 }
 
@@ -74,8 +175,9 @@ proof fn dead_ends_stay_dead(problem: Problem, root: Root, steps: [Size], depth:
   claim if problem.follow(root, steps[..depth]) is none { problem.follow(root, steps) is none }
 }
 
-// One of a problem's trees: the objective, or a side of the constraint that has this index.
-pub type Root = objective | left(Size) | right(Size)
+// One of a problem's trees: the objective, a side of the constraint that has this index, or the
+// formula of the definition that has it.
+pub type Root = objective | left(Size) | right(Size) | definition(Size)
 
 // The way to a node from the top of its tree.
 pub type NodePath { pub readonly root: Root, trail: Trail, depth: Int }
@@ -127,6 +229,7 @@ internal fn NodePath.abridged(self, max_steps: Int) -> Text {
     :objective => "objective"
     :left(index) => "constraints[{index}].left"
     :right(index) => "constraints[{index}].right"
+    :definition(index) => "definitions[{index}]"
   }
 
   var shown = List<Size>(), trail: read Trail = @trail
