@@ -88,6 +88,7 @@ pub fn SharedForms.flatten(self, take form: Form) -> Form {
   proved require columns_exist(form.uses, @count())
   claim @flattens(old form, result)
 
+  if form.uses.is_empty() { return form }
   spec whole = form
   Form { terms, constant, uses } = take form
   var flat = Form { terms, constant }, pending = Heap.of(uses, is_later)

@@ -90,9 +90,12 @@ pub spec fn Assignment.obeys(self, definitions: [Definition]) -> Bool {
 }
 
 pub spec fn is_variable_of(problem: Problem, name: Text) -> Bool {
-  mentions(problem.objective, name) or any constraint in problem.constraints {
-    mentions(constraint.left, name) or mentions(constraint.right, name)
-  }
+  is_mentioned = mentions(problem.objective, name)
+    or (any constraint in problem.constraints {
+      mentions(constraint.left, name) or mentions(constraint.right, name)
+    })
+    or any definition in problem.definitions.list { mentions(definition.formula, name) }
+  is_mentioned and not defines(problem.definitions.list, name)
 }
 
 pub spec fn Assignment.includes(self, values: Map<Text, Fraction>) -> Bool {

@@ -6,22 +6,32 @@ part proofs/rewrite
 
 import ./direction { Direction, relation_of, suits }
 import ./expression { Expr }
+import ./forms { Form, SharedForms }
 import ./fraction { Fraction }
 import ./linear { Helper, LinearProblem, Row, Source, Term, are_tidy, columns_exist, rows_are_tidy }
 import ./meaning { Assignment, Point, compares }
-import ./problem { Constraint, NodePath, Problem, Relation }
+import ./problem { Constraint, Problem, Relation, Subtree }
 import ./rational { Rational }
+import ./usage
 
 // A subtree times a factor.
-data Piece { factor: Fraction, expression: Expr, path: NodePath }
+data Piece { factor: Fraction, node: Subtree }
 
-// A sum of terms and a constant. A column may be in it more than once.
-data Form { terms: List<Term>, constant: Fraction }
-
-type Columns { variables: Map<Text, Size>, helpers: List<Helper>, original: ProofOnly<Problem> }
-  claim every helper in @helpers { @original.has_at(helper.path, helper.expression) }
-  claim every helper in @helpers { is_usable_bend(helper.expression) }
+// Each definition that has been rewritten has a slot among the shared forms.
+type Columns {
+  variables: Map<Text, Size>,
+  helpers: List<Subtree> = [],
+  shared: SharedForms = SharedForms(),
+  slots: Map<Text, Size> = Map(),
+  original: ProofOnly<Problem>,
+}
+  claim every helper in @helpers { helper.is_from(@original) }
+  claim every helper in @helpers { is_usable_bend(helper.full) }
   claim every _, column in @variables { column < @variables.size }
+  claim every name, slot in @slots {
+    slot < @shared.count() and @original.definitions.full_of(name) is not none
+  }
+  claim @shared.are_within(@variables.size + @helpers.size)
 
 // One of the values that a bend chooses among: the argument at this position, times 1 or -1.
 data Choice { position: Size, factor: Fraction }
@@ -42,21 +52,19 @@ pub fn rewrite(problem: Problem) -> LinearProblem {
   }
 
   proof labels_are_enough(problem)
-  var columns = Columns {
-    variables: number_variables(problem),
-    helpers: [],
-    original: proof_only(problem),
-  }
-
-  whole = [Piece { factor: Fraction(1), expression: problem.objective, path: NodePath(:objective) }]
-  objective = columns.form_of(whole, proof_only(direction.of_objective(problem.goal)))
-  var rows = columns.constraint_rows(problem.constraints)
-  columns.add_helper_rows(edit rows)
+  var columns = Columns { variables: number_variables(problem), original: proof_only(problem) }
+  definition_rows = columns.add_definitions(problem)
+  first_helper = columns.helpers.size
+  whole = [Piece { factor: Fraction(1), node: problem.top(:objective) }]
+  objective = columns.flat_form_of(whole, proof_only(direction.of_objective(problem.goal)))
+  var rows = columns.constraint_rows(problem)
+  rows.append(definition_rows)
+  columns.add_helper_rows(first_helper, edit rows)
 
   spec final = columns
   rewritten = LinearProblem {
     variables: columns.variables.keys(),
-    helpers: columns.helpers,
+    helpers: columns.helpers.map(to_helper),
     goal: problem.goal,
     objective: linear.collect_terms(objective.terms),
     offset: objective.constant,
@@ -81,47 +89,80 @@ pub fn rewrite(problem: Problem) -> LinearProblem {
   rewritten
 }
 
+fn to_helper(bend: Subtree) -> Helper { Helper { expression: bend.written, path: bend.path } }
+
 // A variable gets a column even if it cancels out, so that a solution gives it a value.
 fn number_variables(problem: Problem) -> Map<Text, Size> {
   claim is_numbered(result)
   claim every name: Text { result.has(name) == meaning.is_variable_of(problem, name) }
 
   var variables = Map<Text, Size>()
-  number_new_variables(edit variables, problem.objective)
+  number_new_variables(edit variables, problem, problem.objective)
   for constraint in problem.constraints {
-    number_new_variables(edit variables, constraint.left)
-    number_new_variables(edit variables, constraint.right)
+    number_new_variables(edit variables, problem, constraint.left)
+    number_new_variables(edit variables, problem, constraint.right)
+  }
+
+  for definition in problem.definitions.list {
+    number_new_variables(edit variables, problem, definition.formula)
   }
 
   variables
 }
 
-fn number_new_variables(edit variables: Map<Text, Size>, expression: Expr) {
+fn number_new_variables(edit variables: Map<Text, Size>, problem: Problem, expression: Expr) {
   proved require is_numbered(variables)
   claim is_numbered(variables)
   claim every name: Text {
-    variables.has(name) == ((old variables).has(name) or meaning.mentions(expression, name))
+    variables.has(name)
+      == ((old variables).has(name)
+        or (meaning.mentions(expression, name)
+          and not meaning.defines(problem.definitions.list, name)))
   }
 
   nodes = expression.nodes()
   for position, node in nodes {
     invariant every name: Text {
       variables.has(name)
-        == ((old variables).has(name) or meaning.has_variable(nodes[..position], name))
+        == ((old variables).has(name)
+          or (meaning.has_variable(nodes[..position], name)
+            and not meaning.defines(problem.definitions.list, name)))
     }
 
-    if node.operator() is :variable(name) and not variables.has(name) {
+    if node.operator() is :variable(name)
+        and not variables.has(name)
+        and problem.definitions.index_of(name) is none {
       variables[name] = variables.size
     }
   }
 }
 
-fn Columns.constraint_rows(edit self, constraints: [Constraint]) -> List<Row> {
-  proved require constraints.all(is_usable) and identical(constraints, @original.constraints)
+// Rewrites each definition that the problem uses, once, and returns the rows of their helpers.
+fn Columns.add_definitions(edit self, problem: Problem) -> List<Row> {
+  var rows = List<Row>()
+  for index, is_used in usage.used_definitions(problem) {
+    if is_used { @add_definition(problem, index, edit rows) }
+  }
+
+  rows
+}
+
+fn Columns.add_definition(edit self, problem: Problem, index: Size, edit rows: List<Row>) {
+  first_helper = @helpers.size
+  whole = [Piece { factor: Fraction(1), node: problem.top(:definition(index)) }]
+  form = @form_of(whole, proof_only(natural_side(whole[0].node.full)))
+  @add_helper_rows(first_helper, edit rows)
+  @slots[problem.definitions.list[index].name] = @shared.add(form)
+}
+
+fn Columns.constraint_rows(edit self, problem: Problem) -> List<Row> {
+  spec constraints = problem.constraints
+
+  proved require identical(problem, @original) and not direction.has_misuse(problem)
   claim @extends(old self) and result.size == constraints.size
   claim rows_are_tidy(result, @count())
   claim @explains(result) and linear.constraints_come_first(result, constraints.size)
-  claim if constraints.all(is_linear) { @helpers.size == old @helpers.size }
+  claim if direction.has_no_bends(problem) { @helpers.size == old @helpers.size }
   claim every trial: Trial {
     if trial.covers(self, old @helpers.size) {
       trial.restates(result, trial.at.meets_all(constraints))
@@ -129,17 +170,21 @@ fn Columns.constraint_rows(edit self, constraints: [Constraint]) -> List<Row> {
   }
 
   var rows = List<Row>()
-  for index, constraint in constraints { rows.push(@constraint_row(index, constraint)) }
+  for index, constraint in problem.constraints {
+    rows.push(@constraint_row(problem, index, constraint))
+  }
+
   rows
 }
 
 // Compares the left side minus the right side with 0.
-fn Columns.constraint_row(edit self, index: Size, constraint: Constraint) -> Row {
-  proved require is_usable(constraint)
+fn Columns.constraint_row(edit self, problem: Problem, index: Size, constraint: Constraint) -> Row {
+  proved require identical(problem, @original)
+    and not direction.constraint_has_misuse(problem.definitions, constraint)
   proved require identical(@original.constraints.get(index), some(constraint))
   claim @extends(old self) and are_tidy(result.terms, @count())
   claim @explains([result]) and result.source == :constraint(index)
-  claim if is_linear(constraint) { @helpers.size == old @helpers.size }
+  claim if direction.has_no_bends(problem) { @helpers.size == old @helpers.size }
   claim every trial: Trial {
     if trial.covers(self, old @helpers.size) {
       trial.restates([result], trial.at.meets(constraint))
@@ -147,13 +192,13 @@ fn Columns.constraint_row(edit self, index: Size, constraint: Constraint) -> Row
   }
 
   sides = [
-    Piece { factor: Fraction(1), expression: constraint.left, path: NodePath(:left(index)) },
-    Piece { factor: Fraction(-1), expression: constraint.right, path: NodePath(:right(index)) },
+    Piece { factor: Fraction(1), node: problem.top(:left(index)) },
+    Piece { factor: Fraction(-1), node: problem.top(:right(index)) },
   ]
 
-  form = @form_of(sides, proof_only(direction.of_left_side(constraint.relation)))
+  form = @flat_form_of(sides, proof_only(direction.of_left_side(constraint.relation)))
   spec sum = form
-  row = form.into_row(constraint.relation, :constraint(index))
+  row = into_row(form, constraint.relation, :constraint(index))
   prove every at: Assignment {
     worth(at, sides) == at.value(constraint.left).plus(at.value(constraint.right).negated())
   } by {
@@ -163,7 +208,7 @@ fn Columns.constraint_row(edit self, index: Size, constraint: Constraint) -> Row
   }
 
   prove every trial: Trial {
-    if trial.is_exact(self) { trial.at.explains(row, trial.point, @original, @helpers) }
+    if trial.is_exact(self) { trial.at.explains(row, trial.point, @original, @listed()) }
   }
 
   prove every trial: Trial {
@@ -174,21 +219,22 @@ fn Columns.constraint_row(edit self, index: Size, constraint: Constraint) -> Row
       row,
       trial.at.value(constraint.left),
       trial.at.value(constraint.right),
-      sum.value(trial.point),
+      sum.own_value(trial.point),
     )
   }
 
   row
 }
 
-// A helper's rows may bring in more helpers, which then get their turn.
-fn Columns.add_helper_rows(edit self, edit rows: List<Row>) {
+// Adds the rows of the helpers from this one on. Those may bring in more helpers, which then get
+// their turn.
+fn Columns.add_helper_rows(edit self, first: Size, edit rows: List<Row>) {
   proved require @accounts_for(rows)
   claim @extends(old self) and @accounts_for(rows)
   claim if old @helpers.is_empty() { @helpers.is_empty() and rows.size == old rows.size }
   claim every trial: Trial { trial.is_held(self, @helpers.size, old rows, rows) }
 
-  var next: Size = 0
+  var next = first
   while next < @helpers.size {
     // The rows so far hold the first helpers in place, provided that the later ones are.
     invariant every trial: Trial { trial.is_held(self, next, old rows, rows) }
@@ -217,9 +263,9 @@ fn Columns.helper_rows(edit self, index: Size) -> List<Row> {
     }
   }
 
-  spec bend = @helpers[index].expression
+  spec bend = @helpers[index].full
   spec column = @variables.size + index
-  options = choices(@helpers[index].expression)
+  options = choices(@helpers[index].full)
   var rows = List<Row>()
   for position, choice in options {
     invariant every trial: Trial {
@@ -242,7 +288,7 @@ fn Columns.helper_rows(edit self, index: Size) -> List<Row> {
 
 // Compares the choice minus the helper with 0.
 fn Columns.choice_row(edit self, index: Size, choice: Choice) -> Row {
-  spec bend = old @helpers[index].expression
+  spec bend = old @helpers[index].full
   spec column = old @variables.size + index
 
   proved require index < @helpers.size and choice.is_usable_in(bend)
@@ -255,21 +301,19 @@ fn Columns.choice_row(edit self, index: Size, choice: Choice) -> Row {
   }
 
   helper = @helpers[index]
-  argument = helper.expression.arguments()[choice.position]
-  path = helper.path.child(choice.position)
-  pieces = [Piece { factor: choice.factor, expression: argument, path }]
-  var form = @form_of(pieces, proof_only(side(bend)))
+  pieces = [Piece { factor: choice.factor, node: helper.child(choice.position) }]
+  var form = @flat_form_of(pieces, proof_only(side(bend)))
   spec without_helper = form
   form.terms.push(Term { column: @variables.size + index, coefficient: Fraction(-1) })
   spec sum = form
-  relation: Relation = if helper.expression.bend() == :convex { :at_most } else { :at_least }
-  row = form.into_row(relation, :helper(index, choice.position))
+  relation: Relation = if helper.full.bend() == :convex { :at_most } else { :at_least }
+  row = into_row(form, relation, :helper(index, choice.position))
   prove every trial: Trial {
-    if trial.is_exact(self) { trial.at.explains(row, trial.point, @original, @helpers) }
+    if trial.is_exact(self) { trial.at.explains(row, trial.point, @original, @listed()) }
   } by {
     worth_of_one(trial.at, pieces[0])
     term_joins_form(trial.point, without_helper, sum, sum.terms[sum.terms.size - 1])
-    rational.identities(trial.at.value(argument))
+    rational.identities(trial.at.value(pieces[0].node.full))
   }
 
   prove every trial: Trial {
@@ -282,13 +326,13 @@ fn Columns.choice_row(edit self, index: Size, choice: Choice) -> Row {
     term_joins_form(trial.point, without_helper, sum, sum.terms[sum.terms.size - 1])
     meaning.estimates_add(
       piece.value(trial.at),
-      without_helper.value(trial.point),
+      without_helper.own_value(trial.point),
       limit.negated(),
       limit.negated(),
       trial.toward(side(bend)),
     )
     rational.order_is_total(limit.negated(), limit.negated())
-    difference_restates(trial, row, piece.value(trial.at), limit, sum.value(trial.point))
+    difference_restates(trial, row, piece.value(trial.at), limit, sum.own_value(trial.point))
   }
 
   row
@@ -322,27 +366,39 @@ fn choices(bend: Expr) -> List<Choice> {
   options
 }
 
-fn Form.into_row(take self, relation: Relation, source: Source) -> Row {
+fn into_row(take form: Form, relation: Relation, source: Source) -> Row {
   claim result.relation == relation and result.source == source
-  claim every point: Point { point.excess(result) == (old self).value(point) }
+  claim every point: Point { point.excess(result) == (old form).own_value(point) }
   claim every count: Int {
-    if columns_exist(old @terms, count) { are_tidy(result.terms, count) }
+    if columns_exist(old form.terms, count) { are_tidy(result.terms, count) }
   }
 
   claim every point: Point {
-    point.meets(result) == compares((old self).value(point), relation, rational.zero())
+    point.meets(result) == compares((old form).own_value(point), relation, rational.zero())
   }
 
-  spec form = self
-  proof rational.negating_twice(@constant.value())
-  row = Row { terms: linear.collect_terms(@terms), relation, bound: @constant.neg(), source }
+  spec whole = form
+  proof rational.negating_twice(form.constant.value())
+  row = Row {
+    terms: linear.collect_terms(form.terms),
+    relation,
+    bound: form.constant.neg(),
+    source,
+  }
+
   prove every point: Point {
-    point.meets(row) == compares(form.value(point), relation, rational.zero())
+    point.meets(row) == compares(whole.own_value(point), relation, rational.zero())
   } by {
-    move_across(point.sum(form.terms), relation, form.constant.value())
+    move_across(point.sum(whole.terms), relation, whole.constant.value())
   }
 
   row
+}
+
+// Returns the sum of the pieces in terms of columns alone.
+fn Columns.flat_form_of(edit self, pieces: [Piece], pushed: ProofOnly<Direction>) -> Form {
+  form = @form_of(pieces, pushed)
+  @shared.flatten(form)
 }
 
 // Returns the sum of the pieces, with a new helper in place of each outermost bend.
@@ -352,86 +408,51 @@ fn Columns.form_of(edit self, pieces: [Piece], pushed: ProofOnly<Direction>) -> 
   claim @extends(old self) and columns_exist(result.terms, @count())
   claim if pieces.all(is_flat) { @helpers.size == old @helpers.size }
   claim every trial: Trial {
-    if trial.covers(self, old @helpers.size) { trial.estimates(pieces, pushed, result) }
+    if trial.covers(self, old @helpers.size) {
+      trial.estimates(pieces, pushed, @value(result, trial.point))
+    }
   }
 
-  var form = Form { terms: [], constant: Fraction(0) }
+  var form = Form {}
   singles = multiply_out(pieces, pushed)
   proof rational.identities(rational.zero())
   proof rational.order_is_total(rational.zero(), rational.zero())
   for position, piece in singles {
     invariant every trial: Trial {
       if trial.covers(self, old @helpers.size) {
-        trial.estimates(singles[..position], pushed, form)
+        trial.estimates(singles[..position], pushed, @value(form, trial.point))
       }
     }
 
-    spec before = self
-    spec form_before = form
-    if piece.expression.constant_value() is some(number) {
-      form.constant = form.constant.add(piece.factor.mul(number))
-    } else {
-      form.terms.push(Term { column: @column_for(piece, pushed), coefficient: piece.factor })
-    }
-
-    prove every trial: Trial {
-      if trial.covers(self, old @helpers.size) {
-        trial.estimates(singles[..position + 1], pushed, form)
-      }
-    } by {
-      covers_both_parts(trial, before, self, old @helpers.size)
-      prove singles[..position + 1] == singles[..position] + [piece]
-      if piece.expression.constant_value() is not none {
-        constant_keeps_estimate(trial, singles[..position], piece, pushed, form_before, form)
-      } else {
-        term_keeps_estimate(
-          trial,
-          singles[..position],
-          piece,
-          pushed,
-          form_before,
-          form,
-          form.terms[form.terms.size - 1],
-        )
-      }
-    }
+    @add_single(edit form, piece, pushed)
   }
 
   form
 }
 
-// Returns a variable's column, or adds one for a bend.
-fn Columns.column_for(edit self, piece: Piece, pushed: ProofOnly<Direction>) -> Size {
-  proved require piece.suits(pushed)
-    and is_single(piece.expression)
-    and piece.expression.constant_value() is none
-  proved require piece.is_from(@original)
-  claim @extends(old self) and result < @count()
-  claim if is_flat(piece) { @helpers.size == old @helpers.size }
-  claim every trial: Trial {
-    if trial.covers(self, old @helpers.size) {
-      compares(
-        trial.at.value(piece.expression),
-        trial.toward(piece.inward(pushed)),
-        trial.point.of(result),
-      )
+// Adds a constant, a variable or a use to the form, or else a new helper for a bend.
+fn Columns.add_single(edit self, edit form: Form, piece: Piece, _pushed: ProofOnly<Direction>) {
+  Piece { factor, node } = piece
+  if node.full.constant_value() is some(number) {
+    form.constant = form.constant.add(factor.mul(number))
+  } else if node.written.operator() is :variable(name) {
+    if @slots.get(name) is some(slot) {
+      form.uses.push(Term { column: slot, coefficient: factor })
+    } else {
+      column = @variables.get(name) else panic("every name that's used has a column or a slot")
+      form.terms.push(Term { column, coefficient: factor })
     }
+  } else {
+    form.terms.push(Term { column: @variables.size + @helpers.size, coefficient: factor })
+    @helpers.push(node)
   }
-
-  if piece.expression.operator() is :variable(name) {
-    return @variables.get(name) else panic("every variable was numbered")
-  }
-
-  column = @variables.size + @helpers.size
-  @helpers.push(Helper { expression: piece.expression, path: piece.path })
-  column
 }
 
-// Takes sums and products apart, until each piece is a constant, a variable or a bend. The pieces
-// stay in order from left to right.
+// Takes sums and products apart, until each piece is a constant, a name or a bend. The pieces stay
+// in order from left to right.
 fn multiply_out(pieces: [Piece], pushed: ProofOnly<Direction>) -> List<Piece> {
   proved require every piece in pieces { piece.suits(pushed) }
-  claim every piece in result { piece.suits(pushed) and is_single(piece.expression) }
+  claim every piece in result { piece.suits(pushed) and is_single(piece.node) }
   claim if pieces.all(is_flat) { result.all(is_flat) }
   claim every problem: Problem {
     if are_from(pieces, problem) { are_from(result, problem) }
@@ -461,7 +482,7 @@ fn multiply_out(pieces: [Piece], pushed: ProofOnly<Direction>) -> List<Piece> {
     spec done_before = done
     spec last = piece
     spec rest = pending
-    if is_single(piece.expression) {
+    if is_single(piece.node) {
       done.push(piece)
     } else {
       push_arguments(edit pending, piece, pushed)
@@ -483,7 +504,7 @@ fn multiply_out(pieces: [Piece], pushed: ProofOnly<Direction>) -> List<Piece> {
 
 // Pushes a sum's or a product's arguments as pieces, with the first of them on top.
 fn push_arguments(edit pending: List<Piece>, piece: Piece, pushed: ProofOnly<Direction>) {
-  proved require piece.suits(pushed) and not is_single(piece.expression)
+  proved require piece.suits(pushed) and not is_single(piece.node)
   proved require every other in pending { other.suits(pushed) }
   claim every other in pending { other.suits(pushed) }
   claim if is_flat(piece) and (old pending).all(is_flat) { pending.all(is_flat) }
@@ -496,12 +517,12 @@ fn push_arguments(edit pending: List<Piece>, piece: Piece, pushed: ProofOnly<Dir
   }
 
   var factor = piece.factor
-  if piece.expression.operator() is :times(own) {
+  if piece.node.full.operator() is :times(own) {
     factor = factor.mul(own)
     proof rational.sign_of_product(piece.factor.value(), own.value())
   }
 
-  arguments = piece.expression.arguments()
+  arguments = piece.node.full.arguments()
   prove every at: Assignment {
     worth(at, pending)
       == worth(at, old pending).plus(scaled_total(at, factor, arguments[arguments.size..]))
@@ -510,7 +531,7 @@ fn push_arguments(edit pending: List<Piece>, piece: Piece, pushed: ProofOnly<Dir
     rational.identities(worth(at, pending))
   }
 
-  for position, argument in reverse arguments {
+  for position, _ in reverse arguments {
     invariant every other in pending { other.suits(pushed) }
     invariant if is_flat(piece) and (old pending).all(is_flat) { pending.all(is_flat) }
     invariant every problem: Problem {
@@ -523,7 +544,7 @@ fn push_arguments(edit pending: List<Piece>, piece: Piece, pushed: ProofOnly<Dir
     }
 
     spec before = pending
-    pending.push(Piece { factor, expression: argument, path: piece.path.child(position) })
+    pending.push(Piece { factor, node: piece.node.child(position) })
     prove every at: Assignment {
       worth(at, pending)
         == worth(at, old pending).plus(scaled_total(at, factor, arguments[position..]))
@@ -543,8 +564,8 @@ fn push_arguments(edit pending: List<Piece>, piece: Piece, pushed: ProofOnly<Dir
   }
 }
 
-fn is_single(expression: Expr) -> Bool {
-  expression.constant_value() is not none
-    or expression.operator() is :variable(_)
-    or expression.bend() != :linear
+fn is_single(node: Subtree) -> Bool {
+  node.full.constant_value() is not none
+    or node.written.operator() is :variable(_)
+    or node.full.bend() != :linear
 }

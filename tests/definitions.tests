@@ -1,6 +1,6 @@
 // Small plans that name their quantities.
 import linform {
-  Constraint, Definition, Definitions, Expr, Fraction, MissingValue, Problem, linearize,
+  Constraint, Definition, Definitions, Expr, Fraction, MissingValue, Problem, Term, linearize,
 }
 
 fn v(name: Str) -> Expr { Expr.variable(name) }
@@ -51,4 +51,94 @@ test "a problem prints its definitions as they were written, if it has any" {
 
   plan.definitions = Definitions([define("a", v("x").abs()), define("b", v("a").plus(v("a")))])
   expect "{plan}" == "{start}, definitions: [a = abs(x), b = a + a] }"
+}
+
+test "each bend of a backlog gets one helper, though the first is used twice" {
+  plan = backlog()
+  rewritten = linearize(plan)
+  expect "{rewritten}" == """
+    minimize #0 + #1
+      m1 <= 4
+      m2 <= 6
+      -m1 - #0 <= -5
+      -#0 <= 0
+      -m2 + #0 - #1 <= -7
+      -#1 <= 0
+    #0 is definitions[0]
+    #1 is definitions[1]
+    """
+  expect "{rewritten.helpers[1].expression}" == "max(b1 + 7 - m2, 0)"
+  expect "{try plan.node_at(rewritten.helpers[1].path.child(0))}" == "b1 + 7 - m2"
+  expect rewritten.drop_helpers([4, 6, 1, 2]) == Map<Text, Int>.of_pairs([("m1", 4), ("m2", 6)])
+}
+
+fn sales() -> Problem {
+  definitions = Definitions([define("sold", v("stock").min(8))])
+  Problem.minimize(v("stock").minus(v("sold").times(3)), [v("sold").at_least(2)], definitions)
+}
+
+test "the objective and a constraint share a minimum's helper" {
+  rewritten = linearize(sales())
+  expect rewritten.helpers.size == 1 and rewritten.rows.size == 3
+}
+
+test "uses that cancel out are still refused" {
+  plan = Problem { ..sales(), objective: v("sold").minus(v("sold")) }
+  expect complaint(plan)
+    .starts_with("the minimum at definitions[0], in sold, used at objective[0],")
+}
+
+fn savings(months: Int) -> Problem {
+  var list: List<Definition> = [define("s0", v("open"))]
+  for t in 1..=months {
+    last = v("s{t - 1}")
+    list.push(define("s{t}", last.plus(last.times(Fraction(1, 100))).plus(v("d{t}"))))
+  }
+
+  Problem.maximize(v("s{months}"), [v("s1").equal_to(50)], Definitions(list))
+}
+
+test "linear definitions gain no columns and no rows" {
+  rewritten = linearize(savings(2))
+  expect rewritten.variables == ["open", "d1", "d2"]
+  expect "{rewritten}" == """
+    maximize 10201/10000 open + 101/100 d1 + d2
+      101/100 open + d1 = 50
+    """
+}
+
+test "thirty years of interest are exact" {
+  var growth = Fraction(1)
+  for _ in 0..360 { growth = growth.mul(Fraction(101, 100)) }
+  rewritten = linearize(savings(360))
+  expect rewritten.variables[0] == "open"
+    and rewritten.objective[0] == Term { column: 0, coefficient: growth }
+}
+
+test "a maximum of defined constants isn't a bend" {
+  definitions = Definitions([define("base", Expr.constant(3)), define("cap", v("base").plus(2))])
+  plan = Problem.maximize(v("x").plus(v("cap").max(4)), [v("x").at_most(v("cap"))], definitions)
+  expect "{linearize(plan)}" == "maximize x + 5\n  x <= 5"
+}
+
+test "an unused definition may bend any way, and its variables get columns" {
+  definitions = Definitions([define("spread", v("x").max(v("z")).minus(v("x").abs()))])
+  plan = Problem.minimize(v("x"), [v("x").at_least(2)], definitions)
+  rewritten = linearize(plan)
+  expect rewritten.variables == ["x", "z"] and "{rewritten}" == "minimize x\n  x >= 2"
+  expect plan.curvature_of(v("spread")) == :unknown
+  expect plan.definition_values(numbers([("x", 2), ("z", 7)])) == numbers([("spread", 5)])
+  expect plan.definition_values(numbers([("x", 2)])) fails MissingValue { variable: "z" }
+  expect plan.evaluate(plan.objective, numbers([("x", 2)])) == Fraction(2)
+}
+
+test "a definition gets no helper if it's only used times 0, or by an unused one" {
+  definitions = Definitions([
+    define("a", v("x").abs()),
+    define("b", v("a").times(0).plus(v("y"))),
+    define("c", v("a")),
+  ])
+  rewritten =
+    linearize(Problem.maximize(v("b").plus(v("a").times(0)).plus(v("z")), [], definitions))
+  expect rewritten.variables == ["z", "x", "y"] and "{rewritten}" == "maximize z + y"
 }

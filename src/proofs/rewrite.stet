@@ -28,17 +28,16 @@ spec fn is_usable_bend(bend: Expr) -> Bool {
   bend.bend() != :linear and suits(bend.curvature(), side(bend))
 }
 
-spec fn is_usable(constraint: Constraint) -> Bool {
-  pushed = direction.of_left_side(constraint.relation)
-  suits(constraint.left.curvature(), pushed)
-    and suits(constraint.right.curvature(), pushed.opposite())
+// The most that a use of this formula may ask of it.
+spec fn natural_side(formula: Expr) -> Direction {
+  match formula.curvature() {
+    :convex => :down
+    :concave => :up
+    else => :both_ways
+  }
 }
 
-spec fn is_linear(constraint: Constraint) -> Bool {
-  constraint.left.curvature() == :linear and constraint.right.curvature() == :linear
-}
-
-spec fn is_flat(piece: Piece) -> Bool { piece.expression.curvature() == :linear }
+spec fn is_flat(piece: Piece) -> Bool { piece.node.full.curvature() == :linear }
 
 spec fn is_numbered(variables: Map<Text, Size>) -> Bool {
   every column, entry in variables.entry_list() { entry.value == column }
@@ -46,7 +45,7 @@ spec fn is_numbered(variables: Map<Text, Size>) -> Bool {
 
 spec fn Columns.count(self) -> Int { @variables.size + @helpers.size }
 
-spec fn Piece.is_from(self, problem: Problem) -> Bool { problem.has_at(@path, @expression) }
+spec fn Piece.is_from(self, problem: Problem) -> Bool { @node.is_from(problem) }
 
 spec fn are_from(pieces: [Piece], problem: Problem) -> Bool {
   every piece in pieces { piece.is_from(problem) }
@@ -65,8 +64,8 @@ spec fn Trial.covers(self, columns: Columns, first: Int) -> Bool {
     and every index, helper in columns.helpers {
       if index >= first {
         compares(
-          @at.value(helper.expression),
-          @toward(side(helper.expression)),
+          @at.value(helper.full),
+          @toward(side(helper.full)),
           @point.of(columns.variables.size + index),
         )
       }
@@ -75,7 +74,7 @@ spec fn Trial.covers(self, columns: Columns, first: Int) -> Bool {
 
 // The helper is on the safe side of its bend, even if the trial is tight.
 spec fn Trial.bounds(self, columns: Columns, index: Int) -> Bool {
-  bend = columns.helpers.get(index)?.expression else return false
+  bend = columns.helpers.get(index)?.full else return false
   compares(@at.value(bend), relation_of(side(bend)), @point.of(columns.variables.size + index))
 }
 
@@ -102,7 +101,7 @@ spec fn Columns.explains(self, rows: [Row]) -> Bool {
   opaque
   every trial: Trial {
     every row in rows {
-      if trial.is_exact(self) { trial.at.explains(row, trial.point, @original, @helpers) }
+      if trial.is_exact(self) { trial.at.explains(row, trial.point, @original, @listed()) }
     }
   }
 }
@@ -131,14 +130,18 @@ spec fn Trial.confirms(
     or (is_feasible and is_estimate)
 }
 
-spec fn Trial.estimates(self, pieces: [Piece], pushed: Direction, form: Form) -> Bool {
-  compares(worth(@at, pieces), @toward(pushed), form.value(@point))
+spec fn Trial.estimates(self, pieces: [Piece], pushed: Direction, estimate: Rational) -> Bool {
+  compares(worth(@at, pieces), @toward(pushed), estimate)
 }
 
-spec fn Form.value(self, point: Point) -> Rational { point.sum(@terms).plus(@constant.value()) }
+spec fn Columns.value(self, form: Form, point: Point) -> Rational {
+  form.value(point, @shared.values(point))
+}
+
+spec fn Columns.listed(self) -> [Helper] { @helpers.map(to_helper) }
 
 spec fn Piece.value(self, at: Assignment) -> Rational {
-  @factor.value().times(at.value(@expression))
+  @factor.value().times(at.value(@node.full))
 }
 
 spec fn worth(at: Assignment, pieces: [Piece]) -> Rational {
@@ -156,7 +159,7 @@ spec fn through(factor: Fraction, pushed: Direction) -> Direction {
 spec fn Piece.inward(self, pushed: Direction) -> Direction { through(@factor, pushed) }
 
 spec fn Piece.suits(self, pushed: Direction) -> Bool {
-  @factor.value().numerator != 0 and suits(@expression.curvature(), @inward(pushed))
+  @factor.value().numerator != 0 and suits(@node.full.curvature(), @inward(pushed))
 }
 
 spec fn Choice.is_usable_in(self, bend: Expr) -> Bool {
@@ -177,24 +180,7 @@ spec fn bounds_all(at: Assignment, bend: Expr, options: [Choice], limit: Rationa
 }
 
 pub proof fn labels_are_enough(problem: Problem) {
-  claim if not direction.has_misuse(problem) {
-    suits(problem.objective.curvature(), direction.of_objective(problem.goal))
-      and problem.constraints.all(is_usable)
-  }
-
-  claim if direction.has_no_bends(problem) {
-    not direction.has_misuse(problem)
-      and problem.objective.curvature() == :linear
-      and problem.constraints.all(is_linear)
-  }
-
-  prove every node: Expr {
-    every pushed: Direction {
-      direction.tree_has_misuse(node, pushed) == not suits(node.curvature(), pushed)
-    }
-  } by {
-    direction.labels_find_misuse(node, pushed)
-  }
+  claim if direction.has_no_bends(problem) { not direction.has_misuse(problem) }
 }
 
 proof fn covers_both_parts(trial: Trial, earlier: Columns, later: Columns, first: Int) {
@@ -211,7 +197,7 @@ proof fn rows_stay_explained(earlier: Columns, later: Columns, rows: [Row], adde
 proof fn explained_rows_lead_back(rewritten: LinearProblem, columns: Columns) {
   require is_numbered(columns.variables), columns.explains(rewritten.rows)
   require rewritten.variables == columns.variables.keys(),
-    identical(rewritten.helpers, columns.helpers)
+    identical(rewritten.helpers, columns.listed())
   claim meaning.rows_lead_back(columns.original, rewritten)
 
   prove every at: Assignment {
@@ -245,7 +231,7 @@ proof fn one_more_is_held(
 proof fn trials_settle_it(original: Problem, rewritten: LinearProblem, columns: Columns) {
   require is_numbered(columns.variables)
   require rewritten.variables == columns.variables.keys(),
-    identical(rewritten.helpers, columns.helpers)
+    identical(rewritten.helpers, columns.listed())
   require every trial: Trial { trial.confirms(original, rewritten, columns) }
   claim meaning.adds_no_solutions(original, rewritten)
   claim meaning.loses_no_solutions(original, rewritten)
@@ -340,7 +326,7 @@ proof fn one_more_argument(
   piece: Piece,
   arguments: [Expr],
 ) {
-  require arguments.size > 0, identical(piece.expression, arguments[0])
+  require arguments.size > 0, identical(piece.node.full, arguments[0])
   require worth(at, pending) == base.plus(scaled_total(at, piece.factor, arguments[1..]))
   claim worth(at, pending + [piece]) == base.plus(scaled_total(at, piece.factor, arguments))
 
@@ -355,91 +341,33 @@ proof fn one_more_argument(
 }
 
 proof fn factor_moves_inward(at: Assignment, piece: Piece, factor: Fraction) {
-  require not is_single(piece.expression)
+  require not is_single(piece.node)
   require factor.value()
-    == if piece.expression.operator() is :times(own) {
+    == if piece.node.full.operator() is :times(own) {
       piece.factor.value().times(own.value())
     } else {
       piece.factor.value()
     }
 
-  claim piece.value(at) == scaled_total(at, factor, piece.expression.arguments())
+  claim piece.value(at) == scaled_total(at, factor, piece.node.full.arguments())
 
-  values = at.values_of(piece.expression.arguments())
+  values = at.values_of(piece.node.full.arguments())
   if values.size == 1 {
     prove values == [values[0]]
     rational.total_of_one(values[0])
   }
 
-  if piece.expression.operator() is :times(own) {
+  if piece.node.full.operator() is :times(own) {
     rational.times_associates(piece.factor.value(), own.value(), rational.total(values))
   }
 }
 
 proof fn term_joins_form(point: Point, before: Form, after: Form, term: Term) {
   require after.terms == before.terms + [term], after.constant.value() == before.constant.value()
-  claim after.value(point) == before.value(point).plus(point.weigh(term))
+  claim after.own_value(point) == before.own_value(point).plus(point.weigh(term))
 
   linear.one_more_term(point, before.terms, term)
   rational.swap_last_two(point.sum(before.terms), point.weigh(term), before.constant.value())
-}
-
-proof fn constant_keeps_estimate(
-  trial: Trial,
-  pieces: [Piece],
-  piece: Piece,
-  pushed: Direction,
-  before: Form,
-  after: Form,
-) {
-  require trial.estimates(pieces, pushed, before)
-  require after.terms == before.terms
-  require after.constant.value() == before.constant.value().plus(piece.value(trial.at))
-  claim trial.estimates(pieces + [piece], pushed, after)
-
-  value = piece.value(trial.at)
-  one_more_piece(trial.at, pieces, piece)
-  rational.plus_associates(trial.point.sum(before.terms), before.constant.value(), value)
-  meaning.estimates_add(
-    worth(trial.at, pieces),
-    before.value(trial.point),
-    value,
-    value,
-    trial.toward(pushed),
-  )
-}
-
-proof fn term_keeps_estimate(
-  trial: Trial,
-  pieces: [Piece],
-  piece: Piece,
-  pushed: Direction,
-  before: Form,
-  after: Form,
-  term: Term,
-) {
-  require trial.estimates(pieces, pushed, before)
-  require after.terms == before.terms + [term], after.constant.value() == before.constant.value()
-  require term.coefficient.value() == piece.factor.value()
-  require compares(
-    trial.at.value(piece.expression),
-    trial.toward(piece.inward(pushed)),
-    trial.point.of(term.column),
-  )
-  claim trial.estimates(pieces + [piece], pushed, after)
-
-  value = trial.at.value(piece.expression)
-  one_more_piece(trial.at, pieces, piece)
-  term_joins_form(trial.point, before, after, term)
-  rational.scaling_and_order(piece.factor.value(), value, trial.point.of(term.column))
-  rational.scaling_and_order(piece.factor.value(), trial.point.of(term.column), value)
-  meaning.estimates_add(
-    worth(trial.at, pieces),
-    before.value(trial.point),
-    piece.value(trial.at),
-    trial.point.weigh(term),
-    trial.toward(pushed),
-  )
 }
 
 proof fn choices_bound_the_bend(at: Assignment, bend: Expr, options: [Choice], limit: Rational) {
