@@ -9,8 +9,10 @@ fn dense(problem: LinearProblem, terms: [Term], constant: Fraction) -> Affine {
   form + [constant]
 }
 
-fn least_by_rows(model: Model) -> Best {
-  problem = linearize(model.to_problem())
+fn least_by_rows(model: Model) -> Best { least(linearize(model.to_problem())) }
+
+// Returns the least value of the objective, or of its negation if the goal is to maximize it.
+pub fn least(problem: LinearProblem) -> Best {
   conditions = problem.rows.flat_map(
     row => formulas.limits(dense(problem, row.terms, row.bound.neg()), row.relation)
   )
@@ -41,6 +43,17 @@ test "at each point, the rows allow just what the original does" (
   y: Coordinate,
 ) {
   var generator = Generator(seed, slip_percent: 0), model = generator.model()
+  model.conditions.append(formulas.pin(x, y))
+  expect least_by_rows(model) == model.least()
+}
+
+test "with definitions, the best value is the same, and so is what's allowed at each point" (
+  seed: Int,
+  x: Coordinate,
+  y: Coordinate,
+) {
+  var generator = Generator.with_uses(seed, slip_percent: 0, count: 5), model = generator.model()
+  expect least_by_rows(model) == model.least()
   model.conditions.append(formulas.pin(x, y))
   expect least_by_rows(model) == model.least()
 }

@@ -2,6 +2,7 @@
 import linform {
   Constraint, Definition, Definitions, Expr, Fraction, MissingValue, Problem, Term, linearize,
 }
+import ./best_value
 
 fn v(name: Str) -> Expr { Expr.variable(name) }
 fn define(name: Str, formula: Expr) -> Definition { Definition { name, formula } }
@@ -67,6 +68,7 @@ test "each bend of a backlog gets one helper, though the first is used twice" {
     #0 is definitions[0]
     #1 is definitions[1]
     """
+  expect best_value.least(rewritten) == :value(Fraction(3))
   expect "{rewritten.helpers[1].expression}" == "max(b1 + 7 - m2, 0)"
   expect "{try plan.node_at(rewritten.helpers[1].path.child(0))}" == "b1 + 7 - m2"
   expect rewritten.drop_helpers([4, 6, 1, 2]) == Map<Text, Int>.of_pairs([("m1", 4), ("m2", 6)])
@@ -80,6 +82,7 @@ fn sales() -> Problem {
 test "the objective and a constraint share a minimum's helper" {
   rewritten = linearize(sales())
   expect rewritten.helpers.size == 1 and rewritten.rows.size == 3
+  expect best_value.least(rewritten) == :value(Fraction(-16))
 }
 
 test "uses that cancel out are still refused" {

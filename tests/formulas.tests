@@ -1,5 +1,5 @@
 // Random problems in x and y, and a plain model of what they mean that uses none of the rewriting.
-import linform { Expr, Fraction, Goal, Problem, Relation }
+import linform { Definition, Definitions, Expr, Fraction, Goal, Problem, Relation }
 import random
 import ./solver { Affine, Best }
 
@@ -12,9 +12,16 @@ pub type Formula =
   | max(List<Formula>)
   | min(List<Formula>)
   | abs(Formula)
+  | use(Size, Formula)  // A definition's index, and its formula.
 
 pub data Condition { left: Formula, relation: Relation, right: Formula }
-pub data Model { goal: Goal, objective: Formula, conditions: List<Condition> }
+
+pub data Model {
+  goal: Goal,
+  objective: Formula,
+  conditions: List<Condition>,
+  definitions: List<Formula> = [],
+}
 
 pub fn Formula.to_expr(self) -> Expr {
   match self {
@@ -26,6 +33,19 @@ pub fn Formula.to_expr(self) -> Expr {
     :max(parts) => Expr.maximum(parts.map(part => part.to_expr()))
     :min(parts) => Expr.minimum(parts.map(part => part.to_expr()))
     :abs(inner) => inner.to_expr().abs()
+    :use(index, _) => Expr.variable("d{index}")
+  }
+}
+
+pub fn Formula.written_out(self) -> Formula {
+  match self {
+    :number(_) | :x | :y => self
+    :sum(parts) => :sum(parts.map(part => part.written_out()))
+    :times(factor, inner) => :times(factor, inner.written_out())
+    :max(parts) => :max(parts.map(part => part.written_out()))
+    :min(parts) => :min(parts.map(part => part.written_out()))
+    :abs(inner) => :abs(inner.written_out())
+    :use(_, inner) => inner.written_out()
   }
 }
 
@@ -36,7 +56,12 @@ pub fn Model.to_problem(self) -> Problem {
     right: condition.right.to_expr(),
   })
 
-  Problem { goal: @goal, objective: @objective.to_expr(), constraints }
+  definitions = Definitions(List.filled_by(@definitions.size, i => Definition {
+    name: "d{i}",
+    formula: @definitions[i].to_expr(),
+  }))
+
+  Problem { goal: @goal, objective: @objective.to_expr(), constraints, definitions }
 }
 
 // Returns conditions that only this point meets.
@@ -60,6 +85,7 @@ fn Formula.regions(self) -> List<Region> {
     :number(n) => flat(0, 0, n)
     :x => flat(1, 0, 0)
     :y => flat(0, 1, 0)
+    :use(_, inner) => inner.regions()
     :times(factor, inner) =>
       inner.regions().map(region => Region { ..region, value: solver.scale(region.value, factor) })
     :abs(inner) => Formula.max([inner, negated(inner)]).regions()
@@ -130,7 +156,14 @@ pub fn limits(form: Affine, relation: Relation) -> List<Affine> {
 }
 
 // The regions multiply with each bend, so a problem only gets a few.
-pub type Generator { rng: random.Rng, bends_left: Int, slip_percent: Int, scale: Int }
+pub type Generator {
+  rng: random.Rng,
+  bends_left: Int,
+  slip_percent: Int,
+  scale: Int,
+  uses_left: Int = 0,
+  named: List<(Int, Formula)> = [],
+}
 
 // This percentage of the bends are chosen with no regard for their direction. Each constant and
 // factor is multiplied by the scale.
@@ -138,7 +171,19 @@ pub fn Generator.new(seed: Int, slip_percent: Int, scale: Int = 1) -> Generator 
   Generator { rng: random.new(u64.wrap(seed)), bends_left: 4, slip_percent, scale }
 }
 
+// Its problems have up to this many uses of definitions.
+pub fn Generator.with_uses(seed: Int, slip_percent: Int, count: Int) -> Generator {
+  Generator { ..Generator(seed, slip_percent), uses_left: count }
+}
+
 pub fn Generator.model(edit self) -> Model {
+  if @uses_left > 0 {
+    // Few formulas bend by chance, so these two are there to be shared.
+    @named.push((1, :max([:x, @formula(0, 0)])))
+    @named.push((-1, :min([@formula(0, -1), :y])))
+    @bends_left -= 2
+  }
+
   goal = Goal.all[@rng.below(2)]
   objective = @formula(3, if goal == :minimize { 1 } else { -1 })
   var conditions = List<Condition>()
@@ -153,11 +198,12 @@ pub fn Generator.model(edit self) -> Model {
     conditions.push(Condition { left: @formula(2, curve), relation, right: @formula(1, -curve) })
   }
 
-  Model { goal, objective, conditions }
+  Model { goal, objective, conditions, definitions: @named.map(((_, formula)) => formula) }
 }
 
 // The curve is 1 for a convex formula, -1 for a concave one and 0 for a linear one.
 pub fn Generator.formula(edit self, depth: Int, wanted_curve: Int) -> Formula {
+  if @uses_left > 0 and @rng.below(3) == 0 { return @use(depth, wanted_curve) }
   if depth == 0 {
     return [Formula.x, :y, :number((@rng.below(9) - 4) * @scale)][@rng.below(3)]
   }
@@ -174,6 +220,26 @@ pub fn Generator.formula(edit self, depth: Int, wanted_curve: Int) -> Formula {
   if kind == 2 { return :times(Fraction(curve), :abs(@formula(depth - 1, 0))) }
   parts = @formulas(1 + @rng.below(3), depth - 1, curve)
   if curve > 0 { :max(parts) } else { :min(parts) }
+}
+
+fn Generator.use(edit self, depth: Int, curve: Int) -> Formula {
+  @uses_left -= 1
+  index = @rng.below(@named.size + 1)
+  if @named.get(index) is some((own_curve, formula)) {
+    if own_curve == 0 or own_curve == curve or @rng.below(100) < @slip_percent {
+      return :use(index, formula)
+    }
+
+    if own_curve == -curve { return negated(:use(index, formula)) }
+  }
+
+  @define(depth, curve)
+}
+
+fn Generator.define(edit self, depth: Int, curve: Int) -> Formula {
+  formula = @formula(depth, curve)
+  @named.push((curve, formula))
+  :use(@named.size - 1, formula)
 }
 
 fn Generator.formulas(edit self, count: Int, depth: Int, curve: Int) -> List<Formula> {

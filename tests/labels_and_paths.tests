@@ -44,18 +44,20 @@ fn varies(formula: Formula) -> Bool {
     :number(_) => false
     :x | :y => true
     :times(factor, inner) => not factor.is_zero() and varies(inner)
-    :abs(inner) => varies(inner)
+    :abs(inner) | :use(_, inner) => varies(inner)
     :sum(parts) | :max(parts) | :min(parts) => parts.any(varies)
   }
 }
 
-data Bend { path: Text, is_misused: Bool }
+data Bend { path: Text, is_misused: Bool, definition: Text? = none, used_at: Text? = none }
 
 // The pull is 1 where a smaller value is better, -1 where a larger one is, and 0 where neither is.
 fn bends(formula: Formula, path: Str, pull: Int) -> List<Bend> {
   if not varies(formula) { return [] }
   match formula {
     :number(_) | :x | :y => []
+    :use(index, inner) => bends(inner, "definitions[{index}]", pull)
+      .map(bend => Bend { ..bend, definition: bend.definition else "d{index}", used_at: path })
     :times(factor, inner) => bends(inner, "{path}[0]", pull * factor.sign())
     :abs(inner) => [Bend { path, is_misused: pull != 1 }].list() + bends(inner, "{path}[0]", 0)
     :sum(parts) | :max(parts) | :min(parts) => {
@@ -102,6 +104,69 @@ test "the first misused bend is refused, or else each bend gets one helper" (see
     == expected.map(bend => bend.path).sorted()
   for helper in rewritten.helpers {
     expect "{try original.node_at(helper.path)}" == "{helper.expression}"
+  }
+}
+
+test "definitions are refused as they would be written out, or else share their helpers" (
+  seed: Int,
+) {
+  var generator = Generator.with_uses(seed, slip_percent: each(0, 25), count: 20)
+  model = generator.model()
+  original = model.to_problem()
+  expected = all_bends(model)
+  rewritten = linearize(original) catch refusal {
+    first = try expected.first_where(bend => bend.is_misused)
+    expect first.path == "{refusal.path}" and first.definition == refusal.use?.definition
+    expect first.used_at == refusal.use.map(use => "{use.path}")
+    expect "{try original.node_at(refusal.path)}" == "{refusal.expression}"
+    return
+  }
+
+  expect not expected.any(bend => bend.is_misused)
+  expect rewritten.helpers.map(helper => "{helper.path}").sorted() == distinct_paths(expected)
+  var row_count = model.conditions.size
+  for helper in rewritten.helpers {
+    bend = try original.node_at(helper.path)
+    expect "{bend}" == "{helper.expression}"
+    row_count += if bend.operator() is :absolute { 2 } else { bend.arguments().size }
+  }
+
+  expect rewritten.rows.size == row_count
+}
+
+fn distinct_paths(found: [Bend]) -> List<Text> {
+  Set.of(found.map(bend => bend.path)).keys().sorted()
+}
+
+test "the random problems do share bends, and do misuse them through definitions" {
+  var sharing = 0, refused = 0
+  for seed in 0..200 {
+    var generator = Generator.with_uses(seed, slip_percent: 25, count: 20)
+    found = all_bends(generator.model())
+    if found.first_where(bend => bend.is_misused) is some(first) {
+      if first.definition is not none { refused += 1 }
+    } else if distinct_paths(found).size < found.size {
+      sharing += 1
+    }
+  }
+
+  expect sharing >= 15 and refused >= 15
+}
+
+test "a formula's label and value are those of the formula written out" (seed: Int, point: Point) {
+  var generator = Generator.with_uses(seed, slip_percent: 25, count: 20)
+  model = generator.model()
+  original = model.to_problem()
+  (x, y) = (Fraction(point.0), Fraction(point.1))
+  values = Map<Text, Fraction>.of_pairs([("x", x), ("y", y), ("d0", Fraction(99))])
+  expect original.definition_values(values).values()
+    == model.definitions.map(formula => value_at(formula.written_out().to_expr(), x, y))
+
+  uses = List.filled_by(model.definitions.size, i => Formula.use(i, model.definitions[i]))
+  for formula in uses + [model.objective] {
+    full = formula.written_out().to_expr()
+    expect original.curvature_of(formula.to_expr()) == full.curvature()
+    expect original.evaluate(formula.to_expr(), values) == value_at(full, x, y)
   }
 }
 
