@@ -20,12 +20,8 @@ pub spec fn Form.value(self, point: Point, shared: Point) -> Rational {
   @own_value(point).plus(shared.sum(@uses))
 }
 
-pub spec fn Form.is_within(self, column_count: Int, slot_count: Int) -> Bool {
-  columns_exist(@terms, column_count) and columns_exist(@uses, slot_count)
-}
-
-// A form can only use those in earlier slots.
-pub type SharedForms { forms: List<Form>, as_added: ProofOnly<List<Form>> }
+// A form can only use those in earlier slots. It may be replaced by an equal one that's flat.
+pub type SharedForms { forms: List<Form>, wasted_reads: List<Int>, as_added: ProofOnly<List<Form>> }
   claim are_equivalent(@forms, @as_added)
 
 pub spec fn SharedForms.count(self) -> Int { @forms.size }
@@ -49,10 +45,16 @@ pub spec fn SharedForms.flattens(self, form: Form, flat: Form) -> Bool {
     }
 }
 
+pub spec fn SharedForms.is_like(self, earlier: SharedForms) -> Bool {
+  @count() == earlier.count() and identical(@as_added, earlier.as_added) and every count: Int {
+    if earlier.are_within(count) { @are_within(count) }
+  }
+}
+
 pub fn SharedForms.new() -> SharedForms {
   claim result.count() == 0
 
-  SharedForms { forms: [], as_added: proof_only([]) }
+  SharedForms { forms: [], wasted_reads: [], as_added: proof_only([]) }
 }
 
 // Returns the form's slot.
@@ -76,22 +78,66 @@ pub fn SharedForms.add(edit self, form: Form) -> Size {
 
   proof one_more_form(@forms, @as_added, tidied, form)
   @forms.push(tidied)
+  @wasted_reads.push(0)
   @as_added = proof_only(@as_added + [form])
   @forms.size - 1
 }
 
+// These only affect speed. Flattening is wasteful if it reads more than `max_work_per_term` terms
+// and uses for each term that it returns.
+const max_work_per_term = 8
+const terms_per_wasted_read = 16
+
 // Returns an equal form that has no uses.
 //
-// Keeping every shared form flat would take quadratic room for a running total. So this goes from
-// the last slot to the first, and reads each form once, when all its multiples have been added up.
-pub fn SharedForms.flatten(self, take form: Form) -> Form {
+// Keeping every shared form flat would take quadratic room for a running total that gains a column
+// in each period. Keeping none flat would take quadratic time for one that stays short, and has a
+// row in each period. So a form is made flat once enough work has been wasted on it to pay for
+// that.
+pub fn SharedForms.flatten(edit self, take form: Form) -> Form {
   proved require columns_exist(form.uses, @count())
-  claim @flattens(old form, result)
+  claim (old self).flattens(old form, result) and @is_like(old self)
 
-  if form.uses.is_empty() { return form }
+  if form.uses.is_empty() {
+    proof no_uses_add_nothing(form)
+    return form
+  }
+
+  (flat, slots_read) = @expand(form)
+  work = slots_read.sum(slot => @forms[slot].terms.size + @forms[slot].uses.size)
+  if work > max_work_per_term * (flat.terms.size + 1) {
+    for slot in reverse slots_read { @note_wasted_read(slot) }
+  }
+
+  flat
+}
+
+fn SharedForms.note_wasted_read(edit self, slot: Size) {
+  claim @is_like(old self)
+
+  max_terms = terms_per_wasted_read * @wasted_reads[slot]
+  @wasted_reads[slot] += 1
+  uses = @forms[slot].uses
+  if not uses.is_empty() and uses.all(use => @forms[use.column].is_flat_within(max_terms)) {
+    (flat, _) = @expand(@forms[slot])
+    proof no_uses_add_nothing(flat)
+    @forms[slot] = flat
+  }
+}
+
+fn Form.is_flat_within(self, max_terms: Int) -> Bool {
+  @uses.is_empty() and @terms.size <= max_terms
+}
+
+// Returns the flat form, and the slots that were read for it. It goes from the last slot to the
+// first, so that it reads each form once, when all its multiples have been added up.
+fn SharedForms.expand(self, take form: Form) -> (Form, List<Size>) {
+  proved require columns_exist(form.uses, @count())
+  claim @flattens(old form, result.0)
+
   spec whole = form
   Form { terms, constant, uses } = take form
-  var flat = Form { terms, constant }, pending = Heap.of(uses, is_later)
+  var flat = Form { terms, constant }, pending = Heap.of(uses, is_later), slots_read = List<Size>()
   prove every point: Point {
     flat.with_uses(pending.items(), point, @values(point)) == whole.value(point, @values(point))
   } by {
@@ -111,7 +157,12 @@ pub fn SharedForms.flatten(self, take form: Form) -> Form {
     }
 
     use = pop_last_slot(edit pending)
+    proof zero_adds_nothing(pending.items(), use)
+
+    // A use that cancels out, as in the difference of two running totals, needn't be followed.
+    if use.coefficient.is_zero() { continue }
     add_multiple(edit flat, edit pending, @forms[use.column], use.coefficient)
+    slots_read.push(use.column)
   }
 
   prove every point: Point { flat.own_value(point) == whole.value(point, @values(point)) } by {
@@ -120,7 +171,8 @@ pub fn SharedForms.flatten(self, take form: Form) -> Form {
     rational.identities(flat.own_value(point))
   }
 
-  flat
+  flat.terms = collect_terms(flat.terms)
+  (flat, slots_read)
 }
 
 // Adds the multiple's terms and constant to the flat form, and leaves its uses pending.
@@ -159,8 +211,6 @@ fn add_multiple(edit flat: Form, edit pending: Heap<Term>, form: Form, factor: F
     }
   }
 
-  // A use that cancels out, as in the difference of two running totals, needn't be followed.
-  if factor.is_zero() { return }
   terms = scale(form.terms, factor)
   prove every point: Point {
     point.sum(flat.terms + terms) == point.sum(flat.terms).plus(point.sum(terms))

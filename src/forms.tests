@@ -55,3 +55,31 @@ test "a form that's reached in many ways is read once" {
 
   expect shared.flatten(Form { uses: [term(last, 3)] }).terms == [term(0, 3)]
 }
+
+test "forms that are made flat keep their values" (sketches: [Sketch; 3]) {
+  var shared = SharedForms(), expected = List<List<Fraction>>()
+  for slot in 0..60 {
+    var form = sketches[slot % 3].to_form(slot)
+    if slot > 0 { form.uses.push(term(slot - 1, 1)) }
+    _ = shared.add(form)
+    expected.push(dense(form, expected))
+  }
+
+  for slot in reverse 0..60 {
+    expect dense(shared.flatten(Form { uses: [term(slot, 1)] }), []) == expected[slot]
+  }
+}
+
+test "a long chain is kept flat only if it comes to few terms, and is read again" {
+  (columns, reads, is_flat) = each((2, 2, true), (2, 1, false), (100, 20, false))
+  var shared = SharedForms(), last = shared.add(Form { terms: [term(0, 1)] })
+  for slot in 1..100 {
+    last = shared.add(Form { terms: [term(slot % columns, 1)], uses: [term(last, 1)] })
+  }
+
+  for _ in 0..reads {
+    expect shared.flatten(Form { uses: [term(last, 1)] }).terms.size == columns
+  }
+
+  expect shared.forms[1..].all(form => form.uses.is_empty() == is_flat)
+}

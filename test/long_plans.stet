@@ -13,6 +13,9 @@ fn main() {
   timed("a backlog and its running cost", carry_a_backlog)
   timed("a misuse behind many definitions", refuse_far_back)
   timed("the total of every period's stock", hold_stock)
+  timed("a limit on a short total in each period", () => limit_cash(is_backward: false))
+  timed("the same limits, from the last to the first", () => limit_cash(is_backward: true))
+  timed("many deviations from one mean", deviate_from_the_mean)
 }
 
 fn timed<E>(title: Str, work: fn() -> Bool fails E) fails E {
@@ -107,4 +110,38 @@ fn hold_stock() -> Bool {
   rewritten = linearize(Problem.minimize(Expr.sum(stocks), limits, Definitions(list)))
   rewritten.objective[1].coefficient == Fraction(periods)
     and rewritten.rows.all(row => row.terms.size == 1 and row.bound == Fraction(7))
+}
+
+// Each row has a long chain of definitions behind it, which comes to just a few variables.
+fn limit_cash(is_backward: Bool) -> Bool {
+  bonds = 10
+  var list = List<Definition>(), limits = List<Constraint>(), cash = Expr.constant(0)
+  for t in 0..periods {
+    income = define(edit list, "income{t}", v("bond{t % bonds}").times(3))
+    cash = define(edit list, "cash{t}", cash.plus(income).minus(1))
+    limits.push(cash.at_least(0))
+  }
+
+  if is_backward { limits.reverse() }
+  var rows = linearize(Problem.maximize(cash, limits, Definitions(list))).rows
+  if is_backward { rows.reverse() }
+  for t, row in rows {
+    if row.bound != Fraction(t + 1) or row.terms[0].coefficient != Fraction(3 * (t / bonds + 1)) {
+      return false
+    }
+  }
+
+  rows.size == periods
+}
+
+fn deviate_from_the_mean() -> Bool {
+  var list = List<Definition>(), gains = List<Expr>()
+  for t in 0..periods {
+    gains.push(define(edit list, "gain{t}", v("x").times(t).plus(v("y"))))
+  }
+
+  mean = define(edit list, "mean", Expr.sum(gains).times(Fraction(1, periods)))
+  risk = Expr.sum(gains.map(gain => gain.minus(mean).abs()))
+  rows = linearize(Problem.minimize(risk, [], Definitions(list))).rows
+  rows.size == 2 * periods and rows[0].terms[0].coefficient == Fraction(1 - periods, 2)
 }

@@ -45,6 +45,25 @@ proof fn one_more_form(forms: [Form], as_added: [Form], tidied: Form, added: For
   }
 }
 
+proof fn no_uses_add_nothing(form: Form) {
+  require form.uses.is_empty()
+  claim every point: Point {
+    every shared: Point { form.value(point, shared) == form.own_value(point) }
+  } by {
+    rational.identities(form.own_value(point))
+  }
+}
+
+proof fn zero_adds_nothing(terms: [Term], term: Term) {
+  claim every point: Point {
+    if term.coefficient.value().numerator == 0 {
+      point.sum(terms).plus(point.weigh(term)) == point.sum(terms)
+    }
+  } by {
+    linear.one_more_term(point, terms, term)
+  }
+}
+
 proof fn later_values_are_ignored(short: Point, long: Point, terms: [Term]) {
   require short.values.is_prefix_of(long.values), columns_exist(terms, short.values.size)
   claim long.sum(terms) == short.sum(terms)
