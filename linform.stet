@@ -114,3 +114,26 @@ pub proof fn labels_are_true(node: Expr, segment: Segment) {
   bending.bends_as_labeled(node, segment, :up)
   bending.bends_as_labeled(node, segment, :both_ways)
 }
+
+// The claims on a problem's values are about assignments that obey its definitions. That leaves the
+// variables free to have any values.
+pub proof fn definitions_can_be_obeyed(definitions: Definitions, at: Assignment) {
+  spec whole = at.define(definitions.list)
+
+  claim whole.obeys(definitions.list)
+  claim every name: Text {
+    meaning.defines(definitions.list, name) or whole.of(name) == at.of(name)
+  }
+
+  naming.defining_obeys(definitions, at, definitions.list.size)
+}
+
+// Where the definitions are obeyed, a formula means what it would written out.
+pub proof fn uses_mean_their_formulas(definitions: Definitions, formula: Expr, full: Expr) {
+  require definitions.writes_out(formula, full)
+  claim every at: Assignment {
+    if at.obeys(definitions.list) { at.value(formula) == at.value(full) }
+  }
+
+  naming.writing_out_keeps_value(definitions, formula, full)
+}

@@ -89,6 +89,13 @@ pub spec fn Assignment.obeys(self, definitions: [Definition]) -> Bool {
   every definition in definitions { @of(definition.name) == @value(definition.formula) }
 }
 
+// Gives each defined name in turn the value of its formula.
+pub spec fn Assignment.define(self, definitions: [Definition]) -> Assignment {
+  last = definitions.last() else return self
+  earlier = @define(definitions[..definitions.size - 1])
+  Assignment { values: earlier.values.with_entry(last.name, earlier.value(last.formula)) }
+}
+
 pub spec fn is_variable_of(problem: Problem, name: Text) -> Bool {
   is_mentioned = mentions(problem.objective, name)
     or (any constraint in problem.constraints {

@@ -134,3 +134,96 @@ proof fn needs_what_it_names(definitions: Definitions, index: Size) {
     needs_its_full_variables(definitions, formula, definitions.in_full[name], variable)
   }
 }
+
+proof fn substituting_keeps_value(
+  at: Assignment,
+  node: Expr,
+  formulas: Map<Text, Expr>,
+  full: Expr,
+) {
+  require is_substituted(node, formulas, full)
+  require every name, formula in formulas {
+    if mentions(node, name) { at.of(name) == at.value(formula) }
+  }
+
+  claim at.value(full) == at.value(node)
+
+  if node.operator() is not :variable(_) {
+    prove every i, argument in node.arguments() {
+      at.value(full.arguments()[i]) == at.value(argument)
+    } by {
+      substituting_keeps_value(at, argument, formulas, full.arguments()[i])
+    }
+
+    prove at.values_of(full.arguments()) == at.values_of(node.arguments())
+  }
+}
+
+proof fn names_have_full_values(definitions: Definitions, at: Assignment, count: Int) {
+  require at.obeys(definitions.list), 0 <= count <= definitions.list.size
+  decreases count
+  claim every name, full in definitions.in_full {
+    if defines(definitions.list[..count], name) { at.of(name) == at.value(full) }
+  }
+
+  if count > 0 {
+    list = definitions.list
+    last = list[count - 1]
+    names_have_full_values(definitions, at, count - 1)
+    prove every name, _ in definitions.in_full {
+      not is_mistake(list, count - 1, name, :used_too_early)
+    }
+
+    substituting_keeps_value(at, last.formula, definitions.in_full, definitions.in_full[last.name])
+  }
+}
+
+pub proof fn writing_out_keeps_value(definitions: Definitions, node: Expr, full: Expr) {
+  require definitions.writes_out(node, full)
+  claim every at: Assignment {
+    if at.obeys(definitions.list) { at.value(full) == at.value(node) }
+  } by {
+    names_have_full_values(definitions, at, definitions.list.size)
+    substituting_keeps_value(at, node, definitions.in_full, full)
+  }
+}
+
+proof fn only_its_names_have_effect(a: Assignment, b: Assignment, node: Expr) {
+  require every name: Text {
+    if mentions(node, name) { a.of(name) == b.of(name) }
+  }
+
+  claim a.value(node) == b.value(node)
+
+  prove every argument in node.arguments() { a.value(argument) == b.value(argument) } by {
+    only_its_names_have_effect(a, b, argument)
+  }
+
+  prove a.values_of(node.arguments()) == b.values_of(node.arguments())
+}
+
+pub proof fn defining_obeys(definitions: Definitions, at: Assignment, count: Int) {
+  require 0 <= count <= definitions.list.size
+  decreases count
+  claim at.define(definitions.list[..count]).obeys(definitions.list[..count])
+  claim every name: Text {
+    defines(definitions.list, name) or at.define(definitions.list[..count]).of(name) == at.of(name)
+  }
+
+  if count > 0 {
+    list = definitions.list
+    before = at.define(list[..count - 1])
+    after = at.define(list[..count])
+    defining_obeys(definitions, at, count - 1)
+    is_not_used_yet(list, count - 1)
+    prove every name: Text {
+      name == list[count - 1].name or after.of(name) == before.of(name)
+    }
+
+    prove every i in 0..count {
+      after.value(list[i].formula) == before.value(list[i].formula)
+    } by {
+      only_its_names_have_effect(before, after, list[i].formula)
+    }
+  }
+}
