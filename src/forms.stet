@@ -20,6 +20,65 @@ pub spec fn Form.value(self, point: Point, shared: Point) -> Rational {
   @own_value(point).plus(shared.sum(@uses))
 }
 
+pub fn Form.add_constant(edit self, number: Fraction) {
+  claim every point: Point {
+    every shared: Point {
+      @value(point, shared) == (old self).value(point, shared).plus(number.value())
+    }
+  } by {
+    any_part_may_grow(
+      point.sum(old @terms),
+      (old @constant).value(),
+      shared.sum(old @uses),
+      number.value(),
+    )
+  }
+
+  @constant = @constant.add(number)
+}
+
+pub fn Form.add_term(edit self, term: Term) {
+  claim every point: Point {
+    @own_value(point) == (old self).own_value(point).plus(point.weigh(term))
+  } by {
+    rational.swap_last_two(point.sum(old @terms), point.weigh(term), @constant.value())
+  }
+
+  claim every point: Point {
+    every shared: Point {
+      @value(point, shared) == (old self).value(point, shared).plus(point.weigh(term))
+    }
+  } by {
+    any_part_may_grow(
+      point.sum(old @terms),
+      (old @constant).value(),
+      shared.sum(old @uses),
+      point.weigh(term),
+    )
+  }
+
+  proof sum_gains_term(@terms, term)
+  @terms.push(term)
+}
+
+pub fn Form.add_use(edit self, use: Term) {
+  claim every point: Point {
+    every shared: Point {
+      @value(point, shared) == (old self).value(point, shared).plus(shared.weigh(use))
+    }
+  } by {
+    any_part_may_grow(
+      point.sum(old @terms),
+      (old @constant).value(),
+      shared.sum(old @uses),
+      shared.weigh(use),
+    )
+  }
+
+  proof sum_gains_term(@uses, use)
+  @uses.push(use)
+}
+
 // A form can only use those in earlier slots. It may be replaced by an equal one that's flat.
 pub type SharedForms { forms: List<Form>, wasted_reads: List<Int>, as_added: ProofOnly<List<Form>> }
   claim are_equivalent(@forms, @as_added)

@@ -186,7 +186,9 @@ pub spec fn is_no_worse(value: Rational, goal: Goal, other: Rational) -> Bool {
 pub spec fn adds_no_solutions(original: Problem, rewritten: LinearProblem) -> Bool {
   every point: Point {
     every at: Assignment {
-      if point.agrees_with(at, rewritten) and point.meets_all(rewritten.rows) {
+      if at.obeys(original.definitions.list)
+          and point.agrees_with(at, rewritten)
+          and point.meets_all(rewritten.rows) {
         at.meets_all(original.constraints)
           and is_no_worse(at.value(original.objective), original.goal, point.objective(rewritten))
       }
@@ -196,7 +198,7 @@ pub spec fn adds_no_solutions(original: Problem, rewritten: LinearProblem) -> Bo
 
 pub spec fn loses_no_solutions(original: Problem, rewritten: LinearProblem) -> Bool {
   every at: Assignment {
-    if at.meets_all(original.constraints) {
+    if at.obeys(original.definitions.list) and at.meets_all(original.constraints) {
       at.extend(rewritten).meets_all(rewritten.rows)
         and at.extend(rewritten).objective(rewritten) == at.value(original.objective)
     }
@@ -213,7 +215,9 @@ pub spec fn helpers_lead_back(original: Problem, rewritten: LinearProblem) -> Bo
 pub spec fn rows_lead_back(original: Problem, rewritten: LinearProblem) -> Bool {
   every at: Assignment {
     every row in rewritten.rows {
-      at.explains(row, at.extend(rewritten), original, rewritten.helpers)
+      if at.obeys(original.definitions.list) {
+        at.explains(row, at.extend(rewritten), original, rewritten.helpers)
+      }
     }
   }
 }

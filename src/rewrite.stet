@@ -10,6 +10,7 @@ import ./forms { Form, SharedForms }
 import ./fraction { Fraction }
 import ./linear { Helper, LinearProblem, Row, Source, Term, are_tidy, columns_exist, rows_are_tidy }
 import ./meaning { Assignment, Point, compares }
+import ./naming { Definitions }
 import ./problem { Constraint, Problem, Relation, Subtree }
 import ./rational { Rational }
 import ./usage
@@ -26,7 +27,9 @@ type Columns {
   original: ProofOnly<Problem>,
 }
   claim every helper in @helpers { helper.is_from(@original) }
-  claim every helper in @helpers { is_usable_bend(helper.full) }
+  claim every helper in @helpers {
+    is_usable_bend(helper.full) and helper.written.operator() is not :variable(_)
+  }
   claim every _, column in @variables { column < @variables.size }
   claim every name, slot in @slots {
     slot < @shared.count() and @original.definitions.full_of(name) is not none
@@ -51,13 +54,18 @@ pub fn rewrite(problem: Problem) -> LinearProblem {
     result.helpers.is_empty() and result.rows.size == problem.constraints.size
   }
 
-  proof labels_are_enough(problem)
   var columns = Columns { variables: number_variables(problem), original: proof_only(problem) }
   definition_rows = columns.add_definitions(problem)
+  spec defined = columns
+  spec settling = definition_rows
   first_helper = columns.helpers.size
-  whole = [Piece { factor: Fraction(1), node: problem.top(:objective) }]
-  objective = columns.flat_form_of(whole, proof_only(direction.of_objective(problem.goal)))
+  objective = columns.objective_form(problem)
+  spec with_objective = columns
+  spec estimate = objective
   var rows = columns.constraint_rows(problem)
+  spec with_constraints = columns
+  spec restating = rows
+  proof rows_stay_explained(defined, columns, definition_rows, rows)
   rows.append(definition_rows)
   columns.add_helper_rows(first_helper, edit rows)
 
@@ -72,18 +80,24 @@ pub fn rewrite(problem: Problem) -> LinearProblem {
   }
 
   prove every trial: Trial {
-    if trial.covers(final, 0) {
-      compares(
-        trial.at.value(problem.objective),
-        trial.toward(direction.of_objective(problem.goal)),
-        trial.point.objective(rewritten),
-      )
-    }
+    trial.confirms(problem, rewritten, final)
+      and (not (trial.is_tight and trial.covers_columns(final, 0)) or trial.is_exact(final))
   } by {
-    worth_of_one(trial.at, whole[0])
-    rational.identities(trial.at.value(problem.objective))
+    prove trial.is_settled(defined, settling)
+    covers_both_parts(trial, defined, final, 0)
+    covers_both_parts(trial, defined, final, first_helper)
+    covers_both_parts(trial, with_objective, with_constraints, first_helper)
+    covers_both_parts(trial, with_constraints, final, first_helper)
+    prove if trial.covers_columns(final, final.helpers.size) {
+      trial.covers_columns(defined, first_helper)
+    }
+
+    prove trial.point.meets_all(restating + settling)
+      == (trial.point.meets_all(restating) and trial.point.meets_all(settling))
+    prove trial.point.objective(rewritten) == estimate.own_value(trial.point)
   }
 
+  proof helpers_are_written_bends(final)
   proof trials_settle_it(problem, rewritten, final)
   proof explained_rows_lead_back(rewritten, final)
   rewritten
@@ -139,20 +153,120 @@ fn number_new_variables(edit variables: Map<Text, Size>, problem: Problem, expre
 
 // Rewrites each definition that the problem uses, once, and returns the rows of their helpers.
 fn Columns.add_definitions(edit self, problem: Problem) -> List<Row> {
+  proved require identical(problem, @original) and not direction.has_misuse(problem)
+  proved require @helpers.is_empty() and @slots.is_empty()
+  claim @is_settled_by(result)
+    and identical(@variables, old @variables)
+    and identical(@original, problem)
+  claim if direction.has_no_bends(problem) { @helpers.is_empty() and result.is_empty() }
+
   var rows = List<Row>()
   for index, is_used in usage.used_definitions(problem) {
-    if is_used { @add_definition(problem, index, edit rows) }
+    invariant @is_settled_by(rows)
+      and identical(@variables, old @variables)
+      and identical(@original, problem)
+    invariant if direction.has_no_bends(problem) { @helpers.is_empty() and rows.is_empty() }
+
+    if is_used {
+      @add_definition(
+        problem.definitions.list[index].name,
+        problem.top(:definition(index)),
+        edit rows,
+      )
+    }
   }
 
   rows
 }
 
-fn Columns.add_definition(edit self, problem: Problem, index: Size, edit rows: List<Row>) {
+fn Columns.add_definition(edit self, name: Text, top: Subtree, edit rows: List<Row>) {
+  spec pushed = natural_side(top.full)
+
+  proved require top.is_from(@original)
+    and identical(@original.definitions.full_of(name), some(top.full))
+  proved require @is_settled_by(rows) and top.full.curvature() != :unknown
+  claim @is_settled_by(rows)
+    and identical(@variables, old @variables)
+    and identical(@original, old @original)
+  claim if top.full.curvature() == :linear {
+    @helpers.size == old @helpers.size and rows.size == old rows.size
+  }
+
   first_helper = @helpers.size
-  whole = [Piece { factor: Fraction(1), node: problem.top(:definition(index)) }]
-  form = @form_of(whole, proof_only(natural_side(whole[0].node.full)))
+  whole = [Piece { factor: Fraction(1), node: top }]
+  form = @form_of(whole, proof_only(pushed))
+  spec formed = self
+  proof rows_stay_explained(old self, self, rows, [])
   @add_helper_rows(first_helper, edit rows)
-  @slots[problem.definitions.list[index].name] = @shared.add(form)
+  prove every trial: Trial { trial.is_settled(self, rows) } by {
+    holding_settles(trial, old self, self, old rows, rows)
+  }
+
+  prove every trial: Trial {
+    if trial.covers(self, 0) {
+      trial.covers_definition(@original.definitions, name, @value(form, trial.point))
+    }
+  } by {
+    covers_both_parts(trial, formed, self, first_helper)
+    worth_of_one(trial.at, whole[0])
+    rational.identities(trial.at.value(top.full))
+  }
+
+  @share(name, form, proof_only(rows))
+}
+
+fn Columns.share(edit self, name: Text, form: Form, rows: ProofOnly<List<Row>>) {
+  proved require @holds(form)
+    and @is_settled_by(rows)
+    and @original.definitions.full_of(name) is not none
+  proved require every trial: Trial {
+    if trial.covers(self, 0) {
+      trial.covers_definition(@original.definitions, name, @value(form, trial.point))
+    }
+  }
+
+  claim @is_settled_by(rows)
+
+  @slots[name] = @shared.add(form)
+  prove every trial: Trial {
+    if trial.covers(old self, 0) { trial.covers(self, 0) }
+  }
+
+  prove every trial: Trial { trial.is_settled(self, rows) } by {
+    prove trial.is_settled(old self, rows)
+  }
+
+  prove every trial: Trial {
+    if trial.is_exact(self) { trial.is_exact(old self) }
+  } by {
+    prove trial.is_settled(old self, rows)
+  }
+}
+
+fn Columns.objective_form(edit self, problem: Problem) -> Form {
+  spec pushed = direction.of_objective(problem.goal)
+
+  proved require identical(problem, @original) and not direction.has_misuse(problem)
+  claim @extends(old self) and columns_exist(result.terms, @count())
+  claim if direction.has_no_bends(problem) { @helpers.size == old @helpers.size }
+  claim every trial: Trial {
+    if trial.covers(self, old @helpers.size) {
+      compares(
+        trial.at.value(problem.objective),
+        trial.toward(pushed),
+        result.own_value(trial.point),
+      )
+    }
+  }
+
+  whole = [Piece { factor: Fraction(1), node: problem.top(:objective) }]
+  proof full_tree_stands_in(problem, whole[0].node, pushed)
+  prove every at: Assignment { worth(at, whole) == at.value(whole[0].node.full) } by {
+    worth_of_one(at, whole[0])
+    rational.identities(at.value(whole[0].node.full))
+  }
+
+  @flat_form_of(whole, proof_only(pushed))
 }
 
 fn Columns.constraint_rows(edit self, problem: Problem) -> List<Row> {
@@ -196,11 +310,16 @@ fn Columns.constraint_row(edit self, problem: Problem, index: Size, constraint: 
     Piece { factor: Fraction(-1), node: problem.top(:right(index)) },
   ]
 
-  form = @flat_form_of(sides, proof_only(direction.of_left_side(constraint.relation)))
+  spec pushed = direction.of_left_side(constraint.relation)
+  proof full_tree_stands_in(problem, sides[0].node, pushed)
+  proof full_tree_stands_in(problem, sides[1].node, pushed.opposite())
+  form = @flat_form_of(sides, proof_only(pushed))
   spec sum = form
   row = into_row(form, constraint.relation, :constraint(index))
   prove every at: Assignment {
-    worth(at, sides) == at.value(constraint.left).plus(at.value(constraint.right).negated())
+    if at.obeys(problem.definitions.list) {
+      worth(at, sides) == at.value(constraint.left).plus(at.value(constraint.right).negated())
+    }
   } by {
     worth_of_one(at, sides[0])
     one_more_piece(at, [sides[0]], sides[1])
@@ -229,15 +348,26 @@ fn Columns.constraint_row(edit self, problem: Problem, index: Size, constraint: 
 // Adds the rows of the helpers from this one on. Those may bring in more helpers, which then get
 // their turn.
 fn Columns.add_helper_rows(edit self, first: Size, edit rows: List<Row>) {
-  proved require @accounts_for(rows)
+  proved require @accounts_for(rows) and first <= @helpers.size
   claim @extends(old self) and @accounts_for(rows)
-  claim if old @helpers.is_empty() { @helpers.is_empty() and rows.size == old rows.size }
-  claim every trial: Trial { trial.is_held(self, @helpers.size, old rows, rows) }
+  claim if old @helpers.size == first { @helpers.size == first and rows.size == old rows.size }
+  claim every count: Int {
+    if linear.constraints_come_first(old rows, count) { linear.constraints_come_first(rows, count) }
+  }
+
+  claim every trial: Trial { trial.is_held(self, first, @helpers.size, old rows, rows) }
 
   var next = first
   while next < @helpers.size {
     // The rows so far hold the first helpers in place, provided that the later ones are.
-    invariant every trial: Trial { trial.is_held(self, next, old rows, rows) }
+    invariant every trial: Trial { trial.is_held(self, first, next, old rows, rows) }
+    invariant every count: Int {
+      if linear.constraints_come_first(old rows, count) {
+        linear.constraints_come_first(rows, count)
+      }
+    }
+
+    invariant @extends(old self) and @accounts_for(rows) and first <= next <= @helpers.size
 
     spec before = self
     spec rows_before = rows
@@ -245,8 +375,8 @@ fn Columns.add_helper_rows(edit self, first: Size, edit rows: List<Row>) {
     spec new_rows = added
     proof rows_stay_explained(before, self, rows, added)
     rows.append(added)
-    prove every trial: Trial { trial.is_held(self, next + 1, old rows, rows) } by {
-      one_more_is_held(trial, before, self, next, old rows, rows_before, new_rows)
+    prove every trial: Trial { trial.is_held(self, first, next + 1, old rows, rows) } by {
+      one_more_is_held(trial, before, self, first, next, old rows, rows_before, new_rows)
     }
 
     next += 1
@@ -304,7 +434,7 @@ fn Columns.choice_row(edit self, index: Size, choice: Choice) -> Row {
   pieces = [Piece { factor: choice.factor, node: helper.child(choice.position) }]
   var form = @flat_form_of(pieces, proof_only(side(bend)))
   spec without_helper = form
-  form.terms.push(Term { column: @variables.size + index, coefficient: Fraction(-1) })
+  form.add_term(Term { column: @variables.size + index, coefficient: Fraction(-1) })
   spec sum = form
   relation: Relation = if helper.full.bend() == :convex { :at_most } else { :at_least }
   row = into_row(form, relation, :helper(index, choice.position))
@@ -312,7 +442,16 @@ fn Columns.choice_row(edit self, index: Size, choice: Choice) -> Row {
     if trial.is_exact(self) { trial.at.explains(row, trial.point, @original, @listed()) }
   } by {
     worth_of_one(trial.at, pieces[0])
-    term_joins_form(trial.point, without_helper, sum, sum.terms[sum.terms.size - 1])
+    full_tree_stands_in(@original, (old @helpers)[index], :both_ways)
+    full_tree_stands_in(@original, pieces[0].node, :both_ways)
+    has_written_shape(@original, (old @helpers)[index])
+    prove identical(
+      (old @helpers)[index].written.arguments().get(choice.position),
+      some(pieces[0].node.written),
+    )
+    prove trial.point.of(column) == trial.at.value(bend)
+    prove trial.point.excess(row) == pieces[0].value(trial.at).plus(trial.at.value(bend).negated())
+    prove identical(@listed()[index].expression, (old @helpers)[index].written)
     rational.identities(trial.at.value(pieces[0].node.full))
   }
 
@@ -323,7 +462,6 @@ fn Columns.choice_row(edit self, index: Size, choice: Choice) -> Row {
   } by {
     limit = trial.point.of(column)
     piece = pieces[0]
-    term_joins_form(trial.point, without_helper, sum, sum.terms[sum.terms.size - 1])
     meaning.estimates_add(
       piece.value(trial.at),
       without_helper.own_value(trial.point),
@@ -397,6 +535,16 @@ fn into_row(take form: Form, relation: Relation, source: Source) -> Row {
 
 // Returns the sum of the pieces in terms of columns alone.
 fn Columns.flat_form_of(edit self, pieces: [Piece], pushed: ProofOnly<Direction>) -> Form {
+  proved require every piece in pieces { piece.suits(pushed) }
+  proved require are_from(pieces, @original)
+  claim @extends(old self) and columns_exist(result.terms, @count())
+  claim if pieces.all(is_flat) { @helpers.size == old @helpers.size }
+  claim every trial: Trial {
+    if trial.covers(self, old @helpers.size) {
+      trial.estimates(pieces, pushed, result.own_value(trial.point))
+    }
+  }
+
   form = @form_of(pieces, pushed)
   @shared.flatten(form)
 }
@@ -405,7 +553,7 @@ fn Columns.flat_form_of(edit self, pieces: [Piece], pushed: ProofOnly<Direction>
 fn Columns.form_of(edit self, pieces: [Piece], pushed: ProofOnly<Direction>) -> Form {
   proved require every piece in pieces { piece.suits(pushed) }
   proved require are_from(pieces, @original)
-  claim @extends(old self) and columns_exist(result.terms, @count())
+  claim @extends(old self) and @holds(result)
   claim if pieces.all(is_flat) { @helpers.size == old @helpers.size }
   claim every trial: Trial {
     if trial.covers(self, old @helpers.size) {
@@ -414,7 +562,7 @@ fn Columns.form_of(edit self, pieces: [Piece], pushed: ProofOnly<Direction>) -> 
   }
 
   var form = Form {}
-  singles = multiply_out(pieces, pushed)
+  singles = multiply_out(pieces, pushed, @original)
   proof rational.identities(rational.zero())
   proof rational.order_is_total(rational.zero(), rational.zero())
   for position, piece in singles {
@@ -424,40 +572,94 @@ fn Columns.form_of(edit self, pieces: [Piece], pushed: ProofOnly<Direction>) -> 
       }
     }
 
+    invariant @extends(old self) and @holds(form)
+
+    spec before = self
+    spec form_before = form
     @add_single(edit form, piece, pushed)
+    prove every trial: Trial {
+      if trial.covers(self, old @helpers.size) {
+        trial.estimates(singles[..position + 1], pushed, @value(form, trial.point))
+      }
+    } by {
+      covers_both_parts(trial, before, self, old @helpers.size)
+      prove singles[..position + 1] == singles[..position] + [piece]
+      gain_keeps_estimate(
+        trial,
+        singles[..position],
+        piece,
+        pushed,
+        before.value(form_before, trial.point),
+        @value(form, trial.point),
+      )
+    }
   }
 
   form
 }
 
-// Adds a constant, a variable or a use to the form, or else a new helper for a bend.
-fn Columns.add_single(edit self, edit form: Form, piece: Piece, _pushed: ProofOnly<Direction>) {
+// Adds a constant, a use or a variable to the form, or else a new helper for a bend.
+fn Columns.add_single(edit self, edit form: Form, piece: Piece, pushed: ProofOnly<Direction>) {
+  proved require piece.suits(pushed)
+    and is_single(piece.node)
+    and piece.is_from(@original)
+    and @holds(form)
+  claim @extends(old self) and @holds(form)
+  claim if is_flat(piece) { @helpers.size == old @helpers.size }
+  claim every trial: Trial {
+    if trial.covers(self, old @helpers.size) {
+      trial.gains(piece, pushed, (old self).value(old form, trial.point), @value(form, trial.point))
+    }
+  }
+
   Piece { factor, node } = piece
+  proof has_written_shape(@original, node)
+  prove every x: Rational { x.is_at_most(x) } by { rational.order_is_total(x, x) }
   if node.full.constant_value() is some(number) {
-    form.constant = form.constant.add(factor.mul(number))
+    form.add_constant(factor.mul(number))
   } else if node.written.operator() is :variable(name) {
     if @slots.get(name) is some(slot) {
-      form.uses.push(Term { column: slot, coefficient: factor })
+      prove every trial: Trial {
+        if trial.covers(self, @helpers.size) {
+          compares(
+            trial.at.value(node.full),
+            trial.toward(piece.inward(pushed)),
+            @shared.values(trial.point).of(slot),
+          )
+        }
+      } by {
+        prove trial.covers_definition(
+          @original.definitions,
+          name,
+          @shared.values(trial.point).of(slot),
+        )
+        rational.order_is_total(trial.at.value(node.full), trial.at.value(node.full))
+      }
+
+      form.add_use(Term { column: slot, coefficient: factor })
     } else {
       column = @variables.get(name) else panic("every name that's used has a column or a slot")
-      form.terms.push(Term { column, coefficient: factor })
+      proof full_tree_stands_in(@original, node, pushed)
+      form.add_term(Term { column, coefficient: factor })
     }
   } else {
-    form.terms.push(Term { column: @variables.size + @helpers.size, coefficient: factor })
+    form.add_term(Term { column: @variables.size + @helpers.size, coefficient: factor })
     @helpers.push(node)
   }
 }
 
 // Takes sums and products apart, until each piece is a constant, a name or a bend. The pieces stay
 // in order from left to right.
-fn multiply_out(pieces: [Piece], pushed: ProofOnly<Direction>) -> List<Piece> {
+fn multiply_out(
+  pieces: [Piece],
+  pushed: ProofOnly<Direction>,
+  problem: ProofOnly<Problem>,
+) -> List<Piece> {
+  proved require are_from(pieces, problem)
   proved require every piece in pieces { piece.suits(pushed) }
   claim every piece in result { piece.suits(pushed) and is_single(piece.node) }
   claim if pieces.all(is_flat) { result.all(is_flat) }
-  claim every problem: Problem {
-    if are_from(pieces, problem) { are_from(result, problem) }
-  }
-
+  claim are_from(result, problem)
   claim every at: Assignment { worth(at, result) == worth(at, pieces) }
 
   var done = List<Piece>(), pending = pieces.reversed()
@@ -471,10 +673,7 @@ fn multiply_out(pieces: [Piece], pushed: ProofOnly<Direction>) -> List<Piece> {
   while pending.pop() is some(piece) {
     invariant every piece in pending { piece.suits(pushed) }
     invariant if pieces.all(is_flat) { done.all(is_flat) and pending.all(is_flat) }
-    invariant every problem: Problem {
-      if are_from(pieces, problem) { are_from(done, problem) and are_from(pending, problem) }
-    }
-
+    invariant are_from(done, problem) and are_from(pending, problem)
     invariant every at: Assignment {
       worth(at, done).plus(worth(at, pending)) == worth(at, pieces)
     }
@@ -485,7 +684,7 @@ fn multiply_out(pieces: [Piece], pushed: ProofOnly<Direction>) -> List<Piece> {
     if is_single(piece.node) {
       done.push(piece)
     } else {
-      push_arguments(edit pending, piece, pushed)
+      push_arguments(edit pending, piece, pushed, problem)
     }
 
     prove every at: Assignment {
@@ -503,19 +702,23 @@ fn multiply_out(pieces: [Piece], pushed: ProofOnly<Direction>) -> List<Piece> {
 }
 
 // Pushes a sum's or a product's arguments as pieces, with the first of them on top.
-fn push_arguments(edit pending: List<Piece>, piece: Piece, pushed: ProofOnly<Direction>) {
+fn push_arguments(
+  edit pending: List<Piece>,
+  piece: Piece,
+  pushed: ProofOnly<Direction>,
+  problem: ProofOnly<Problem>,
+) {
+  proved require piece.is_from(problem) and are_from(pending, problem)
   proved require piece.suits(pushed) and not is_single(piece.node)
   proved require every other in pending { other.suits(pushed) }
   claim every other in pending { other.suits(pushed) }
   claim if is_flat(piece) and (old pending).all(is_flat) { pending.all(is_flat) }
-  claim every problem: Problem {
-    if piece.is_from(problem) and are_from(old pending, problem) { are_from(pending, problem) }
-  }
-
+  claim are_from(pending, problem)
   claim every at: Assignment {
     worth(at, pending) == worth(at, old pending).plus(piece.value(at))
   }
 
+  proof has_written_shape(problem, piece.node)
   var factor = piece.factor
   if piece.node.full.operator() is :times(own) {
     factor = factor.mul(own)
@@ -534,10 +737,7 @@ fn push_arguments(edit pending: List<Piece>, piece: Piece, pushed: ProofOnly<Dir
   for position, _ in reverse arguments {
     invariant every other in pending { other.suits(pushed) }
     invariant if is_flat(piece) and (old pending).all(is_flat) { pending.all(is_flat) }
-    invariant every problem: Problem {
-      if piece.is_from(problem) and are_from(old pending, problem) { are_from(pending, problem) }
-    }
-
+    invariant are_from(pending, problem)
     invariant every at: Assignment {
       worth(at, pending)
         == worth(at, old pending).plus(scaled_total(at, factor, arguments[position..]))

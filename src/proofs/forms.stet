@@ -126,3 +126,24 @@ proof fn middle_two_swap(a: Rational, b: Rational, c: Rational, d: Rational) {
   rational.swap_last_two(a, b, c)
   rational.plus_associates(a.plus(c), b, d)
 }
+
+proof fn sum_gains_term(terms: [Term], term: Term) {
+  claim every point: Point {
+    point.sum(terms + [term]) == point.sum(terms).plus(point.weigh(term))
+  } by {
+    linear.one_more_term(point, terms, term)
+  }
+}
+
+proof fn any_part_may_grow(a: Rational, b: Rational, c: Rational, more: Rational) {
+  spec grown = a.plus(b).plus(c).plus(more)
+
+  claim a.plus(more).plus(b).plus(c) == grown
+  claim a.plus(b.plus(more)).plus(c) == grown
+  claim a.plus(b).plus(c.plus(more)) == grown
+
+  rational.plus_associates(a.plus(b), c, more)
+  rational.swap_last_two(a.plus(b), c, more)
+  rational.plus_associates(a, b, more)
+  rational.swap_last_two(a, b, more)
+}

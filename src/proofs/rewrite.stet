@@ -9,6 +9,10 @@
 // If each helper equals its bend, the same steps hold with `=` throughout, which shows that no
 // solution is lost. A Trial says which of the two arguments is being made.
 //
+// Definitions are rewritten first, in order, each with all its helpers' rows. So a point that meets
+// those rows covers the first definition's helpers, then its form, then the second one's helpers,
+// and so on. A use can then stand on its definition's form, as a bend does on its helper.
+//
 // The map back comes from the second argument too: where each helper equals its bend, a row's form
 // is worth exactly the pieces that it was made from, which are those that its source names.
 part of rewrite
@@ -54,13 +58,47 @@ spec fn are_from(pieces: [Piece], problem: Problem) -> Bool {
 spec fn Columns.extends(self, earlier: Columns) -> Bool {
   identical(@variables, earlier.variables)
     and identical(@original, earlier.original)
+    and identical(@slots, earlier.slots)
+    and @shared.count() == earlier.shared.count()
+    and (every point: Point { @shared.values(point) == earlier.shared.values(point) })
     and @helpers.size >= earlier.helpers.size
     and every index, helper in earlier.helpers { identical(@helpers[index], helper) }
 }
 
-// The point agrees with the assignment, and covers the helpers from this one on.
 spec fn Trial.covers(self, columns: Columns, first: Int) -> Bool {
-  (every name, column in columns.variables { @point.of(column) == @at.of(name) })
+  @covers_columns(columns, first)
+    and @covers_definitions(
+      columns.original.definitions,
+      columns.slots,
+      columns.shared.values(@point),
+    )
+}
+
+// Each definition's form errs on the safe side of it.
+spec fn Trial.covers_definitions(
+  self,
+  definitions: Definitions,
+  slots: Map<Text, Size>,
+  shared: Point,
+) -> Bool {
+  opaque
+  every name, slot in slots { @covers_definition(definitions, name, shared.of(slot)) }
+}
+
+spec fn Trial.covers_definition(
+  self,
+  definitions: Definitions,
+  name: Text,
+  estimate: Rational,
+) -> Bool {
+  definitions.full_of(name) is some(full)
+    and compares(@at.value(full), @toward(natural_side(full)), estimate)
+}
+
+// The point agrees with the assignment, and covers the helpers from this one on.
+spec fn Trial.covers_columns(self, columns: Columns, first: Int) -> Bool {
+  @at.obeys(columns.original.definitions.list)
+    and (every name, column in columns.variables { @point.of(column) == @at.of(name) })
     and every index, helper in columns.helpers {
       if index >= first {
         compares(
@@ -83,15 +121,32 @@ spec fn Trial.restates(self, rows: [Row], fact: Bool) -> Bool {
   if @is_tight { @point.meets_all(rows) == fact } else { fact or not @point.meets_all(rows) }
 }
 
-// Adding the rows of the first few helpers has put those on their safe sides, and hasn't ruled out
-// the point at which they equal their bends.
-spec fn Trial.is_held(self, columns: Columns, count: Int, earlier: [Row], rows: [Row]) -> Bool {
+// Adding the rows of the helpers in first..end has put those on their safe sides, and hasn't ruled
+// out the point at which they equal their bends.
+spec fn Trial.is_held(
+  self,
+  columns: Columns,
+  first: Int,
+  end: Int,
+  earlier: [Row],
+  rows: [Row],
+) -> Bool {
   if @is_tight {
-    return not (@covers(columns, 0) and @point.meets_all(earlier)) or @point.meets_all(rows)
+    return not (@covers(columns, first) and @point.meets_all(earlier)) or @point.meets_all(rows)
   }
 
-  not (@covers(columns, count) and @point.meets_all(rows))
-    or (@covers(columns, 0) and @point.meets_all(earlier))
+  not @point.meets_all(rows)
+    or (@point.meets_all(earlier) and (not @covers(columns, end) or @covers(columns, first)))
+}
+
+// The rows do that for every helper so far, and for every definition's form.
+spec fn Trial.is_settled(self, columns: Columns, rows: [Row]) -> Bool {
+  if @is_tight {
+    return not @covers_columns(columns, 0) or (@covers(columns, 0) and @point.meets_all(rows))
+  }
+
+  not (@covers_columns(columns, columns.helpers.size) and @point.meets_all(rows))
+    or @covers(columns, 0)
 }
 
 // Every helper equals its bend.
@@ -107,9 +162,14 @@ spec fn Columns.explains(self, rows: [Row]) -> Bool {
 }
 
 spec fn Columns.accounts_for(self, rows: [Row]) -> Bool {
-  rows_are_tidy(rows, @count())
-    and @explains(rows)
-    and linear.constraints_come_first(rows, @original.constraints.size)
+  rows_are_tidy(rows, @count()) and @explains(rows)
+}
+
+// What holds between one definition and the next.
+spec fn Columns.is_settled_by(self, rows: [Row]) -> Bool {
+  @accounts_for(rows)
+    and linear.constraints_come_first(rows, 0)
+    and every trial: Trial { trial.is_settled(self, rows) }
 }
 
 spec fn Trial.confirms(
@@ -122,11 +182,11 @@ spec fn Trial.confirms(
   is_estimate = compares(@at.value(original.objective), relation, @point.objective(rewritten))
   is_feasible = @at.meets_all(original.constraints)
   if @is_tight {
-    return not (@covers(columns, 0) and is_feasible)
+    return not (@covers_columns(columns, 0) and is_feasible)
       or (@point.meets_all(rewritten.rows) and is_estimate)
   }
 
-  not (@covers(columns, columns.helpers.size) and @point.meets_all(rewritten.rows))
+  not (@covers_columns(columns, columns.helpers.size) and @point.meets_all(rewritten.rows))
     or (is_feasible and is_estimate)
 }
 
@@ -136,6 +196,10 @@ spec fn Trial.estimates(self, pieces: [Piece], pushed: Direction, estimate: Rati
 
 spec fn Columns.value(self, form: Form, point: Point) -> Rational {
   form.value(point, @shared.values(point))
+}
+
+spec fn Columns.holds(self, form: Form) -> Bool {
+  columns_exist(form.terms, @count()) and columns_exist(form.uses, @shared.count())
 }
 
 spec fn Columns.listed(self) -> [Helper] { @helpers.map(to_helper) }
@@ -179,33 +243,116 @@ spec fn bounds_all(at: Assignment, bend: Expr, options: [Choice], limit: Rationa
   every choice in options { choice.is_bounded(at, bend, limit) }
 }
 
-pub proof fn labels_are_enough(problem: Problem) {
+pub proof fn no_bends_no_misuse(problem: Problem) {
   claim if direction.has_no_bends(problem) { not direction.has_misuse(problem) }
+
+  prove every node: Expr {
+    every pushed: Direction {
+      direction.tree_has_misuse(node, pushed) == not suits(node.curvature(), pushed)
+    }
+  } by {
+    direction.labels_find_misuse(node, pushed)
+  }
+}
+
+// The full tree has the written one's value, and its label says how that may be pushed.
+proof fn full_tree_stands_in(problem: Problem, node: Subtree, pushed: Direction) {
+  require node.is_from(problem)
+  claim direction.formula_has_misuse(problem.definitions, node.written, pushed)
+    == not suits(node.full.curvature(), pushed)
+  claim direction.formula_has_misuse(problem.definitions, node.written, :both_ways)
+    == (node.full.curvature() != :linear)
+  claim every at: Assignment {
+    if at.obeys(problem.definitions.list) { at.value(node.full) == at.value(node.written) }
+  }
+
+  direction.full_labels_find_misuse(problem.definitions, node.written, node.full, pushed)
+  direction.full_labels_find_misuse(problem.definitions, node.written, node.full, :both_ways)
+  naming.writing_out_keeps_value(problem.definitions, node.written, node.full)
+}
+
+proof fn has_written_shape(problem: Problem, node: Subtree) {
+  require node.is_from(problem)
+  claim problem.has_at(node.path, node.written)
+  claim if node.written.operator() is :variable(name) {
+    if problem.definitions.full_of(name) is some(full) { identical(node.full, full) }
+  } else {
+    identical(node.full.operator(), node.written.operator())
+  }
+}
+
+proof fn helpers_are_written_bends(columns: Columns) {
+  claim every helper in columns.helpers {
+    columns.original.has_at(helper.path, helper.written)
+      and helper.written.operator() is :maximum | :minimum | :absolute
+  } by {
+    has_written_shape(columns.original, helper)
+  }
+}
+
+proof fn helpers_keep_their_values(columns: Columns) {
+  claim every helper in columns.helpers {
+    every at: Assignment {
+      if at.obeys(columns.original.definitions.list) {
+        at.value(helper.full) == at.value(helper.written)
+      }
+    }
+  } by {
+    full_tree_stands_in(columns.original, helper, :both_ways)
+  }
+}
+
+proof fn holding_settles(
+  trial: Trial,
+  before: Columns,
+  after: Columns,
+  earlier: [Row],
+  rows: [Row],
+) {
+  require after.extends(before), trial.is_settled(before, earlier)
+  require trial.is_held(after, before.helpers.size, after.helpers.size, earlier, rows)
+  claim trial.is_settled(after, rows)
+
+  covers_both_parts(trial, before, after, 0)
+  covers_both_parts(trial, before, after, before.helpers.size)
+  prove if trial.covers_columns(after, after.helpers.size) {
+    trial.covers_columns(before, before.helpers.size)
+  }
 }
 
 proof fn covers_both_parts(trial: Trial, earlier: Columns, later: Columns, first: Int) {
   require later.extends(earlier), first <= earlier.helpers.size
+  claim trial.covers_columns(later, first)
+    == (trial.covers_columns(earlier, first) and trial.covers_columns(later, earlier.helpers.size))
   claim trial.covers(later, first)
     == (trial.covers(earlier, first) and trial.covers(later, earlier.helpers.size))
 }
 
 proof fn rows_stay_explained(earlier: Columns, later: Columns, rows: [Row], added: [Row]) {
   require later.extends(earlier), earlier.explains(rows), later.explains(added)
-  claim later.explains(rows + added)
+  claim later.explains(rows + added) and later.explains(added + rows)
 }
 
 proof fn explained_rows_lead_back(rewritten: LinearProblem, columns: Columns) {
   require is_numbered(columns.variables), columns.explains(rewritten.rows)
   require rewritten.variables == columns.variables.keys(),
     identical(rewritten.helpers, columns.listed())
+  require every trial: Trial {
+    if trial.is_tight and trial.covers_columns(columns, 0) { trial.is_exact(columns) }
+  }
+
   claim meaning.rows_lead_back(columns.original, rewritten)
 
+  helpers_keep_their_values(columns)
   prove every at: Assignment {
     every row in rewritten.rows {
-      at.explains(row, at.extend(rewritten), columns.original, rewritten.helpers)
+      if at.obeys(columns.original.definitions.list) {
+        at.explains(row, at.extend(rewritten), columns.original, rewritten.helpers)
+      }
     }
   } by {
     tight = Trial { at, point: at.extend(rewritten), is_tight: true }
+    prove tight.covers_columns(columns, 0)
     prove tight.is_exact(columns)
   }
 }
@@ -214,31 +361,35 @@ proof fn one_more_is_held(
   trial: Trial,
   before: Columns,
   after: Columns,
+  first: Int,
   index: Int,
   earlier: [Row],
   rows: [Row],
   added: [Row],
 ) {
-  require after.extends(before), 0 <= index < before.helpers.size
-  require trial.is_held(before, index, earlier, rows)
+  require after.extends(before), 0 <= first <= index < before.helpers.size
+  require trial.is_held(before, first, index, earlier, rows)
   require if trial.covers(after, before.helpers.size) {
     trial.restates(added, trial.bounds(before, index))
   }
 
-  claim trial.is_held(after, index + 1, earlier, rows + added)
+  claim trial.is_held(after, first, index + 1, earlier, rows + added)
 }
 
 proof fn trials_settle_it(original: Problem, rewritten: LinearProblem, columns: Columns) {
-  require is_numbered(columns.variables)
+  require is_numbered(columns.variables), identical(original, columns.original)
   require rewritten.variables == columns.variables.keys(),
     identical(rewritten.helpers, columns.listed())
   require every trial: Trial { trial.confirms(original, rewritten, columns) }
   claim meaning.adds_no_solutions(original, rewritten)
   claim meaning.loses_no_solutions(original, rewritten)
 
+  helpers_keep_their_values(columns)
   prove every point: Point {
     every at: Assignment {
-      if point.agrees_with(at, rewritten) and point.meets_all(rewritten.rows) {
+      if at.obeys(original.definitions.list)
+          and point.agrees_with(at, rewritten)
+          and point.meets_all(rewritten.rows) {
         at.meets_all(original.constraints)
           and meaning.is_no_worse(
             at.value(original.objective),
@@ -250,18 +401,18 @@ proof fn trials_settle_it(original: Problem, rewritten: LinearProblem, columns: 
   } by {
     loose = Trial { at, point, is_tight: false }
     prove loose.confirms(original, rewritten, columns)
-    prove loose.covers(columns, columns.helpers.size)
+    prove loose.covers_columns(columns, columns.helpers.size)
   }
 
   prove every at: Assignment {
-    if at.meets_all(original.constraints) {
+    if at.obeys(original.definitions.list) and at.meets_all(original.constraints) {
       at.extend(rewritten).meets_all(rewritten.rows)
         and at.extend(rewritten).objective(rewritten) == at.value(original.objective)
     }
   } by {
     tight = Trial { at, point: at.extend(rewritten), is_tight: true }
     prove tight.confirms(original, rewritten, columns)
-    prove tight.covers(columns, 0)
+    prove tight.covers_columns(columns, 0)
   }
 }
 
@@ -341,7 +492,7 @@ proof fn one_more_argument(
 }
 
 proof fn factor_moves_inward(at: Assignment, piece: Piece, factor: Fraction) {
-  require not is_single(piece.node)
+  require not is_single(piece.node), piece.node.full.operator() is not :variable(_)
   require factor.value()
     == if piece.node.full.operator() is :times(own) {
       piece.factor.value().times(own.value())
@@ -362,12 +513,57 @@ proof fn factor_moves_inward(at: Assignment, piece: Piece, factor: Fraction) {
   }
 }
 
-proof fn term_joins_form(point: Point, before: Form, after: Form, term: Term) {
-  require after.terms == before.terms + [term], after.constant.value() == before.constant.value()
-  claim after.own_value(point) == before.own_value(point).plus(point.weigh(term))
+proof fn scaling_keeps_estimate(trial: Trial, piece: Piece, pushed: Direction, estimate: Rational) {
+  spec value = trial.at.value(piece.node.full)
 
-  linear.one_more_term(point, before.terms, term)
-  rational.swap_last_two(point.sum(before.terms), point.weigh(term), before.constant.value())
+  require compares(value, trial.toward(piece.inward(pushed)), estimate)
+
+  claim compares(piece.value(trial.at), trial.toward(pushed), piece.factor.value().times(estimate))
+
+  rational.scaling_and_order(piece.factor.value(), value, estimate)
+  rational.scaling_and_order(piece.factor.value(), estimate, value)
+}
+
+// The sum has gained a safe estimate of the piece.
+spec fn Trial.gains(
+  self,
+  piece: Piece,
+  pushed: Direction,
+  before: Rational,
+  after: Rational,
+) -> Bool {
+  any estimate: Rational {
+    compares(@at.value(piece.node.full), @toward(piece.inward(pushed)), estimate)
+      and after == before.plus(piece.factor.value().times(estimate))
+  }
+}
+
+proof fn gain_keeps_estimate(
+  trial: Trial,
+  pieces: [Piece],
+  piece: Piece,
+  pushed: Direction,
+  before: Rational,
+  after: Rational,
+) {
+  require trial.estimates(pieces, pushed, before), trial.gains(piece, pushed, before, after)
+  claim trial.estimates(pieces + [piece], pushed, after)
+
+  one_more_piece(trial.at, pieces, piece)
+  prove every estimate: Rational {
+    if compares(trial.at.value(piece.node.full), trial.toward(piece.inward(pushed)), estimate) {
+      trial.estimates(pieces + [piece], pushed, before.plus(piece.factor.value().times(estimate)))
+    }
+  } by {
+    scaling_keeps_estimate(trial, piece, pushed, estimate)
+    meaning.estimates_add(
+      worth(trial.at, pieces),
+      before,
+      piece.value(trial.at),
+      piece.factor.value().times(estimate),
+      trial.toward(pushed),
+    )
+  }
 }
 
 proof fn choices_bound_the_bend(at: Assignment, bend: Expr, options: [Choice], limit: Rational) {
