@@ -62,8 +62,8 @@ fn check_tree(problem: Problem, root: Root, top_direction: Direction) fails Refu
   }
 
   var node = problem.top(root), direction = top_direction
-  proof full_labels_find_misuse(problem.definitions, node.written, node.full, direction)
-  if suits(node.full.curvature(), direction) { return }
+  proof full_labels_find_misuse(problem.definitions, node.written, node.full(), direction)
+  if suits(node.full().curvature(), direction) { return }
 
   descend_to_fault(edit node, edit direction, proof_only(problem))
   outermost = node
@@ -71,7 +71,7 @@ fn check_tree(problem: Problem, root: Root, top_direction: Direction) fails Refu
   var use: Use? = none
   while node.written.operator() is :variable(name) {
     invariant node.is_from(problem) and is_at_fault(node, direction)
-    invariant pushes(outermost.full, outer_direction, node.full, direction)
+    invariant pushes(outermost.full(), outer_direction, node.full(), direction)
     invariant if use is some(found) {
       identical(found.path, outermost.path)
         and outermost.written.operator() is :variable(_)
@@ -80,54 +80,60 @@ fn check_tree(problem: Problem, root: Root, top_direction: Direction) fails Refu
       identical(node, outermost) and direction == outer_direction
     }
 
-    spec used = node.full
+    spec used = node.full()
     spec used_direction = direction
     use = Use { definition: name, path: outermost.path }
     index = problem.definitions.index_of(name) else panic("a variable suits every direction")
     node = problem.top(:definition(index))
     descend_to_fault(edit node, edit direction, proof_only(problem))
     proof pushing_carries_on(
-      outermost.full, outer_direction, used, used_direction, node.full, direction,
+      outermost.full(),
+      outer_direction,
+      used,
+      used_direction,
+      node.full(),
+      direction,
     )
   }
 
-  proof fixed_parts_are_folded(node.full)
+  proof fixed_parts_are_folded(node.full())
   fail Refusal { path: node.path, expression: node.written, pushed: direction, use }
 }
 
 // Goes down to the first misused bend, or to the use of a definition that has it. The labels say
 // which subtrees hold one, so this only has to follow one branch.
 fn descend_to_fault(edit node: Subtree, edit direction: Direction, problem: ProofOnly<Problem>) {
-  proved require node.is_from(problem) and not suits(node.full.curvature(), direction)
+  proved require node.is_from(problem) and not suits(node.full().curvature(), direction)
   claim node.is_from(problem)
     and is_at_fault(node, direction)
     and node.path.root == old node.path.root
-  claim pushes(old node.full, old direction, node.full, direction)
+  claim pushes(old node.full(), old direction, node.full(), direction)
   claim if is_pushed(problem, old node.path, old direction) {
     is_pushed(problem, node.path, direction)
   }
 
-  while node.written.operator() is not :variable(_) and suits(node.full.bend(), direction) {
-    invariant node.is_from(problem) and not suits(node.full.curvature(), direction)
-    invariant pushes(old node.full, old direction, node.full, direction)
+  while node.written.operator() is not :variable(_) and suits(node.full().bend(), direction) {
+    invariant node.is_from(problem) and not suits(node.full().curvature(), direction)
+    invariant pushes(old node.full(), old direction, node.full(), direction)
     invariant if is_pushed(problem, old node.path, old direction) {
       is_pushed(problem, node.path, direction)
     }
 
-    proof fixed_parts_are_folded(node.full)
-    spec parent = node.full
+    proof fixed_parts_are_folded(node.full())
+    spec parent = node.full()
     spec parent_direction = direction
-    direction = of_arguments(node.full.operator(), direction)
-    position = node.full.arguments()
+    direction = of_arguments(node.full().operator(), direction)
+    position = node.full()
+        .arguments()
         .find_where(argument => not suits(argument.curvature(), direction))
       else panic("a label that doesn't suit comes from the node or from an argument")
     node = node.child(position)
     proof pushing_carries_on(
-      old node.full,
+      old node.full(),
       old direction,
       parent,
       parent_direction,
-      node.full,
+      node.full(),
       direction,
     )
   }
@@ -331,8 +337,8 @@ pub proof fn labels_find_misuse(node: Expr, pushed: Direction) {
 }
 
 spec fn is_at_fault(node: Subtree, pushed: Direction) -> Bool {
-  not suits(node.full.curvature(), pushed)
-    and (node.written.operator() is :variable(_) or not suits(node.full.bend(), pushed))
+  not suits(node.full().curvature(), pushed)
+    and (node.written.operator() is :variable(_) or not suits(node.full().bend(), pushed))
 }
 
 proof fn pushing_carries_on(

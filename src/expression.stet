@@ -362,15 +362,28 @@ pub fn Expr.nodes(self) -> List<Expr> {
 }
 
 // Returns the name in each variable's node, from left to right.
-internal fn Expr.names(self) -> List<Text> {
-  claim every name: Text { result.has(name) == mentions(self, name) }
+internal fn Expr.names(self) -> List<read Text> {
+  claim every name: Text { result.any(own => own == name) == mentions(self, name) }
 
-  nodes = @nodes()
-  var names = List<Text>()
-  for position, node in nodes {
-    invariant every name: Text { names.has(name) == has_variable(nodes[..position], name) }
+  if @arguments().is_empty() {
+    return if @operator() is :variable(name) { [name] } else { [] }
+  }
+
+  var names = List<read Text>(), pending = List<read Expr>()
+  pending.push(self)
+  while pending.pop() is some(node) {
+    invariant every name: Text {
+      mentions(self, name)
+        == (names.any(own => own == name) or any tree in pending { mentions(tree, name) })
+    }
 
     if node.operator() is :variable(name) { names.push(name) }
+    spec rest = pending
+    for position, argument in reverse node.arguments() {
+      invariant identical(pending, rest + node.arguments()[position..].reversed())
+
+      pending.push(argument)
+    }
   }
 
   names

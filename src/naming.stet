@@ -132,7 +132,7 @@ internal fn Definitions.evaluate(self, formula: Expr, values: Map<Text, Fraction
     @needs(formula, variable) and not values.has(variable)
   }
 
-  known = @work_out(formula.names(), values)
+  known = @work_out(formula.names().map(name => copy name), values)
   formula.evaluate(known)
 }
 
@@ -204,7 +204,7 @@ fn Definitions.used_by(self, name: Text) -> List<Text> {
 
   index = @index_of(name) else return []
   proof needs_what_it_names(self, index)
-  @list[index].formula.names()
+  @list[index].formula.names().map(used => copy used)
 }
 
 fn Definitions.value_of(

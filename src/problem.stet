@@ -115,41 +115,52 @@ fn Problem.tree(self, root: Root) -> Expr? {
 
 // A node of a problem, both as its author wrote it and with its uses written out. Labels and
 // constants come from the full tree, but a walk has to stop where the written one does.
-internal data Subtree { written: Expr, full: Expr, path: NodePath }
+internal data Subtree {
+  written: Expr,
+  written_out: Expr?,  // None if there are no definitions, since a second handle would slow a walk.
+  path: NodePath,
+}
 
-internal fn Problem.top(self, root: Root) -> Subtree {
+internal fn Subtree.full(self) -> read Expr {
+  if @written_out is some(full) { full } else { @written }
+}
+
+internal inline fn Problem.top(self, root: Root) -> Subtree {
   claim result.is_from(self) and identical(@follow(root, []), some(result.written))
   claim result.path.root == root and result.path.positions().is_empty()
   claim if root is :definition(index) {
     @definitions.list.get(index) is some(definition)
-      and identical(@definitions.full_of(definition.name), some(result.full))
+      and identical(@definitions.full_of(definition.name), some(result.full()))
   }
 
   written = @tree(root) else panic("the root is one of this problem's")
-  full = if root is :definition(index) {
+  written_out: Expr? = if root is :definition(index) {
     @definitions.full_formula(index)
+  } else if @definitions.list.is_empty() {
+    proof naming.nothing_to_write_out(@definitions, written)
+    none
   } else {
     @definitions.write_out(written)
   }
 
-  Subtree { written, full, path: NodePath(root) }
+  Subtree { written, written_out, path: NodePath(root) }
 }
 
-internal fn Subtree.child(self, position: Size) -> Subtree {
+internal inline fn Subtree.child(self, position: Size) -> Subtree {
   claim every problem: Problem {
     if @is_from(problem) { result.is_from(problem) }
   }
 
   Subtree {
     written: @written.arguments()[position],
-    full: @full.arguments()[position],
+    written_out: if @written_out is some(full) { some(full.arguments()[position]) } else { none },
     path: @path.child(position),
   }
 }
 
 internal spec fn Subtree.is_from(self, problem: Problem) -> Bool {
   opaque
-  problem.has_at(@path, @written) and problem.definitions.writes_out(@written, @full)
+  problem.has_at(@path, @written) and problem.definitions.writes_out(@written, @full())
 }
 
 pub spec fn Problem.has_at(self, path: NodePath, node: Expr) -> Bool {

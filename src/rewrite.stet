@@ -28,7 +28,7 @@ type Columns {
 }
   claim every helper in @helpers { helper.is_from(@original) }
   claim every helper in @helpers {
-    is_usable_bend(helper.full) and helper.written.operator() is not :variable(_)
+    is_usable_bend(helper.full()) and helper.written.operator() is not :variable(_)
   }
   claim every _, column in @variables { column < @variables.size }
   claim every name, slot in @slots {
@@ -134,19 +134,17 @@ fn number_new_variables(edit variables: Map<Text, Size>, problem: Problem, expre
           and not meaning.defines(problem.definitions.list, name)))
   }
 
-  nodes = expression.nodes()
-  for position, node in nodes {
+  names = expression.names()
+  for position, own in names {
     invariant every name: Text {
       variables.has(name)
         == ((old variables).has(name)
-          or (meaning.has_variable(nodes[..position], name)
+          or (names[..position].any(done => done == name)
             and not meaning.defines(problem.definitions.list, name)))
     }
 
-    if node.operator() is :variable(name)
-        and not variables.has(name)
-        and problem.definitions.index_of(name) is none {
-      variables[name] = variables.size
+    if not variables.has(own) and problem.definitions.index_of(own) is none {
+      variables[own] = variables.size
     }
   }
 }
@@ -180,15 +178,15 @@ fn Columns.add_definitions(edit self, problem: Problem) -> List<Row> {
 }
 
 fn Columns.add_definition(edit self, name: Text, top: Subtree, edit rows: List<Row>) {
-  spec pushed = natural_side(top.full)
+  spec pushed = natural_side(top.full())
 
   proved require top.is_from(@original)
-    and identical(@original.definitions.full_of(name), some(top.full))
-  proved require @is_settled_by(rows) and top.full.curvature() != :unknown
+    and identical(@original.definitions.full_of(name), some(top.full()))
+  proved require @is_settled_by(rows) and top.full().curvature() != :unknown
   claim @is_settled_by(rows)
     and identical(@variables, old @variables)
     and identical(@original, old @original)
-  claim if top.full.curvature() == :linear {
+  claim if top.full().curvature() == :linear {
     @helpers.size == old @helpers.size and rows.size == old rows.size
   }
 
@@ -209,7 +207,7 @@ fn Columns.add_definition(edit self, name: Text, top: Subtree, edit rows: List<R
   } by {
     covers_both_parts(trial, formed, self, first_helper)
     worth_of_one(trial.at, whole[0])
-    rational.identities(trial.at.value(top.full))
+    rational.identities(trial.at.value(top.full()))
   }
 
   @share(name, form, proof_only(rows))
@@ -261,9 +259,9 @@ fn Columns.objective_form(edit self, problem: Problem) -> Form {
 
   whole = [Piece { factor: Fraction(1), node: problem.top(:objective) }]
   proof full_tree_stands_in(problem, whole[0].node, pushed)
-  prove every at: Assignment { worth(at, whole) == at.value(whole[0].node.full) } by {
+  prove every at: Assignment { worth(at, whole) == at.value(whole[0].node.full()) } by {
     worth_of_one(at, whole[0])
-    rational.identities(at.value(whole[0].node.full))
+    rational.identities(at.value(whole[0].node.full()))
   }
 
   @flat_form_of(whole, proof_only(pushed))
@@ -393,9 +391,9 @@ fn Columns.helper_rows(edit self, index: Size) -> List<Row> {
     }
   }
 
-  spec bend = @helpers[index].full
+  spec bend = @helpers[index].full()
   spec column = @variables.size + index
-  options = choices(@helpers[index].full)
+  options = choices(@helpers[index].full())
   var rows = List<Row>()
   for position, choice in options {
     invariant every trial: Trial {
@@ -418,7 +416,7 @@ fn Columns.helper_rows(edit self, index: Size) -> List<Row> {
 
 // Compares the choice minus the helper with 0.
 fn Columns.choice_row(edit self, index: Size, choice: Choice) -> Row {
-  spec bend = old @helpers[index].full
+  spec bend = old @helpers[index].full()
   spec column = old @variables.size + index
 
   proved require index < @helpers.size and choice.is_usable_in(bend)
@@ -436,7 +434,7 @@ fn Columns.choice_row(edit self, index: Size, choice: Choice) -> Row {
   spec without_helper = form
   form.add_term(Term { column: @variables.size + index, coefficient: Fraction(-1) })
   spec sum = form
-  relation: Relation = if helper.full.bend() == :convex { :at_most } else { :at_least }
+  relation: Relation = if helper.full().bend() == :convex { :at_most } else { :at_least }
   row = into_row(form, relation, :helper(index, choice.position))
   prove every trial: Trial {
     if trial.is_exact(self) { trial.at.explains(row, trial.point, @original, @listed()) }
@@ -452,7 +450,7 @@ fn Columns.choice_row(edit self, index: Size, choice: Choice) -> Row {
     prove trial.point.of(column) == trial.at.value(bend)
     prove trial.point.excess(row) == pieces[0].value(trial.at).plus(trial.at.value(bend).negated())
     prove identical(@listed()[index].expression, (old @helpers)[index].written)
-    rational.identities(trial.at.value(pieces[0].node.full))
+    rational.identities(trial.at.value(pieces[0].node.full()))
   }
 
   prove every trial: Trial {
@@ -615,14 +613,18 @@ fn Columns.add_single(edit self, edit form: Form, piece: Piece, pushed: ProofOnl
   Piece { factor, node } = piece
   proof has_written_shape(@original, node)
   prove every x: Rational { x.is_at_most(x) } by { rational.order_is_total(x, x) }
-  if node.full.constant_value() is some(number) {
+  if node.full().constant_value() is some(number) {
     form.add_constant(factor.mul(number))
   } else if node.written.operator() is :variable(name) {
-    if @slots.get(name) is some(slot) {
+    if @variables.get(name) is some(column) {
+      proof full_tree_stands_in(@original, node, pushed)
+      form.add_term(Term { column, coefficient: factor })
+    } else {
+      slot = @slots.get(name) else panic("a definition is rewritten before its uses")
       prove every trial: Trial {
         if trial.covers(self, @helpers.size) {
           compares(
-            trial.at.value(node.full),
+            trial.at.value(node.full()),
             trial.toward(piece.inward(pushed)),
             @shared.values(trial.point).of(slot),
           )
@@ -633,14 +635,10 @@ fn Columns.add_single(edit self, edit form: Form, piece: Piece, pushed: ProofOnl
           name,
           @shared.values(trial.point).of(slot),
         )
-        rational.order_is_total(trial.at.value(node.full), trial.at.value(node.full))
+        rational.order_is_total(trial.at.value(node.full()), trial.at.value(node.full()))
       }
 
       form.add_use(Term { column: slot, coefficient: factor })
-    } else {
-      column = @variables.get(name) else panic("every name that's used has a column or a slot")
-      proof full_tree_stands_in(@original, node, pushed)
-      form.add_term(Term { column, coefficient: factor })
     }
   } else {
     form.add_term(Term { column: @variables.size + @helpers.size, coefficient: factor })
@@ -662,6 +660,7 @@ fn multiply_out(
   claim are_from(result, problem)
   claim every at: Assignment { worth(at, result) == worth(at, pieces) }
 
+  if pieces.all(piece => is_single(piece.node)) { return pieces }
   var done = List<Piece>(), pending = pieces.reversed()
   prove every at: Assignment {
     worth(at, done).plus(worth(at, pending)) == worth(at, pieces)
@@ -720,12 +719,12 @@ fn push_arguments(
 
   proof has_written_shape(problem, piece.node)
   var factor = piece.factor
-  if piece.node.full.operator() is :times(own) {
+  if piece.node.full().operator() is :times(own) {
     factor = factor.mul(own)
     proof rational.sign_of_product(piece.factor.value(), own.value())
   }
 
-  arguments = piece.node.full.arguments()
+  arguments = piece.node.full().arguments()
   prove every at: Assignment {
     worth(at, pending)
       == worth(at, old pending).plus(scaled_total(at, factor, arguments[arguments.size..]))
@@ -765,7 +764,7 @@ fn push_arguments(
 }
 
 fn is_single(node: Subtree) -> Bool {
-  node.full.constant_value() is not none
+  node.full().constant_value() is not none
     or node.written.operator() is :variable(_)
-    or node.full.bend() != :linear
+    or node.full().bend() != :linear
 }

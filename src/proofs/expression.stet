@@ -61,8 +61,8 @@ proof fn arguments_may_be_reversed(at: Assignment, node: Expr) {
   rational.reversing_changes_nothing(values)
 }
 
-proof fn nothing_to_substitute(node: Expr, formulas: Map<Text, Expr>) {
-  require formulas.is_empty()
+pub proof fn nothing_to_substitute(node: Expr, formulas: Map<Text, Expr>) {
+  require every name: Text { not formulas.has(name) }
   claim is_substituted(node, formulas, node)
 
   prove every argument in node.arguments() { is_substituted(argument, formulas, argument) } by {

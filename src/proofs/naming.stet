@@ -16,6 +16,13 @@ proof fn index_finds_names(indexes: Map<Text, Size>, list: [Definition], count: 
   }
 }
 
+pub proof fn nothing_to_write_out(definitions: Definitions, node: Expr) {
+  require definitions.list.is_empty()
+  claim definitions.writes_out(node, node)
+
+  expression.nothing_to_substitute(node, definitions.in_full)
+}
+
 proof fn is_not_used_yet(list: [Definition], index: Int) {
   require are_well_named(list, list.size), 0 <= index < list.size
   claim not defines(list[..index], list[index].name)
