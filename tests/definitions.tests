@@ -1,6 +1,7 @@
 // Small plans that name their quantities.
 import linform {
-  Constraint, Definition, Definitions, Expr, Fraction, MissingValue, Problem, Term, linearize,
+  BadName, Definition, Definitions, Expr, Fraction, MissingValue, NameMistake, Problem, Term,
+  linearize,
 }
 import ./best_value
 
@@ -144,4 +145,24 @@ test "a definition gets no helper if it's only used times 0, or by an unused one
   rewritten =
     linearize(Problem.maximize(v("b").plus(v("a").times(0)).plus(v("z")), [], definitions))
   expect rewritten.variables == ["z", "x", "y"] and "{rewritten}" == "maximize z + y"
+}
+
+test "a bad name is reported before a misused bend" {
+  (list, index, name, mistake) = each(
+    ([define("a", v("x")), define("a", v("x"))].list(), 1, "a", NameMistake.defined_twice),
+    (
+      [define("a", v("b").times(0)), define("b", v("x"))].list(),
+      0,
+      "b",
+      NameMistake.used_too_early,
+    ),
+    ([define("a", v("a").plus(1))].list(), 0, "a", NameMistake.used_too_early),
+  )
+
+  _ = linearize(Problem.maximize(v("x").abs(), [], Definitions(list))) catch BadName(bad) {
+    expect bad == BadName { index, name, mistake }
+    return
+  }
+
+  panic("it should have been refused")
 }
