@@ -58,6 +58,68 @@ absolute value, have to be linear. Otherwise `linearize` fails with a `Refusal`,
 
 A path gives the argument to take at each level, from 0, and `problem.node_at(path)` follows it.
 
+## Naming a quantity
+A problem can carry an ordered list of definitions. The objective, the constraints and later
+definitions use one by its name, as they would a variable, and the problem means what it would with
+every use written out. This plan carries a backlog over three periods.
+
+```stet
+import plan/linform { Constraint, Definition, Definitions, Expr, Fraction, Problem, linearize }
+
+fn main() {
+  var definitions = List<Definition>(), limits = List<Constraint>()
+  var backlog = Expr.constant(0), cost = Expr.constant(0)
+  for t, demand in [5, 7, 2] {
+    made = Expr.variable("made{t}")
+    formula = backlog.plus(demand).minus(made).max(0)
+    definitions.push(Definition { name: "backlog{t}", formula })
+    backlog = Expr.variable("backlog{t}")
+    cost = cost.plus(backlog)
+    limits.push(made.at_most(4))
+  }
+
+  plan = Problem.minimize(cost, limits, Definitions(definitions))
+  rewritten = linearize(plan)
+  Console.print("{rewritten}")
+
+  // This is what a solver returns.
+  values = rewritten.drop_helpers([4, 4, 4, 1, 4, 2].map(number => Fraction(number)))
+  Console.print("{plan.definition_values(values)}")
+  Console.print("The {plan.curvature_of(cost)} cost comes to {plan.evaluate(cost, values)}.")
+}
+```
+
+```text
+minimize #0 + #1 + #2
+  made0 <= 4
+  made1 <= 4
+  made2 <= 4
+  -made0 - #0 <= -5
+  -#0 <= 0
+  -made1 + #0 - #1 <= -7
+  -#1 <= 0
+  -made2 + #1 - #2 <= -2
+  -#2 <= 0
+#0 is definitions[0]
+#1 is definitions[1]
+#2 is definitions[2]
+Map { "backlog0": 1, "backlog1": 4, "backlog2": 2 }
+The convex cost comes to 7.
+```
+
+- **Names.** `Definitions(list)` fails with a `BadName` if a name is `defined_twice`, or is
+  `used_too_early`, in its own definition or an earlier one. That gives the `index` of the first
+  definition at fault, the `name` and the `mistake`.
+- **Columns and rows.** A defined name has neither. A bend in a definition gets one helper however
+  often it's used, and none if it's unused, so one that's only for a report may bend any way.
+- **Refusals.** If the misused bend is in a definition, `refusal.use` has that `definition`'s name,
+  and the `path` of the use that pushes it. The message then begins as in `the maximum at
+  definitions[1], in backlog1, used at constraints[3].left`.
+- **Labels and values.** Ask the problem, by `curvature_of(formula)`, `evaluate(formula, values)`
+  and `definition_values(values)`. For one definition, pass `Expr.variable(name)`. A value that you
+  supply for a defined name is ignored. **An expression's own `curvature()` and `evaluate(values)`
+  take every name for a variable,** since it doesn't know its problem.
+
 ## Reading the result
 - **Columns** are `variables` and then `helpers`. **Every column is free,** so tell a solver that
   assumes `x >= 0` otherwise. Your variables may be declared whole numbers, but not the helpers.
@@ -67,25 +129,30 @@ A path gives the argument to take at each level, from 0, and `problem.node_at(pa
 - **A coefficient** has `numerator()` and `denominator()`, of any size, and `to_float()`, which
   gives the nearest float, or none if that would be infinite.
 - **Each helper** has the `expression` that it stands for, and its `path`. A solver may leave slack
-  in a helper, so use `evaluate` for the expression's true value.
+  in a helper, so use `problem.evaluate` for the expression's true value.
 
 ## Large problems
 Trees may be of any depth. The worst of 200,000 absolute errors, which makes 600,000 rows, takes
-under a second. Two things cost far more:
-- **An expression that's used twice counts as two trees,** and its bends get helpers in each place.
-  In a loop, `balance = balance.plus(balance.times(rate))` doubles the tree each time, and 30 of
-  those won't fit in memory when they're rewritten, evaluated or printed.
+under a second. Definitions are never written out, so a backlog and its running cost over 100,000
+periods take about two seconds to build, rewrite and evaluate. These cost far more:
+- **An expression that's used twice without a name counts as two trees,** and its bends get helpers
+  in each place. In a loop, `balance = balance.plus(balance.times(rate))` doubles the tree each
+  time, and 30 of those won't fit in memory. Make each period's balance a definition instead.
+- **A row has a term for each variable behind it.** So limits in n periods, on a linear stock that
+  gains a variable in each, have about n²/2 terms in all.
+- **Each call of `problem.evaluate` works out the definitions that its formula needs.** For many
+  formulas, add `definition_values` to your values once, and call each formula's own `evaluate`.
 - **A chain of factors makes long coefficients,** which are slow to add to each other. A stock that
   decays and meets a demand in each of a year's 8,760 hours takes about 20 seconds.
 
-To avoid both, give each period a variable of its own, and tie it to the last by a constraint, such
-as `next.equal_to(balance.plus(balance.times(rate)))`. Where a smaller value is always as good, a
-convex formula can be tied by `at_least`, and where a larger one is, a concave one by `at_most`.
+To avoid long rows and long coefficients, give a linear quantity a variable in each period, and tie
+it to the last by an equation, such as `next.equal_to(balance.plus(balance.times(rate)))`. Keep a
+formula that bends as a definition, since nothing checks which way a variable of yours is pushed.
 
 ## What's proved
 These hold of every call that returns or fails, for all rational values of the variables. The main
-claims are in linform.stet, and those on the builders and `evaluate` are in src/expression.stet.
-src/meaning.stet, src/direction.stet and src/bending.stet define their terms.
+claims are in linform.stet, and the others are in src/expression.stet, src/problem.stet and
+src/naming.stet. src/meaning.stet, src/direction.stet and src/bending.stet define most terms.
 
 **Your formula**
 - Each call that builds an expression, a constraint or a problem means what its name says. For
@@ -95,6 +162,19 @@ src/meaning.stet, src/direction.stet and src/bending.stet define their terms.
 - Between any two points, a node that's labeled convex is never above the straight line that joins
   its values there, a concave one is never below it, and a linear one is on it.
 
+**Your definitions**
+- A list is refused exactly when a name is defined twice or used too early. The failure gives the
+  first definition at fault, and a mistake that it really makes.
+- Whatever values the variables have, each defined name can have its formula's value, and a formula
+  then has the value that it would written out.
+- `curvature_of` gives the label of the formula written out.
+- `problem.evaluate` and `definition_values` give those values, whatever you supply for a defined
+  name. They fail exactly when a variable of the written-out formulas has no value, and name one.
+- All that's below holds with definitions too, where your problem's solutions and bends are those
+  that it has written out.
+- A refusal for a bend in a definition names that definition. Its use is a name in the objective or
+  a constraint which, written out, pushes that bend, or one just like it, the wrong way.
+
 **The rewriting**
 - Any solution of the rows is, with its helpers dropped, a solution of your problem, and is at least
   as good there. Any solution of your problem extends to one of the rows, with the same value. So
@@ -102,9 +182,9 @@ src/meaning.stet, src/direction.stet and src/bending.stet define their terms.
 - A problem is refused exactly when it uses a bend in the wrong direction, and the refusal's path
   leads to such a bend.
 - A problem with no bends is accepted, and gains no helpers and no rows.
-- `variables` lists each variable of your problem once, and no others. In the objective and in each
-  row, every term's column exists, the columns are in order with none twice, and no coefficient
-  is 0.
+- `variables` lists each variable of your problem once, and nothing else, so no defined name. In the
+  objective and in each row, every term's column exists, the columns are in order with none twice,
+  and no coefficient is 0.
 
 **The map back**
 - `drop_helpers` gives each variable its column's value, and returns no other names. This is proved
@@ -123,17 +203,21 @@ src/meaning.stet, src/direction.stet and src/bending.stet define their terms.
 Your own claims can build on these, by naming `Assignment` and `Point`, as tests/caller.stet does.
 
 ## What's only tested
-- That every call finishes without a panic, and how long it takes.
-- The order of the variables and of the helpers' rows, that each bend gets just one helper, and
-  which misuse is reported first.
+- That every call finishes without a panic, and how long it takes. So it's only tested that nothing
+  does the work of writing definitions out (test/long_plans.stet).
+- The order of the variables and of the helpers and their rows, and which misuse is reported first.
+- That each bend gets just one helper and one set of rows, however often its definition is used, and
+  none if it's unused.
 - The shape of the tree that a builder makes, and which side of a constraint is which. Only their
   values are proved, and the claims on the rewriting start from the tree. So it's only tested that
   the tree has just the bends and the variables that you wrote, at the paths that you'd expect.
 - That fractions are in lowest terms, and so that `==` compares their values.
 - Printing, `parse` and its limits, that `from_float` is exact, and that `to_float` is the nearest.
-- That the example above is proved and released in a program that imports the package, and that the
-  package's claims are proved there too (test/imported.sh).
+- That the examples above are proved and released in a program that imports the package, and that
+  the package's claims are proved there too (test/imported.sh).
 
 The tests also solve small random problems twice, by their rows and by trying every way that their
 bends could go, and compare the best values. Larger ones, with 12 variables and dozens of bends, are
-checked row by row. Both kinds include coefficients past 64 bits. They use no outside solver.
+checked row by row. Both kinds include coefficients past 64 bits. Small ones with definitions are
+solved the same way, and their refusals, helpers, labels and values are compared with those of the
+problem written out. The tests use no outside solver.

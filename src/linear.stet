@@ -29,7 +29,8 @@ pub data Row { terms: List<Term>, relation: Relation, bound: Fraction, source: S
 pub type Source = constraint(Size) | helper(Size, Size)
 
 // A column that stands for a maximum, a minimum or an absolute value. A solver may leave slack in a
-// helper that doesn't affect the best value, so evaluate the expression to get its true value.
+// helper that doesn't affect the best value, so have the problem evaluate the expression to get its
+// true value.
 pub data Helper { expression: Expr, path: NodePath }
 
 pub data WrongSize { columns: Int, values: Int }

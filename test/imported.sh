@@ -8,13 +8,18 @@ program=$(mktemp -d)
 trap 'rm -rf "$program"' EXIT
 cd "$program"
 
+# Prints the README's block that has this language and this number.
 readme_block() {
-  sed -n "/^\`\`\`$1\$/,/^\`\`\`\$/p" "$package/README.md" | grep -v '^```'
+  awk -v language="$1" -v wanted="$2" '
+    /^```/ { inside = $0 == "```" language && ++seen == wanted; next }
+    inside
+  ' "$package/README.md"
 }
 
-mkdir -p src/caller
+mkdir -p src/caller src/periods
 cp "$package/package.stet" .
-readme_block stet > src/main.stet
+readme_block stet 1 > src/main.stet
+readme_block stet 2 > src/periods/main.stet
 sed 's|^import linform|import plan/linform|' "$package/tests/caller.stet" > src/caller/main.stet
 stet add "$package" plan/linform
 
@@ -24,4 +29,6 @@ stet prove deps
 
 out/caller
 out/main > printed.txt
-readme_block text | diff - printed.txt
+readme_block text 1 | diff - printed.txt
+out/periods > printed.txt
+readme_block text 2 | diff - printed.txt
