@@ -403,17 +403,13 @@ internal fn Expr.substitute(self, formulas: Map<Text, Expr>) -> Expr {
   for step, node in reverse nodes {
     invariant are_substituted(waiting(self, nodes[..step]), formulas, stack)
 
-    proof step_back(self, nodes, step)
     var arguments = stack.split_off(stack.size - node.arguments().size)
-    prove are_substituted(node.arguments().reversed(), formulas, arguments)
     arguments.reverse()
-    prove are_substituted(node.arguments(), formulas, arguments)
     full = match node.operator() {
       :variable(name) => formulas.get(name) else node
       else => build(node.operator(), arguments)
     }
 
-    prove is_substituted(node, formulas, full)
     stack.push(full)
   }
 

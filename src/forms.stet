@@ -244,9 +244,6 @@ fn add_multiple(edit flat: Form, edit pending: Heap<Term>, form: Form, factor: F
       )
     }
   } by {
-    rational.identities(factor.value())
-    rational.identities(form.value(point, shared))
-    rational.identities(shared.sum((old pending).items()))
     multiple_joins_sum(
       point.sum(old flat.terms),
       (old flat.constant).value(),
@@ -298,10 +295,6 @@ fn pop_last_slot(edit pending: Heap<Term>) -> Term {
 
   var total = pop(edit pending)
   while pending.peek()?.column == total.column {
-    invariant every shared: Point {
-      shared.sum((old pending).items()) == shared.sum(pending.items()).plus(shared.weigh(total))
-    }
-
     spec before = total
     next = pop(edit pending)
     total.coefficient = next.coefficient.add(total.coefficient)

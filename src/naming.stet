@@ -247,8 +247,6 @@ fn index_names(list: [Definition]) -> Map<Text, Size> fails BadName {
   for index, definition in list {
     invariant are_well_named(list, index)
 
-    proof index_finds_names(indexes, list, index)
-    proof index_finds_names(indexes, list, list.size)
     if indexes[definition.name] < index {
       fail BadName { index, name: definition.name, mistake: :defined_twice }
     }
@@ -269,6 +267,7 @@ fn write_all_out(list: [Definition]) -> Map<Text, Expr> {
 
   var in_full = Map<Text, Expr>()
   for index, definition in list {
+    // A formula names only earlier definitions, which are in the map by now.
     invariant are_written_out(list[..index], in_full)
 
     spec before = in_full

@@ -160,10 +160,8 @@ fn Columns.add_definitions(edit self, problem: Problem) -> List<Row> {
 
   var rows = List<Row>()
   for index, is_used in usage.used_definitions(problem) {
+    // The rows so far keep each earlier definition's form on its safe side, so this one can use it.
     invariant @is_settled_by(rows)
-      and identical(@variables, old @variables)
-      and identical(@original, problem)
-    invariant if direction.has_no_bends(problem) { @helpers.is_empty() and rows.is_empty() }
 
     if is_used {
       @add_definition(
@@ -193,19 +191,15 @@ fn Columns.add_definition(edit self, name: Text, top: Subtree, edit rows: List<R
   first_helper = @helpers.size
   whole = [Piece { factor: Fraction(1), node: top }]
   form = @form_of(whole, proof_only(pushed))
-  spec formed = self
   proof rows_stay_explained(old self, self, rows, [])
   @add_helper_rows(first_helper, edit rows)
-  prove every trial: Trial { trial.is_settled(self, rows) } by {
-    holding_settles(trial, old self, self, old rows, rows)
-  }
+  prove every trial: Trial { trial.is_settled(self, rows) }
 
   prove every trial: Trial {
     if trial.covers(self, 0) {
       trial.covers_definition(@original.definitions, name, @value(form, trial.point))
     }
   } by {
-    covers_both_parts(trial, formed, self, first_helper)
     worth_of_one(trial.at, whole[0])
     rational.identities(trial.at.value(top.full()))
   }
@@ -230,14 +224,8 @@ fn Columns.share(edit self, name: Text, form: Form, rows: ProofOnly<List<Row>>) 
     if trial.covers(old self, 0) { trial.covers(self, 0) }
   }
 
-  prove every trial: Trial { trial.is_settled(self, rows) } by {
-    prove trial.is_settled(old self, rows)
-  }
-
   prove every trial: Trial {
     if trial.is_exact(self) { trial.is_exact(old self) }
-  } by {
-    prove trial.is_settled(old self, rows)
   }
 }
 
@@ -359,13 +347,6 @@ fn Columns.add_helper_rows(edit self, first: Size, edit rows: List<Row>) {
   while next < @helpers.size {
     // The rows so far hold the first helpers in place, provided that the later ones are.
     invariant every trial: Trial { trial.is_held(self, first, next, old rows, rows) }
-    invariant every count: Int {
-      if linear.constraints_come_first(old rows, count) {
-        linear.constraints_come_first(rows, count)
-      }
-    }
-
-    invariant @extends(old self) and @accounts_for(rows) and first <= next <= @helpers.size
 
     spec before = self
     spec rows_before = rows
@@ -570,8 +551,6 @@ fn Columns.form_of(edit self, pieces: [Piece], pushed: ProofOnly<Direction>) -> 
       }
     }
 
-    invariant @extends(old self) and @holds(form)
-
     spec before = self
     spec form_before = form
     @add_single(edit form, piece, pushed)
@@ -580,8 +559,6 @@ fn Columns.form_of(edit self, pieces: [Piece], pushed: ProofOnly<Direction>) -> 
         trial.estimates(singles[..position + 1], pushed, @value(form, trial.point))
       }
     } by {
-      covers_both_parts(trial, before, self, old @helpers.size)
-      prove singles[..position + 1] == singles[..position] + [piece]
       gain_keeps_estimate(
         trial,
         singles[..position],

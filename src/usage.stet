@@ -76,8 +76,4 @@ proof fn arguments_bend_no_more(node: Expr, position: Int) {
   require node.constant_value() is none, 0 <= position < node.arguments().size
   claim if node.curvature() != :unknown { node.arguments()[position].curvature() != :unknown }
   claim if node.curvature() == :linear { node.arguments()[position].curvature() == :linear }
-
-  prove suits(node.curvature(), :both_ways) == (node.curvature() == :linear)
-  prove (suits(node.curvature(), :down) or suits(node.curvature(), :up))
-    == (node.curvature() != :unknown)
 }

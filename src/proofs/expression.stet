@@ -61,7 +61,7 @@ proof fn arguments_may_be_reversed(at: Assignment, node: Expr) {
   rational.reversing_changes_nothing(values)
 }
 
-pub proof fn nothing_to_substitute(node: Expr, formulas: Map<Text, Expr>) {
+proof fn nothing_to_substitute(node: Expr, formulas: Map<Text, Expr>) {
   require every name: Text { not formulas.has(name) }
   claim is_substituted(node, formulas, node)
 

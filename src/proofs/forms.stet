@@ -124,7 +124,6 @@ proof fn middle_two_swap(a: Rational, b: Rational, c: Rational, d: Rational) {
 
   rational.plus_associates(a.plus(b), c, d)
   rational.swap_last_two(a, b, c)
-  rational.plus_associates(a.plus(c), b, d)
 }
 
 proof fn sum_gains_term(terms: [Term], term: Term) {
@@ -144,6 +143,4 @@ proof fn any_part_may_grow(a: Rational, b: Rational, c: Rational, more: Rational
 
   rational.plus_associates(a.plus(b), c, more)
   rational.swap_last_two(a.plus(b), c, more)
-  rational.plus_associates(a, b, more)
-  rational.swap_last_two(a, b, more)
 }

@@ -9,30 +9,15 @@ spec fn is_index(indexes: Map<Text, Size>, list: [Definition]) -> Bool {
     }
 }
 
-proof fn index_finds_names(indexes: Map<Text, Size>, list: [Definition], count: Int) {
-  require is_index(indexes, list), 0 <= count <= list.size
-  claim every name: Text {
-    defines(list[..count], name) == (indexes.get(name) is some(first) and first < count)
-  }
-}
-
 pub proof fn nothing_to_write_out(definitions: Definitions, node: Expr) {
   require definitions.list.is_empty()
   claim definitions.writes_out(node, node)
-
-  expression.nothing_to_substitute(node, definitions.in_full)
 }
 
 proof fn is_not_used_yet(list: [Definition], index: Int) {
   require are_well_named(list, list.size), 0 <= index < list.size
   claim not defines(list[..index], list[index].name)
   claim every i in 0..=index { not mentions(list[i].formula, list[index].name) }
-
-  name = list[index].name
-  prove not is_mistake(list, index, name, :defined_twice)
-  prove every i in 0..=index { not mentions(list[i].formula, name) } by {
-    prove not is_mistake(list, i, name, :used_too_early)
-  }
 }
 
 proof fn only_its_names_matter(
@@ -73,7 +58,6 @@ proof fn one_more_is_written_out(
 
   claim are_written_out(list[..index + 1], after)
 
-  is_not_used_yet(list, index)
   prove every definition in list[..index + 1] {
     after.has(definition.name) and is_substituted(definition.formula, after, after[definition.name])
   } by {
@@ -120,9 +104,7 @@ proof fn needs_its_full_variables(
   require definitions.writes_out(node, full)
   claim definitions.needs(node, variable) == mentions(full, variable)
 
-  if node.operator() is :variable(name) {
-    prove mentions(node, name)
-  } else {
+  if node.operator() is not :variable(_) {
     prove every i, argument in node.arguments() {
       definitions.needs(argument, variable) == mentions(full.arguments()[i], variable)
     } by {
@@ -177,9 +159,6 @@ proof fn names_have_full_values(definitions: Definitions, at: Assignment, count:
     list = definitions.list
     last = list[count - 1]
     names_have_full_values(definitions, at, count - 1)
-    prove every name, _ in definitions.in_full {
-      not is_mistake(list, count - 1, name, :used_too_early)
-    }
 
     substituting_keeps_value(at, last.formula, definitions.in_full, definitions.in_full[last.name])
   }
@@ -205,8 +184,6 @@ proof fn only_its_names_have_effect(a: Assignment, b: Assignment, node: Expr) {
   prove every argument in node.arguments() { a.value(argument) == b.value(argument) } by {
     only_its_names_have_effect(a, b, argument)
   }
-
-  prove a.values_of(node.arguments()) == b.values_of(node.arguments())
 }
 
 pub proof fn defining_obeys(definitions: Definitions, at: Assignment, count: Int) {
@@ -223,9 +200,6 @@ pub proof fn defining_obeys(definitions: Definitions, at: Assignment, count: Int
     after = at.define(list[..count])
     defining_obeys(definitions, at, count - 1)
     is_not_used_yet(list, count - 1)
-    prove every name: Text {
-      name == list[count - 1].name or after.of(name) == before.of(name)
-    }
 
     prove every i in 0..count {
       after.value(list[i].formula) == before.value(list[i].formula)

@@ -267,7 +267,6 @@ proof fn full_tree_stands_in(problem: Problem, node: Subtree, pushed: Direction)
   }
 
   direction.full_labels_find_misuse(problem.definitions, node.written, node.full(), pushed)
-  direction.full_labels_find_misuse(problem.definitions, node.written, node.full(), :both_ways)
   naming.writing_out_keeps_value(problem.definitions, node.written, node.full())
 }
 
@@ -285,8 +284,6 @@ proof fn helpers_are_written_bends(columns: Columns) {
   claim every helper in columns.helpers {
     columns.original.has_at(helper.path, helper.written)
       and helper.written.operator() is :maximum | :minimum | :absolute
-  } by {
-    has_written_shape(columns.original, helper)
   }
 }
 
@@ -299,24 +296,6 @@ proof fn helpers_keep_their_values(columns: Columns) {
     }
   } by {
     full_tree_stands_in(columns.original, helper, :both_ways)
-  }
-}
-
-proof fn holding_settles(
-  trial: Trial,
-  before: Columns,
-  after: Columns,
-  earlier: [Row],
-  rows: [Row],
-) {
-  require after.extends(before), trial.is_settled(before, earlier)
-  require trial.is_held(after, before.helpers.size, after.helpers.size, earlier, rows)
-  claim trial.is_settled(after, rows)
-
-  covers_both_parts(trial, before, after, 0)
-  covers_both_parts(trial, before, after, before.helpers.size)
-  prove if trial.covers_columns(after, after.helpers.size) {
-    trial.covers_columns(before, before.helpers.size)
   }
 }
 
@@ -401,7 +380,6 @@ proof fn trials_settle_it(original: Problem, rewritten: LinearProblem, columns: 
   } by {
     loose = Trial { at, point, is_tight: false }
     prove loose.confirms(original, rewritten, columns)
-    prove loose.covers_columns(columns, columns.helpers.size)
   }
 
   prove every at: Assignment {
@@ -412,7 +390,6 @@ proof fn trials_settle_it(original: Problem, rewritten: LinearProblem, columns: 
   } by {
     tight = Trial { at, point: at.extend(rewritten), is_tight: true }
     prove tight.confirms(original, rewritten, columns)
-    prove tight.covers_columns(columns, 0)
   }
 }
 
