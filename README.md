@@ -201,6 +201,7 @@ src/naming.stet. src/meaning.stet, src/direction.stet and src/bending.stet defin
   by a true common divisor is checked on every call.
 
 Your own claims can build on these, by naming `Assignment` and `Point`, as tests/caller.stet does.
+With definitions, they cover each assignment for which `at.obeys(problem.definitions.list)`.
 
 ## What's only tested
 - That every call finishes without a panic, and how long it takes. So it's only tested that nothing
