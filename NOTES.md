@@ -1,7 +1,11 @@
 # Notes
 
 ## Open questions about the spec
-None.
+- **What should the LP text do with a number such as 1/3, which no plain decimal gives exactly?**
+  Rounding it would break rule 5, so the call fails, and names the number and its row or the
+  objective. A row could instead be multiplied through, so that `x/3 <= 1` is written `c0 <= 3`. But
+  that changes the slack and the shadow price that a solver reports, and many denominators make
+  numbers that a solver takes for infinite. In the objective, it would change the best value.
 
 ## Rules that must always hold
 1. Any solution of the linear problem is, with its helpers dropped, a solution of my problem, and
@@ -22,6 +26,7 @@ None.
 12. A definition's label and value are those of its formula written out.
 13. Nothing does the work of writing the definitions out: not rewriting, refusing, labeling,
     evaluating or printing.
+14. The LP text has each row once, in order, and marks every column free, even one that no row uses.
 
 ## Other rules that a user would notice
 - Labels follow a tree's shape and its constants, and nothing else. So `max(x, x)` is convex and
@@ -53,3 +58,9 @@ None.
   gives 0 for a number that's too small for a float.
 - `evaluate` needs a value for every variable, even one that's multiplied by 0. A formula that uses
   definitions needs just the variables that it would have written out.
+- In the LP text, the objective's constant counts as a term when lines are broken, and a row's
+  relation and bound stay on its last line. A decimal is written in full, however long it is.
+- A linear problem that I built or edited by hand has no LP text if a sum names a column that
+  doesn't exist, or names its columns out of order or twice. A coefficient of 0 is written as `0`.
+- Only the first reason that there's no LP text is reported: no columns, and then whatever would
+  come first in the text.
