@@ -8,6 +8,7 @@ import ./src/direction
 import ./src/expression
 import ./src/fraction
 import ./src/linear
+import ./src/lp
 import ./src/meaning
 import ./src/naming
 import ./src/problem
@@ -56,6 +57,9 @@ pub type Term = linear.Term
 pub type Source = linear.Source
 pub type Helper = linear.Helper
 pub type WrongSize = linear.WrongSize
+
+pub type Unwritable = lp.Unwritable
+pub type Place = lp.Place
 
 // Returns a linear problem that has the same best value, or fails at the first maximum, minimum or
 // absolute value that's used in the wrong direction.

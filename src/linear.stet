@@ -1,6 +1,7 @@
 // The linear problem that a solver is given, and the way back from it.
 import ./expression { Expr }
 import ./fraction { Fraction }
+import ./lp { Unwritable }
 import ./meaning { Point }
 import ./notation
 import ./problem { Goal, NodePath, Relation }
@@ -83,6 +84,10 @@ pub spec fn constraints_come_first(rows: [Row], count: Int) -> Bool {
     }
   }
 }
+
+// Returns the text of an LP file, in which column j is `cj`, row i is `ri`, and every column is
+// free. Nothing is rounded, so it fails on a number such as 1/3.
+pub fn LinearProblem.lp_text(self) -> Text fails Unwritable { lp.text(self) }
 
 // Takes a value for each column, in whatever type the solver uses, and returns the variables' own.
 pub fn LinearProblem.drop_helpers<T: Copy + Owned>(self, solution: [T]) -> Map<Text, T>
