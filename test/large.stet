@@ -14,6 +14,8 @@ fn main() {
   timed("a misuse at the bottom of a deep tree", refuse_deep_down)
   timed("a stock that decays for ten years", decay_daily)
   timed("a sum with many denominators", add_relative_errors)
+  timed("the LP text of many rows", write_many_rows)
+  timed("the LP text of long decimals", write_long_decimals)
 }
 
 fn timed<E>(title: Str, work: fn() -> Bool fails E) fails E {
@@ -82,4 +84,23 @@ fn add_relative_errors() -> Bool {
   weight = row.terms[0].coefficient.to_float() else return false
   row.bound == Fraction(readings.size)
     and (weight - readings.sum(reading => 1.0 / F64(reading))).abs() < 1e-12
+}
+
+fn write_many_rows() -> Bool {
+  a = Expr.variable("a")
+  b = Expr.variable("b")
+  errors = List.filled_by(size, i => a.times(i + 1).plus(b).minus(5).abs())
+  text = linearize(Problem.minimize(Expr.maximum(errors))).lp_text()
+  text.count("\n r") == 600_000 and text.count(" free\n") == 200_003
+}
+
+fn write_long_decimals() -> Bool {
+  days = 3650
+  var stock = Expr.variable("opening")
+  for day in 0..days {
+    stock = stock.times(Fraction(999, 1000)).plus(Expr.variable("made{day}"))
+  }
+
+  digits = "{Fraction(999).numerator().pow(days)}".pad_start(3 * days, '0')
+  linearize(Problem.maximize(stock)).lp_text().starts_with("Maximize\n obj: 0.{digits} c0 + ")
 }
