@@ -2,6 +2,7 @@
 import ./expression { Expr }
 import ./fraction { Fraction }
 import ./lp { Unwritable }
+import ./lp_layout
 import ./meaning { Point }
 import ./notation
 import ./problem { Goal, NodePath, Relation }
@@ -87,7 +88,24 @@ pub spec fn constraints_come_first(rows: [Row], count: Int) -> Bool {
 
 // Returns the text of an LP file, in which column j is `cj`, row i is `ri`, and every column is
 // free. Nothing is rounded, so it fails on a number such as 1/3.
-pub fn LinearProblem.lp_text(self) -> Text fails Unwritable { lp.text(self) }
+pub fn LinearProblem.lp_text(self) -> Text fails Unwritable {
+  claim succeeds == lp_layout.can_be_written(self)
+  claim if succeeds { result.bytes == lp_layout.whole_text(self) }
+
+  // A solver never meets a column that it would take to be at least 0.
+  claim if succeeds {
+    columns_exist(@objective, @column_count())
+      and every row in @rows { columns_exist(row.terms, @column_count()) }
+  }
+
+  claim if succeeds {
+    every column in 0..@column_count() { result.contains(" c{column} free\n") }
+  } by {
+    lp_layout.every_column_is_free(self)
+  }
+
+  lp.text(self)
+}
 
 // Takes a value for each column, in whatever type the solver uses, and returns the variables' own.
 pub fn LinearProblem.drop_helpers<T: Copy + Owned>(self, solution: [T]) -> Map<Text, T>
