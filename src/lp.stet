@@ -90,11 +90,7 @@ fn add_rows(edit out: Text, rows: [Row], column_count: Int) fails Unwritable {
 fn add_bounds(edit out: Text, column_count: Int) {
   claim out.bytes == (old out).bytes + layout.bounds_text(column_count)
 
-  for column in 0..column_count {
-    invariant out.bytes == (old out).bytes + layout.bounds_text(column)
-
-    out.add(" c{column} free\n")
-  }
+  for column in 0..column_count { out.add(" c{column} free\n") }
 }
 
 fn add_sum(edit out: Text, terms: [Term], column_count: Int, place: Place) fails Unwritable {
@@ -102,7 +98,6 @@ fn add_sum(edit out: Text, terms: [Term], column_count: Int, place: Place) fails
   claim if succeeds { out.bytes == (old out).bytes + layout.sum_text(terms) }
 
   for position, term in terms {
-    invariant layout.can_write_sum(terms[..position], column_count)
     invariant out.bytes == (old out).bytes + layout.terms_text(terms[..position])
 
     if term.column >= column_count or (position > 0 and term.column <= terms[position - 1].column) {

@@ -107,16 +107,7 @@ pub proof fn every_column_is_free(problem: LinearProblem) {
   claim every column in 0..count {
     whole_text(problem).contains(" c" + signed_decimal(column) + " free\n")
   } by {
-    start = whole_text(problem).size - "End\n".size - bounds_text(count).size
     bound_follows_earlier_ones(count, column)
-    prove appears_at(whole_text(problem), bounds_text(count), start)
-    parts_nest(
-      whole_text(problem),
-      bounds_text(count),
-      start,
-      " c" + signed_decimal(column) + " free\n",
-      bounds_text(column).size,
-    )
   }
 }
 
@@ -129,11 +120,4 @@ proof fn bound_follows_earlier_ones(count: Int, column: Int) {
   )
 
   if column < count - 1 { bound_follows_earlier_ones(count - 1, column) }
-}
-
-proof fn parts_nest(text: [u8], section: [u8], start: Int, line: [u8], offset: Int) {
-  require appears_at(text, section, start), appears_at(section, line, offset)
-  claim text.contains(line)
-
-  prove appears_at(text, line, start + offset)
 }

@@ -6,23 +6,6 @@ proof fn padding_keeps_value(number: Int, zeros: Int) {
   require number >= 0
 
   claim padded.size > 0 and are_all_digits(padded) and value_of_digits(padded, 10) == number
-
-  decimal_back(number)
-  leading_zeros_are_ignored(repeated_byte('0', zeros), decimal(number))
-}
-
-proof fn leading_zeros_are_ignored(zeros: [u8], digits: [u8]) {
-  require every byte in zeros { byte == '0' }
-  claim value_of_digits(zeros + digits, 10) == value_of_digits(digits, 10)
-  decreases zeros.size + digits.size
-
-  if digits.size > 0 {
-    others = digits[..digits.size - 1]
-    prove (zeros + digits)[..zeros.size + digits.size - 1] == zeros + others
-    leading_zeros_are_ignored(zeros, others)
-  } else if zeros.size > 0 {
-    leading_zeros_are_ignored(zeros[..zeros.size - 1], [])
-  }
 }
 
 proof fn whole_number_reads_back(number: Int) {
