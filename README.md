@@ -2,7 +2,7 @@
 
 A Stet package that rewrites objectives and constraints with maximums, minimums and absolute values
 as plain linear ones. It returns rows of exact coefficients for any solver, with a map back to your
-expressions. It doesn't solve them.
+expressions, and can write them as an LP file. It doesn't solve them.
 
 Add it to a program with `stet add PATH/TO/linform plan/linform`.
 
@@ -131,10 +131,69 @@ The convex cost comes to 7.
 - **Each helper** has the `expression` that it stands for, and its `path`. A solver may leave slack
   in a helper, so use `problem.evaluate` for the expression's true value.
 
+## The text for a solver
+`rewritten.lp_text()` returns the text of an LP file. Column j is `cj`, row i is `ri`, the objective
+is `obj`, and every column is marked free. Your own names don't appear. A long sum has eight terms
+on each line.
+
+```stet
+import plan/linform { Expr, Fraction, Problem, linearize }
+
+fn main() {
+  x = Expr.variable("x")
+  y = Expr.variable("y")
+  cost = x.minus(3).abs().plus(y.times(Fraction(1, 2)))
+  rewritten = linearize(Problem.minimize(cost, [x.min(y).at_least(4)]))
+  Console.print(rewritten.lp_text())
+
+  // A solver reads that, and reports these. Some solvers leave out the columns that are 0.
+  answer = Map<Text, F64>.of_pairs([("c1", 4.0), ("c2", 1.0), ("c3", 4.0), ("c0", 4.0)])
+  solution = List.filled_by(rewritten.column_count(), j => answer.get("c{j}") else 0.0)
+  Console.print("{rewritten.drop_helpers(solution)}")
+}
+```
+
+```text
+Minimize
+ obj: 0.5 c1 + c2
+Subject To
+ r0: c3 >= 4
+ r1: c0 - c2 <= 3
+ r2: -c0 - c2 <= -3
+ r3: c0 - c3 >= 0
+ r4: c1 - c3 >= 0
+Bounds
+ c0 free
+ c1 free
+ c2 free
+ c3 free
+End
+
+Map { "x": 4, "y": 4 }
+```
+
+**Read the answer by name, and not by position,** since a solver may list the columns in the order
+that it met them. Its best value already includes `offset`, which is the objective's last term. What
+it says of `ri` is about `rewritten.rows[i]`.
+
+The call fails with an `Unwritable`, in which a `Place` is `objective` or `row(i)`:
+
+| Reason | When |
+|-|-|
+| `no_columns` | The problem has no variables. |
+| `no_exact_decimal(place, number)` | A number's decimal would never end, as for 1/3. |
+| `bad_column(place, column)` | A sum that you edited has an unknown, repeated or unsorted column. |
+
+**Nothing is rounded.** To get rid of a third, multiply both sides of its constraint by 3, or the
+objective, or round it yourself. Inside a bend, move it out first: `abs(x/3 - 1) <= 2` is
+`abs(x - 3) <= 6`. Decimals are written in full, and some solvers limit a number's or a line's
+length. `Fraction.from_float(0.1)` has 55 places, so use `Fraction.parse` for what people wrote.
+
 ## Large problems
 Trees may be of any depth. The worst of 200,000 absolute errors, which makes 600,000 rows, takes
-under a second. Definitions are never written out, so a backlog and its running cost over 100,000
-periods take about two seconds to build, rewrite and evaluate. These cost far more:
+under a second, with its LP text. Definitions are never written out, so a backlog and its running
+cost over 100,000 periods take about two seconds to build, rewrite and evaluate. These cost far
+more:
 - **An expression that's used twice without a name counts as two trees,** and its bends get helpers
   in each place. In a loop, `balance = balance.plus(balance.times(rate))` doubles the tree each
   time, and 30 of those won't fit in memory. Make each period's balance a definition instead.
@@ -143,7 +202,10 @@ periods take about two seconds to build, rewrite and evaluate. These cost far mo
 - **Each call of `problem.evaluate` works out the definitions that its formula needs.** For many
   formulas, add `definition_values` to your values once, and call each formula's own `evaluate`.
 - **A chain of factors makes long coefficients,** which are slow to add to each other. A stock that
-  decays and meets a demand in each of a year's 8,760 hours takes about 20 seconds.
+  decays and meets a demand in each of a year's 8,760 hours takes about 20 seconds. The LP text has
+  every digit, so a stock that keeps 0.999 of itself in each of those hours takes 115 MB.
+- **Two long chains of definitions that cancel in every row** cost their length for each row, though
+  the rows are short. That takes about 4.5 seconds for 8,760 periods.
 
 To avoid long rows and long coefficients, give a linear quantity a variable in each period, and tie
 it to the last by an equation, such as `next.equal_to(balance.plus(balance.times(rate)))`. Keep a
@@ -151,8 +213,9 @@ formula that bends as a definition, since nothing checks which way a variable of
 
 ## What's proved
 These hold of every call that returns or fails, for all rational values of the variables. The main
-claims are in linform.stet, and the others are in src/expression.stet, src/problem.stet and
-src/naming.stet. src/meaning.stet, src/direction.stet and src/bending.stet define most terms.
+claims are in linform.stet, and the others are in src/expression.stet, src/problem.stet,
+src/naming.stet, src/linear.stet and src/decimals.stet. src/meaning.stet, src/direction.stet,
+src/bending.stet and src/lp_layout.stet define most terms.
 
 **Your formula**
 - Each call that builds an expression, a constraint or a problem means what its name says. For
@@ -195,6 +258,13 @@ src/naming.stet. src/meaning.stet, src/direction.stet and src/bending.stet defin
   its bound is that constraint's left side minus its right, or that argument minus its bend. An
   absolute value's argument may be negated.
 
+**The LP text**
+- The text is the goal, the objective, each row once and in order, and a `free` line for every
+  column, laid out as above, and nothing else. No sum names a column that isn't marked free.
+- Each number is a decimal with no exponent, and has exactly its fraction's value.
+- The call fails exactly when there are no columns, a sum has a bad column, or no decimal is found
+  for a number. That one is found whenever there is one is only tested.
+
 **Numbers**
 - Fractions are made from integers, and add, subtract, multiply, divide and `compare`, exactly.
   Beyond 64 bits, this relies on the claims of Stet's `big` package, and that a fraction is reduced
@@ -214,6 +284,8 @@ With definitions, they cover each assignment for which `at.obeys(problem.definit
   the tree has just the bends and the variables that you wrote, at the paths that you'd expect.
 - That fractions are in lowest terms, and so that `==` compares their values.
 - Printing, `parse` and its limits, that `from_float` is exact, and that `to_float` is the nearest.
+- That the LP text has no needless zeros, which reason a failure gives, and that a reader gets the
+  same rows back from the text. That reader is the tests' own, and no real solver has been tried.
 - That the examples above are proved and released in a program that imports the package, and that
   the package's claims are proved there too (test/imported.sh).
 

@@ -16,10 +16,11 @@ readme_block() {
   ' "$package/README.md"
 }
 
-mkdir -p src/caller src/periods
+mkdir -p src/caller src/periods src/solver_text
 cp "$package/package.stet" .
 readme_block stet 1 > src/main.stet
 readme_block stet 2 > src/periods/main.stet
+readme_block stet 3 > src/solver_text/main.stet
 sed 's|^import linform|import plan/linform|' "$package/tests/caller.stet" > src/caller/main.stet
 stet add "$package" plan/linform
 
@@ -32,3 +33,5 @@ out/main > printed.txt
 readme_block text 1 | diff - printed.txt
 out/periods > printed.txt
 readme_block text 2 | diff - printed.txt
+out/solver_text > printed.txt
+readme_block text 3 | diff - printed.txt
