@@ -1,0 +1,58 @@
+# Reviews
+
+## 2027-01-08, at 2776a2f
+I found one bug, which is about time, and no wrong answer or panic.
+
+**What I tried,** through built callers that aren't committed:
+- 30,000 random problems, with up to 60 definitions and numbers past 64 bits, against a model in
+  Python. Labels, values, printed formulas, refusals and their paths all agreed. The 21,132 LP texts
+  were read back, and checked at one point each.
+- 20,000 random decimals through `parse` and `to_float`, against Python's, and two dozen odd ones.
+- A tree of 3 million nested maximums, 100,000 aliases in a chain, rolling windows, limits in
+  reverse order, and long plans with one thing changed at a time.
+- No real solver, since there's none here.
+
+### Bug: naming part of an opening balance turns 2 seconds into 12 minutes
+**Input.** Cash may never fall below its opening balance. With n = 100,000:
+
+    define net     = loan - fee
+    define cash0   = net + 100
+    define cash{t} = cash{t-1} + 3 bond{t % 10} - 1     for t in 1..=n
+    maximize cash{n}, with cash{t} >= cash0             for t in 1..=n
+
+**The right answer** is 100,000 rows of at most ten terms, in a second or two. That's what it takes
+with `cash0 = loan - fee + 100`, which is the same problem, and has the same LP text (compared at
+8,760 periods). Rule 13 in NOTES.md says that nothing does the work of writing definitions out. This
+isn't one of README.md's slow cases: there's one chain, and its rows and coefficients are short.
+
+**What it did.** `linearize` took 12 minutes. The time grows with the square of n.
+
+| Periods | As above | With `cash0 = loan - fee` | As above, but with `cash{t} >= 0` |
+|-|-|-|-|
+| 8,760 | 3.6 to 5.6 s | 0.1 s | 0.1 s |
+| 17,520 | 23 s | | |
+| 100,000 | 720 s | 1.7 s | 1.2 s |
+
+### For the owner to decide
+I don't count these as bugs. Most are gaps that README.md or NOTES.md names, but each could hurt.
+1. **Two chains that cancel can fill the memory.** The last ticket accepted their cost in seconds,
+   and README.md gives only that. Take `a{t} = a{t-1} + x{t} + y` and `b{t} = b{t-1} + x{t}`, with
+   `a{t} - b{t} <= t` in each period. Each row has one term, but 4,380 periods take 0.8 GB, 8,760
+   take 3.3 GB, and 13,140 take 8.1 GB. At that rate, three years of hours need over 30 GB.
+2. **So can a wide opening balance,** which README.md doesn't list. In the bug's plan, let `cash0`
+   be the sum of 5,000 variables. The rows still have ten terms, but 8,760 periods take 7 s and
+   2.1 GB, and 17,520 take 15 s and 4.3 GB.
+3. **A decaying stock can take far more than README.md's 20 seconds.** Maximize the last of
+   `s{t} = r s{t-1} + made{t} - 5`. With r = 999/1000, 8,760 periods do take 19 s. With
+   `from_float(0.999)`, just 3,650 take 39 s, though `problem.evaluate` takes 0.5 s. With that r,
+   one variable for every `made{t}` and a demand of `t % 7`, I stopped 8,760 after 15 minutes.
+4. **A mean of three has no LP text.** `(x + y + z)/3 >= 4` fails with "1/3 in row 0 has no exact
+   decimal". It's the open question in NOTES.md, and ordinary models will meet it.
+5. **The LP text has never met a solver.** `0.000000000001 c0 <= 1000000000000000000000000000000`
+   is written without a warning, though solvers commonly take such numbers for 0 and infinity.
+   README.md says that the solver's best value includes the constant in `obj: c0 + 7`, but that's
+   up to the solver. Try both on yours.
+6. **A misspelled defined name is a new free variable.** With `late = max(x, 0)`, the constraint
+   `Late <= 3` is accepted, and limits nothing. The only sign is one more name in `variables`.
+7. **Compound interest without definitions doubles its work in each period,** as README.md warns.
+   22 periods took 5 s.
