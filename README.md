@@ -212,12 +212,11 @@ it to the last by an equation, such as `next.equal_to(balance.plus(balance.times
 formula that bends as a definition, since nothing checks which way a variable of yours is pushed.
 
 ## What's proved
-These hold of every call that returns or fails, for all rational values of the variables. The main
-claims are in linform.stet, and the others are in src/expression.stet, src/problem.stet,
-src/naming.stet, src/linear.stet and src/decimals.stet. src/meaning.stet, src/direction.stet,
-src/bending.stet and src/lp_layout.stet define most terms.
+These hold of every call that returns or fails, for all rational values of the variables. They're
+about exact numbers. A solver that works in floats rounds, so its answer may miss a row slightly,
+and nothing is proved of such an answer. `problem.evaluate` shows what it does to your formulas.
 
-**Your formula**
+**Your formula,** taken by itself, so that every name in it is a variable
 - Each call that builds an expression, a constraint or a problem means what its name says. For
   example, `a.minus(b)` always has a's value minus b's. If you pass a `Numeric` or an `Operand` of
   your own, the proof starts from what it converts itself to.
@@ -228,22 +227,21 @@ src/bending.stet and src/lp_layout.stet define most terms.
 **Your definitions**
 - A list is refused exactly when a name is defined twice or used too early. The failure gives the
   first definition at fault, and a mistake that it really makes.
-- Whatever values the variables have, each defined name can have its formula's value, and a formula
-  then has the value that it would written out.
+- Definitions put no limit on your variables, and a formula that uses them has the same value as it
+  would written out.
 - `curvature_of` gives the label of the formula written out.
 - `problem.evaluate` and `definition_values` give those values, whatever you supply for a defined
   name. They fail exactly when a variable of the written-out formulas has no value, and name one.
-- All that's below holds with definitions too, where your problem's solutions and bends are those
-  that it has written out.
-- A refusal for a bend in a definition names that definition. Its use is a name in the objective or
-  a constraint which, written out, pushes that bend, or one just like it, the wrong way.
+- A refusal for a bend in a definition names that definition. It also leads to a name in the
+  objective or a constraint through which that bend, or an identical one, is used the wrong way.
+- The rules below hold with definitions too. Read "your problem" as the problem written out.
 
 **The rewriting**
 - Any solution of the rows is, with its helpers dropped, a solution of your problem, and is at least
   as good there. Any solution of your problem extends to one of the rows, with the same value. So
   the two problems have the same best value, if they have one.
 - A problem is refused exactly when it uses a bend in the wrong direction, and the refusal's path
-  leads to such a bend.
+  leads to such a bend. It's only tested that the path never leads to one that's multiplied by 0.
 - A problem with no bends is accepted, and gains no helpers and no rows.
 - `variables` lists each variable of your problem once, and nothing else, so no defined name. In the
   objective and in each row, every term's column exists, the columns are in order with none twice,
@@ -254,21 +252,25 @@ src/bending.stet and src/lp_layout.stet define most terms.
   for a solution of Fractions, and the same code serves other types.
 - Each helper's path leads to the maximum, minimum or absolute value that it stands for.
 - Row i has constraint i as its source, and the remaining rows have helpers.
-- Each row compares just what its source names. When the helpers equal their bends, its sum minus
-  its bound is that constraint's left side minus its right, or that argument minus its bend. An
-  absolute value's argument may be negated.
+- Each row says what its source does, when every helper equals its bend. In a constraint's row, the
+  sum minus the bound is your left side minus your right. In a helper's row, it's the argument minus
+  the bend, where an absolute value's argument may be negated.
 
 **The LP text**
 - The text is the goal, the objective, each row once and in order, and a `free` line for every
   column, laid out as above, and nothing else. No sum names a column that isn't marked free.
 - Each number is a decimal with no exponent, and has exactly its fraction's value.
-- The call fails exactly when there are no columns, a sum has a bad column, or no decimal is found
-  for a number. That one is found whenever there is one is only tested.
+- The call fails exactly when there are no columns, a sum has a bad column, or it finds no decimal
+  for a number. It's only tested that it finds one for every number that has one.
 
 **Numbers**
 - Fractions are made from integers, and add, subtract, multiply, divide and `compare`, exactly.
-  Beyond 64 bits, this relies on the claims of Stet's `big` package, and that a fraction is reduced
-  by a true common divisor is checked on every call.
+  Beyond 64 bits, this relies on the claims of Stet's `big` package, and each call checks that it
+  reduces the fraction by a true common divisor.
+
+The main claims are in linform.stet, and the others are in src/expression.stet, src/problem.stet,
+src/naming.stet, src/linear.stet, src/decimals.stet and src/fraction.stet. Most of their terms are
+defined in src/meaning.stet, src/direction.stet, src/bending.stet and src/lp_layout.stet.
 
 Your own claims can build on these, by naming `Assignment` and `Point`, as tests/caller.stet does.
 With definitions, they cover each assignment for which `at.obeys(problem.definitions.list)`.
