@@ -56,3 +56,68 @@ I don't count these as bugs. Most are gaps that README.md or NOTES.md names, but
    `Late <= 3` is accepted, and limits nothing. The only sign is one more name in `variables`.
 7. **Compound interest without definitions doubles its work in each period,** as README.md warns.
    22 periods took 5 s.
+
+## 2027-01-08, a second review, at 282d2ea
+I found two more bugs about time, and no wrong answer or panic. The code hasn't changed since the
+review above, so its bug and its seven points are still open.
+
+**What I tried,** through built callers that aren't committed:
+- About 2,000 generated plans of 4,380 periods, with running totals, lags, windows and limits in
+  either order, comparing each one's time with its size. That led to the first bug.
+- 17,733 accepted random problems with definitions, against a model in Python. They agreed on the
+  order of the variables, of the definitions' helpers and of the rows, and on one helper per bend.
+- `from_float` at every exponent, and back through `to_float` and the LP text; 6,000 numbers at or
+  beside a tie between floats; and arithmetic on 40,000 pairs around 64 and 128 bits. All agreed.
+- Problems of 200,000 levels or definitions in four tasks at once, and through `tasks.isolated`.
+- No real solver. Other runs shared the machine, so the times are rough.
+
+### Bug: limits that start one period late turn a second into 12 minutes
+**Input.** A year of hours, with a weekly schedule of 168 variables. With n = 8,760:
+
+    define stock0   = open
+    define cost0    = 0
+    define stock{t} = stock{t-1} + made{t % 168} - 5    for t in 1..=n
+    define cost{t}  = cost{t-1} + stock{t}              for t in 1..=n
+    minimize cost{n}, with cost{n} - cost{t} <= 100000  for t in 1..=n
+
+**The right answer** is 8,760 rows of at most 169 terms, in about a second. That's what it takes
+with one *more* limit, for t = 0. It isn't one of README.md's slow cases: the coefficients are
+short, the rows don't grow with n, and both sides of each difference are from the same chain.
+
+**What it did.** `linearize` took 12.5 minutes. Two other ordinary plans do the same:
+
+| Limits | From t = 1 | From t = 0 |
+|-|-|-|
+| As above | 753 s | 0.6 s |
+| Each 30 days' cost, `cost{t+720} - cost{t} <= 100000`, up to the year's end | 97 s | 1.0 s |
+| `cash{n} >= cash{t}` for t < n, with n = 8,760 | 6 s | 0.1 s |
+| The same, with n = 100,000 | 871 s | 1.1 s |
+
+The last two maximize `cash{n}`, with `cash0 = open` and `cash{t} = cash{t-1} + 3 bond{t % 10} - 1`.
+This may be related to the bug above, but here the opening balance names no other definition.
+
+### Bug: a difference that has one term takes 100 seconds, unless it's named
+**Input.** There are just 13 definitions, and many rows that use the year's gain:
+
+    define b0   = h0 + h1 + ... + h4999
+    define b{m} = b{m-1} + deposit - 1                  for m in 1..=12
+    minimize the largest of abs(i (b12 - b0) - 5)       for i in 1..=100,000
+
+**The right answer** is 300,000 rows of two terms, in about a second, since `b12 - b0` is
+`12 deposit - 12`. With `gain = b12 - b0` as a definition it takes 0.7 s, and the LP text is the
+same. With 8 months in place of 12, and no such name, it takes 1.3 s.
+
+**What it did.** `linearize` took 100 s, and is as slow per row from 9 months on. The time grows
+with the number of rows times the width of `b0`, though no row has any of its variables. Unlike
+point 2 above, the chain is short and the memory stays small.
+
+### For the owner to decide
+I don't count these as bugs, but each could hurt.
+1. **`evaluate` is slow on a sum with many denominators,** which README.md doesn't list. Take the
+   sum of `abs(guess - y)/y` over 100,000 readings y, from 100 to 9,999, made by `from_float`.
+   `linearize` takes 0.4 s, but `problem.evaluate` takes 106 s, or 9 s if the sum is nested in pairs.
+2. **Getting every helper's true value is slow.** README.md says to use `problem.evaluate` for it,
+   and gives the cost and a way round only under "Large problems". For a chain of 8,760 maximums,
+   one in each definition, it took 85 s.
+3. **A sum that's built by `total = total.plus(…)` has paths as long as the sum.** `node_at` for each
+   of 50,000 helpers took 54 s. With 200,000 terms, a refusal's message is one line of 600 KB.
