@@ -1,11 +1,7 @@
 # Notes
 
 ## Open questions about the spec
-- **What should the LP text do with a number such as 1/3, which no plain decimal gives exactly?**
-  Rounding it would break rule 5, so the call fails, and names the number and its row or the
-  objective. A row could instead be multiplied through, so that `x/3 <= 1` is written `c0 <= 3`. But
-  that changes the slack and the shadow price that a solver reports, and many denominators make
-  numbers that a solver takes for infinite. In the objective, it would change the best value.
+None.
 
 ## Rules that must always hold
 1. Any solution of the linear problem is, with its helpers dropped, a solution of my problem, and
@@ -27,6 +23,8 @@
 13. Nothing does the work of writing the definitions out: not rewriting, refusing, labeling,
     evaluating or printing.
 14. The LP text has each row once, in order, and marks every column free, even one that no row uses.
+15. A number with no exact decimal, such as 1/3, makes the LP text fail, with its place. No row is
+    multiplied through.
 
 ## Other rules that a user would notice
 - Labels follow a tree's shape and its constants, and nothing else. So `max(x, x)` is convex and

@@ -133,6 +133,13 @@ test "a number with no exact decimal is refused wherever it is, and never rounde
     == "there's no LP text, since {third} in row 0 has no exact decimal"
 }
 
+test "a row of thirds isn't multiplied through" {
+  mean = Expr.sum([v("x"), v("y"), v("z")]).times(Fraction(1, 3))
+  rewritten = linearize(Problem.minimize(v("x"), [mean.at_least(4)]))
+  expect "{rewritten}" == "minimize x\n  1/3 x + 1/3 y + 1/3 z >= 4"
+  expect complaint(rewritten) == "there's no LP text, since 1/3 in row 0 has no exact decimal"
+}
+
 test "thirds that come to a decimal are written" {
   third = v("x").times(Fraction(1, 3))
   expect text_of(Problem.minimize(third.times(3), [third.times(Fraction(3, 2)).at_most(1)]))
