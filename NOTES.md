@@ -25,6 +25,9 @@ None.
 14. The LP text has each row once, in order, and marks every column free, even one that no row uses.
 15. A number with no exact decimal, such as 1/3, makes the LP text fail, with its place. No row is
     multiplied through.
+16. Limits on differences within one running total take time and memory roughly in step with the
+    size of my problem and of the rows that come back.
+17. Terms that cancel out of a row don't go on costing me memory.
 
 ## Other rules that a user would notice
 - Labels follow a tree's shape and its constants, and nothing else. So `max(x, x)` is convex and
