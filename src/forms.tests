@@ -56,7 +56,7 @@ test "a form that's reached in many ways is read once" {
   expect shared.flatten(Form { uses: [term(last, 3)] }).terms == [term(0, 3)]
 }
 
-test "forms that are made flat keep their values" (sketches: [Sketch; 3]) {
+test "forms that get shortcuts keep their values" (sketches: [Sketch; 3]) {
   var shared = SharedForms(), expected = List<List<Fraction>>()
   for slot in 0..60 {
     var form = sketches[slot % 3].to_form(slot)
@@ -67,11 +67,13 @@ test "forms that are made flat keep their values" (sketches: [Sketch; 3]) {
 
   for slot in reverse 0..60 {
     expect dense(shared.flatten(Form { uses: [term(slot, 1)] }), []) == expected[slot]
+    difference = Form { uses: [term(59, 1), term(slot, -1)] }
+    expect dense(shared.flatten(difference), []) == dense(difference, expected)
   }
 }
 
-test "a long chain is kept flat only if it comes to few terms, and is read again" {
-  (columns, reads, is_flat) = each((2, 2, true), (2, 1, false), (100, 20, false))
+test "a long chain gets shortcuts only if it comes to few terms, and is read again" {
+  (columns, reads, has_shortcuts) = each((2, 2, true), (2, 1, false), (100, 20, false))
   var shared = SharedForms(), last = shared.add(Form { terms: [term(0, 1)] })
   for slot in 1..100 {
     last = shared.add(Form { terms: [term(slot % columns, 1)], uses: [term(last, 1)] })
@@ -81,5 +83,41 @@ test "a long chain is kept flat only if it comes to few terms, and is read again
     expect shared.flatten(Form { uses: [term(last, 1)] }).terms.size == columns
   }
 
-  expect shared.forms[1..].all(form => form.uses.is_empty() == is_flat)
+  slots_read = shared.expand(Form { uses: [term(last, 1)] }, none, Int.max_value()).visits.size
+  expect if has_shortcuts { slots_read <= 4 } else { slots_read == 100 }
+  expect shared.versions.any(versions => versions.size > 1) == has_shortcuts
+}
+
+fn wide(first: Size, coefficient: Int) -> List<Term> {
+  List.filled_by(500, i => term(first + i, coefficient))
+}
+
+test "a wide purchase and its sale soon cost nothing, though the opening is as wide" {
+  var shared = SharedForms(), last = shared.add(Form { terms: wide(1, 1) })
+  for month in 1..=12 {
+    terms = match month {
+      3 => wide(1000, 1)
+      9 => wide(1000, -1)
+      else => [term(0, 1)]
+    }
+
+    last = shared.add(Form { terms, uses: [term(last, 1)] })
+  }
+
+  gain = Form { uses: [term(last, 1), term(0, -1)] }
+  for _ in 0..20 { expect shared.flatten(gain).terms == [term(0, 10)] }
+  expect shared.expand(gain, none, Int.max_value()).work < 20
+}
+
+test "a row in each period of a balance with interest builds on the last few" {
+  var shared = SharedForms(), last = shared.add(Form { terms: [term(0, 1)] })
+  rate = Fraction(1_000_000_000_000_000_001, 1_000_000_000_000_000_000)
+  for month in 1..=200 {
+    carried = Term { column: last, coefficient: rate }
+    last = shared.add(Form { terms: [term(month % 12, 1)], uses: [carried] })
+    _ = shared.flatten(Form { uses: [term(last, 1)] })
+  }
+
+  expect shared.expand(Form { uses: [term(last, 1)] }, none, Int.max_value()).visits
+    .all(visit => visit.slot > 100)
 }

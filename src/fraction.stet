@@ -96,6 +96,12 @@ pub fn Fraction.denominator(self) -> Integer {
   }
 }
 
+// About how many terms with small coefficients would take as much room as one with this.
+internal fn Fraction.bulk(self) -> Int {
+  :large(large) = @parts else return 1
+  1 + (large.numerator.magnitude.limbs.size + large.denominator.magnitude.limbs.size) / 4
+}
+
 // Returns -1, 0 or 1.
 pub fn Fraction.sign(self) -> Int {
   claim result == @value().numerator.sign()

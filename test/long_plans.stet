@@ -15,7 +15,9 @@ fn main() {
   timed("the total of every period's stock", hold_stock)
   timed("a limit on a short total in each period", () => limit_cash(is_backward: false))
   timed("the same limits, from the last to the first", () => limit_cash(is_backward: true))
-  timed("many deviations from one mean", deviate_from_the_mean)
+  timed("many deviations from one mean", () => deviate_from_the_mean(periods, 1))
+  timed("deviations that have many terms in common", () => deviate_from_the_mean(20_000, 30))
+  timed("a total that repeats its change of a year ago", repeat_last_years_change)
 }
 
 fn timed<E>(title: Str, work: fn() -> Bool fails E) fails E {
@@ -134,14 +136,31 @@ fn limit_cash(is_backward: Bool) -> Bool {
   rows.size == periods
 }
 
-fn deviate_from_the_mean() -> Bool {
+fn deviate_from_the_mean(count: Size, common_terms: Size) -> Bool {
   var list = List<Definition>(), gains = List<Expr>()
-  for t in 0..periods {
-    gains.push(define(edit list, "gain{t}", v("x").times(t).plus(v("y"))))
+  common = Expr.sum(List.filled_by(common_terms, i => v("y{i}")))
+  for t in 0..count {
+    gains.push(define(edit list, "gain{t}", v("x").times(t).plus(common)))
   }
 
-  mean = define(edit list, "mean", Expr.sum(gains).times(Fraction(1, periods)))
+  mean = define(edit list, "mean", Expr.sum(gains).times(Fraction(1, count)))
   risk = Expr.sum(gains.map(gain => gain.minus(mean).abs()))
   rows = linearize(Problem.minimize(risk, [], Definitions(list))).rows
-  rows.size == 2 * periods and rows[0].terms[0].coefficient == Fraction(1 - periods, 2)
+  rows.size == 2 * count and rows[0].terms[0].coefficient == Fraction(1 - count, 2)
+}
+
+// Each definition is reached in many ways, and the limits go from the last to the first.
+fn repeat_last_years_change() -> Bool {
+  var list = List<Definition>(), sales = List.filled(53, Expr.constant(0))
+  for t in 0..periods {
+    change = sales[t + 1].minus(sales[t]).plus(v("push{t % 10}"))
+    sales.push(define(edit list, "sales{t}", sales[t + 52].plus(change)))
+  }
+
+  limits = sales[53..].reversed().map(total => total.at_least(0))
+  rows = linearize(Problem.maximize(v("push0"), limits, Definitions(list))).rows
+
+  // A push counts once, and again in each later year.
+  pushes = List.filled_by(periods / 10, i => (periods - 1 - 10 * i) / 52 + 1).sum()
+  rows.size == periods and rows[0].terms[0].coefficient == Fraction(pushes)
 }

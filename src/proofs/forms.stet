@@ -9,39 +9,89 @@ spec fn values_of(forms: [Form], point: Point) -> [Rational] {
   earlier + [last.value(point, Point { values: earlier })]
 }
 
-spec fn are_equivalent(forms: [Form], as_added: [Form]) -> Bool {
-  forms.size == as_added.size and every slot, form in forms {
-    columns_exist(form.uses, slot) and every point: Point {
-      form.value(point, Point { values: values_of(as_added, point) })
-        == values_of(as_added, point)[slot]
-    }
+spec fn are_equivalent(slots: [List<Version>], as_added: [Form]) -> Bool {
+  slots.size == as_added.size and every slot, versions in slots {
+    every version in versions { stands_for(version.form, slot, as_added) }
   }
 }
 
-// The value of a form whose uses are kept apart from it.
+spec fn stands_for(form: Form, slot: Int, as_added: [Form]) -> Bool {
+  0 <= slot < as_added.size and columns_exist(form.uses, slot) and every point: Point {
+    form.value(point, Point { values: values_of(as_added, point) })
+      == values_of(as_added, point)[slot]
+  }
+}
+
+// The form may be one of the slot's versions.
+spec fn SharedForms.can_keep(self, slot: Int, form: Form) -> Bool {
+  stands_for(form, slot, @as_added) and every count: Int {
+    if @are_within(count) { columns_exist(form.terms, count) }
+  }
+}
+
+// The expanded form has the same value, and brings in only the shared forms' columns and earlier
+// slots. It has no uses left unless it's from just one step.
+spec fn SharedForms.expands(self, form: Form, step: Step?, expanded: Form) -> Bool {
+  (expanded.uses.is_empty() or step is not none)
+    and (every point: Point {
+      expanded.value(point, @values(point)) == form.value(point, @values(point))
+    })
+    and (every count: Int {
+      if @are_within(count) and columns_exist(form.terms, count) {
+        columns_exist(expanded.terms, count)
+      }
+    })
+    and every count: Int {
+      if columns_exist(form.uses, count) { columns_exist(expanded.uses, count) }
+    }
+}
+
+// The value of a form, along with more uses that are kept apart from it.
 spec fn Form.with_uses(self, uses: [Term], point: Point, shared: Point) -> Rational {
-  @own_value(point).plus(shared.sum(uses))
+  @value(point, shared).plus(shared.sum(uses))
 }
 
-proof fn one_more_form(forms: [Form], as_added: [Form], tidied: Form, added: Form) {
-  require are_equivalent(forms, as_added), columns_exist(tidied.uses, forms.size)
+proof fn one_more_form(slots: [List<Version>], as_added: [Form], first: Version, added: Form) {
+  require are_equivalent(slots, as_added), columns_exist(first.form.uses, slots.size)
   require every point: Point {
-    every shared: Point { tidied.value(point, shared) == added.value(point, shared) }
+    every shared: Point {
+      first.form.value(point, shared) == added.value(point, shared)
+    }
   }
 
-  claim are_equivalent(forms + [tidied], as_added + [added])
+  claim stands_for(first.form, slots.size, as_added + [added])
+  claim every slot, versions in slots {
+    every version in versions { stands_for(version.form, slot, as_added + [added]) }
+  } by {
+    later_forms_are_ignored(version.form, as_added, added)
+  }
 
-  all = as_added + [added]
-  prove every slot, form in forms + [tidied] {
-    every point: Point {
-      form.value(point, Point { values: values_of(all, point) }) == values_of(all, point)[slot]
-    }
+  later_forms_are_ignored(first.form, as_added, added)
+}
+
+proof fn later_forms_are_ignored(form: Form, as_added: [Form], added: Form) {
+  require columns_exist(form.uses, as_added.size)
+  claim every point: Point {
+    form.value(point, Point { values: values_of(as_added + [added], point) })
+      == form.value(point, Point { values: values_of(as_added, point) })
   } by {
     later_values_are_ignored(
       Point { values: values_of(as_added, point) },
-      Point { values: values_of(all, point) },
+      Point { values: values_of(as_added + [added], point) },
       form.uses,
     )
+  }
+}
+
+proof fn use_may_join_form(form: Form, others: [Term], use: Term) {
+  claim every point: Point {
+    every shared: Point {
+      form.value(point, shared).plus(shared.weigh(use)).plus(shared.sum(others))
+        == form.value(point, shared).plus(shared.sum(others).plus(shared.weigh(use)))
+    }
+  } by {
+    rational.plus_associates(form.value(point, shared), shared.sum(others), shared.weigh(use))
+    rational.swap_last_two(form.value(point, shared), shared.sum(others), shared.weigh(use))
   }
 }
 
@@ -103,20 +153,26 @@ proof fn scaling_scales_sum(point: Point, terms: [Term], factor: Rational, scale
 proof fn multiple_joins_sum(
   a: Rational,
   b: Rational,
+  held: Rational,
   c: Rational,
   factor: Rational,
   x: Rational,
   y: Rational,
   z: Rational,
 ) {
-  claim a.plus(factor.times(x)).plus(b.plus(factor.times(y))).plus(c.plus(factor.times(z)))
-    == a.plus(b).plus(c.plus(factor.times(x.plus(y).plus(z))))
+  claim a
+      .plus(factor.times(x))
+      .plus(b.plus(factor.times(y)))
+      .plus(held)
+      .plus(c.plus(factor.times(z)))
+    == a.plus(b).plus(held).plus(c.plus(factor.times(x.plus(y).plus(z))))
 
   rational.times_distributes(factor, x, y)
   rational.times_distributes(factor, x.plus(y), z)
   middle_two_swap(a, factor.times(x), b, factor.times(y))
-  middle_two_swap(a.plus(b), factor.times(x.plus(y)), c, factor.times(z))
-  rational.plus_associates(a.plus(b), c, factor.times(x.plus(y).plus(z)))
+  rational.swap_last_two(a.plus(b), factor.times(x.plus(y)), held)
+  middle_two_swap(a.plus(b).plus(held), factor.times(x.plus(y)), c, factor.times(z))
+  rational.plus_associates(a.plus(b).plus(held), c, factor.times(x.plus(y).plus(z)))
 }
 
 proof fn middle_two_swap(a: Rational, b: Rational, c: Rational, d: Rational) {
