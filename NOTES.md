@@ -1,7 +1,9 @@
 # Notes
 
 ## Open questions about the spec
-None.
+- **Does rule 16 cover a total that adds thousands of variables one by one, and later takes each off
+  again?** A row that spans both can take time for every one of them, though it has none. README.md
+  lists that among the slow shapes, as it's two totals that cancel, written as one.
 
 ## Rules that must always hold
 1. Any solution of the linear problem is, with its helpers dropped, a solution of my problem, and

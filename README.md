@@ -184,16 +184,23 @@ The call fails with an `Unwritable`, in which a `Place` is `objective` or `row(i
 | `no_exact_decimal(place, number)` | A number's decimal would never end, as for 1/3. |
 | `bad_column(place, column)` | A sum that you edited has an unknown, repeated or unsorted column. |
 
-**Nothing is rounded.** To get rid of a third, multiply both sides of its constraint by 3, or the
-objective, or round it yourself. Inside a bend, move it out first: `abs(x/3 - 1) <= 2` is
-`abs(x - 3) <= 6`. Decimals are written in full, and some solvers limit a number's or a line's
-length. `Fraction.from_float(0.1)` has 55 places, so use `Fraction.parse` for what people wrote.
+**Nothing is rounded,** and no row is multiplied through for you. To get rid of a third, multiply
+both sides of its constraint by 3, or the objective, or round it yourself. Inside a bend, move it
+out first: `abs(x/3 - 1) <= 2` is `abs(x - 3) <= 6`. Decimals are written in full, and some solvers
+limit a number's or a line's length. `Fraction.from_float(0.1)` has 55 places, so use
+`Fraction.parse` for what people wrote.
 
 ## Large problems
 Trees may be of any depth. The worst of 200,000 absolute errors, which makes 600,000 rows, takes
 under a second, with its LP text. Definitions are never written out, so a backlog and its running
-cost over 100,000 periods take about two seconds to build, rewrite and evaluate. These cost far
-more:
+cost over 100,000 periods take about two seconds to build, rewrite and evaluate.
+
+Limits on differences within one running total, such as `cash{t} >= cash0` or
+`cost{t+720} - cost{t} <= limit`, take time and memory roughly in step with your problem and its
+rows. It doesn't matter where they start, what order they're in, which parts have names, or how many
+holdings the opening balance has. 100,000 such rows of ten terms take one to three seconds.
+
+These cost far more:
 - **An expression that's used twice without a name counts as two trees,** and its bends get helpers
   in each place. In a loop, `balance = balance.plus(balance.times(rate))` doubles the tree each
   time, and 30 of those won't fit in memory. Make each period's balance a definition instead.
@@ -204,8 +211,20 @@ more:
 - **A chain of factors makes long coefficients,** which are slow to add to each other. A stock that
   decays and meets a demand in each of a year's 8,760 hours takes about 20 seconds. The LP text has
   every digit, so a stock that keeps 0.999 of itself in each of those hours takes 115 MB.
-- **Two long chains of definitions that cancel in every row** cost their length for each row, though
-  the rows are short. That takes about 4.5 seconds for 8,760 periods.
+- **Many variables that cancel out of a row, though they're written in different definitions,** can
+  cost their number in time for each row, but don't fill the memory. You can tell by short rows
+  whose two sides reach the same variables through different names. Write them in one place:
+
+  | Slow | Write instead |
+  |-|-|
+  | `a{t} - b{t}` in each period, where both totals gain `x{t}`. 8,760 periods take five to ten seconds. | A total of just what differs, such as `lead{t} = lead{t-1} + y`. |
+  | `cash{t} >= floor`, where `cash0` and `floor` each list the same 5,000 holdings. 17,520 periods take about eight seconds. | One name for the holdings' sum, used in both. |
+  | One such difference, like `a8760 - b8760`, in many rows. | A definition for that difference. |
+  | A total that adds `loan{t}` and takes it off again thousands of periods later, with short rows that span both. | One total for what stays, and another for the loans. |
+
+  It's several times slower again if the totals also feed back on themselves from 32 or more periods
+  before, as in `a{t} = a{t-1} + a{t-52} - a{t-53} + x{t}`. Give such a total its opening balance in
+  a single definition, too.
 
 To avoid long rows and long coefficients, give a linear quantity a variable in each period, and tie
 it to the last by an equation, such as `next.equal_to(balance.plus(balance.times(rate)))`. Keep a
@@ -276,8 +295,10 @@ Your own claims can build on these, by naming `Assignment` and `Point`, as tests
 With definitions, they cover each assignment for which `at.obeys(problem.definitions.list)`.
 
 ## What's only tested
-- That every call finishes without a panic, and how long it takes. So it's only tested that nothing
-  does the work of writing definitions out (test/long_plans.stet).
+- That every call finishes without a panic, and its time and memory. So it's only tested that
+  nothing does the work of writing definitions out (test/long_plans.stet), that differences within a
+  running total are quick, and that terms that cancel don't fill the memory
+  (test/running_totals.stet and test/drawn_totals.stet).
 - The order of the variables and of the helpers and their rows, and which misuse is reported first.
 - That each bend gets just one helper and one set of rows, however often its definition is used, and
   none if it's unused.

@@ -1,4 +1,6 @@
 # Reviews
+The three bugs below are fixed, as is the memory in the first review's points 1 and 2. Its point 4 is
+now rule 15 in NOTES.md. The owner wants no change for the other points.
 
 ## 2027-01-08, at 2776a2f
 I found one bug, which is about time, and no wrong answer or panic.
