@@ -220,7 +220,7 @@ These cost far more:
   | `a{t} - b{t}` in each period, where both totals gain `x{t}`. 8,760 periods take five to ten seconds. | A total of just what differs, such as `lead{t} = lead{t-1} + y`. |
   | `cash{t} >= floor`, where `cash0` and `floor` each list the same 5,000 holdings. 17,520 periods take about eight seconds. | One name for the holdings' sum, used in both. |
   | One such difference, like `a8760 - b8760`, in many rows. | A definition for that difference. |
-  | A total that adds `loan{t}` and takes it off again thousands of periods later, with short rows that span both. | One total for what stays, and another for the loans. |
+  | A total that adds `loan{t}` and takes it off again thousands of periods later, with short rows that span both. | Those limits on a total that leaves the loans out. |
 
   It's several times slower again if the totals also feed back on themselves from 32 or more periods
   before, as in `a{t} = a{t-1} + a{t-52} - a{t-53} + x{t}`. Give such a total its opening balance in
