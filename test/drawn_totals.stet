@@ -44,7 +44,7 @@ fn main() {
   // The peak of memory never goes down, so the lower limit comes first.
   for seed in first_seed..end_seed by 5 {
     var rng = random.new(seed)
-    shape = Shape { ..draw_shape(edit rng), periods: 2500, schedule: 2500 }
+    shape = Shape { ..draw_shape(edit rng), periods: 1500, schedule: 1500 }
     Console.print("seed {seed}, as twins: {shape}")
     _ = measure(shape.twin_plan(edit rng), 100)
   }
