@@ -1,5 +1,4 @@
-fn x() -> Expr { Expr.variable("x") }
-fn y() -> Expr { Expr.variable("y") }
+import ./tests/shorthand { complaint, x, y }
 
 test "linear input is only tidied, and gains no helpers" {
   objective = x().plus(y().times(3)).times(Fraction(1, 2)).plus(x()).minus(4)
@@ -114,11 +113,6 @@ test "a total of many errors that's built in a loop can be printed" {
 
 test "a misused bend is refused" {
   expect linearize(Problem.minimize(x(), [x().abs().at_least(1)])) fails Refusal { pushed: :up, .. }
-}
-
-fn complaint(original: Problem) -> Text {
-  _ = linearize(original) catch refusal { return "{refusal}" }
-  "none"
 }
 
 test "every kind of failure has a message" {

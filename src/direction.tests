@@ -1,7 +1,5 @@
 import ./naming { Definition }
-
-fn x() -> Expr { Expr.variable("x") }
-fn y() -> Expr { Expr.variable("y") }
+import /tests/shorthand { x, y }
 
 // Says what was refused and where, having checked that the path does lead there.
 fn verdict(problem: Problem) -> Text {

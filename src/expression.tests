@@ -1,5 +1,4 @@
-fn x() -> Expr { Expr.variable("x") }
-fn y() -> Expr { Expr.variable("y") }
+import /tests/shorthand { x, y }
 
 test "weighted sums are linear" {
   expect x().times(Fraction(1, 3)).minus(y()).plus(7).curvature() == :linear

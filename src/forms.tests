@@ -1,12 +1,10 @@
+import /tests/shorthand { term }
+
 type Few = Int where 0 <= it <= 3
 type Tiny = Int where -2 <= it <= 2
 
 // Each use counts back from the form's own slot.
 data Sketch { terms: List<(Few, Tiny)>, constant: Tiny, uses: List<(Few, Tiny)> }
-
-fn term(column: Size, coefficient: Int) -> Term {
-  Term { column, coefficient: Fraction(coefficient) }
-}
 
 fn Sketch.to_form(self, slot: Size) -> Form {
   Form {

@@ -1,6 +1,4 @@
-fn term(column: Size, coefficient: Int) -> Term {
-  Term { column, coefficient: Fraction(coefficient) }
-}
+import /tests/shorthand { term }
 
 test "like terms are added up, and those that cancel are left out" {
   terms = [term(2, 1), term(0, 5), term(1, 3), term(2, -1), term(0, 1), term(2, 4), term(1, -3)]

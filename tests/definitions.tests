@@ -4,23 +4,12 @@ import linform {
   linearize,
 }
 import ./best_value
-
-fn v(name: Str) -> Expr { Expr.variable(name) }
-fn define(name: Str, formula: Expr) -> Definition { Definition { name, formula } }
-
-fn numbers(pairs: [(Text, Int)]) -> Map<Text, Fraction> {
-  Map.of(pairs, ((name, number)) => (name, Fraction(number)))
-}
-
-fn complaint(original: Problem) -> Text {
-  _ = linearize(original) catch refusal { return "{refusal}" }
-  "none"
-}
+import ./shorthand { complaint, named, numbers, v }
 
 fn backlog() -> Problem {
   definitions = Definitions([
-    define("b1", Expr.constant(5).minus(v("m1")).max(0)),
-    define("b2", v("b1").plus(7).minus(v("m2")).max(0)),
+    named("b1", Expr.constant(5).minus(v("m1")).max(0)),
+    named("b2", v("b1").plus(7).minus(v("m2")).max(0)),
   ])
 
   Problem.minimize(v("b1").plus(v("b2")), [v("m1").at_most(4), v("m2").at_most(6)], definitions)
@@ -51,7 +40,7 @@ test "a problem prints its definitions as they were written, if it has any" {
   start = "Problem \{ goal: minimize, objective: x, constraints: [a <= 1]"
   expect "{plan}" == "{start} }"
 
-  plan.definitions = Definitions([define("a", v("x").abs()), define("b", v("a").plus(v("a")))])
+  plan.definitions = Definitions([named("a", v("x").abs()), named("b", v("a").plus(v("a")))])
   expect "{plan}" == "{start}, definitions: [a = abs(x), b = a + a] }"
 }
 
@@ -76,7 +65,7 @@ test "each bend of a backlog gets one helper, though the first is used twice" {
 }
 
 fn sales() -> Problem {
-  definitions = Definitions([define("sold", v("stock").min(8))])
+  definitions = Definitions([named("sold", v("stock").min(8))])
   Problem.minimize(v("stock").minus(v("sold").times(3)), [v("sold").at_least(2)], definitions)
 }
 
@@ -93,10 +82,10 @@ test "uses that cancel out are still refused" {
 }
 
 fn savings(months: Int) -> Problem {
-  var list: List<Definition> = [define("s0", v("open"))]
+  var list: List<Definition> = [named("s0", v("open"))]
   for t in 1..=months {
     last = v("s{t - 1}")
-    list.push(define("s{t}", last.plus(last.times(Fraction(1, 100))).plus(v("d{t}"))))
+    list.push(named("s{t}", last.plus(last.times(Fraction(1, 100))).plus(v("d{t}"))))
   }
 
   Problem.maximize(v("s{months}"), [v("s1").equal_to(50)], Definitions(list))
@@ -120,13 +109,13 @@ test "thirty years of interest are exact" {
 }
 
 test "a maximum of defined constants isn't a bend" {
-  definitions = Definitions([define("base", Expr.constant(3)), define("cap", v("base").plus(2))])
+  definitions = Definitions([named("base", Expr.constant(3)), named("cap", v("base").plus(2))])
   plan = Problem.maximize(v("x").plus(v("cap").max(4)), [v("x").at_most(v("cap"))], definitions)
   expect "{linearize(plan)}" == "maximize x + 5\n  x <= 5"
 }
 
 test "an unused definition may bend any way, and its variables get columns" {
-  definitions = Definitions([define("spread", v("x").max(v("z")).minus(v("x").abs()))])
+  definitions = Definitions([named("spread", v("x").max(v("z")).minus(v("x").abs()))])
   plan = Problem.minimize(v("x"), [v("x").at_least(2)], definitions)
   rewritten = linearize(plan)
   expect rewritten.variables == ["x", "z"] and "{rewritten}" == "minimize x\n  x >= 2"
@@ -138,9 +127,9 @@ test "an unused definition may bend any way, and its variables get columns" {
 
 test "a definition gets no helper if it's only used times 0, or by an unused one" {
   definitions = Definitions([
-    define("a", v("x").abs()),
-    define("b", v("a").times(0).plus(v("y"))),
-    define("c", v("a")),
+    named("a", v("x").abs()),
+    named("b", v("a").times(0).plus(v("y"))),
+    named("c", v("a")),
   ])
   rewritten =
     linearize(Problem.maximize(v("b").plus(v("a").times(0)).plus(v("z")), [], definitions))
@@ -149,14 +138,9 @@ test "a definition gets no helper if it's only used times 0, or by an unused one
 
 test "a bad name is reported before a misused bend" {
   (list, index, name, mistake) = each(
-    ([define("a", v("x")), define("a", v("x"))].list(), 1, "a", NameMistake.defined_twice),
-    (
-      [define("a", v("b").times(0)), define("b", v("x"))].list(),
-      0,
-      "b",
-      NameMistake.used_too_early,
-    ),
-    ([define("a", v("a").plus(1))].list(), 0, "a", NameMistake.used_too_early),
+    ([named("a", v("x")), named("a", v("x"))].list(), 1, "a", NameMistake.defined_twice),
+    ([named("a", v("b").times(0)), named("b", v("x"))].list(), 0, "b", NameMistake.used_too_early),
+    ([named("a", v("a").plus(1))].list(), 0, "a", NameMistake.used_too_early),
   )
 
   _ = linearize(Problem.maximize(v("x").abs(), [], Definitions(list))) catch BadName(bad) {

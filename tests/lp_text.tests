@@ -2,12 +2,12 @@
 import linform {
   Definition, Definitions, Expr, Fraction, LinearProblem, Problem, Term, Unwritable, linearize,
 }
+import ./shorthand { v }
 
-fn v(name: Str) -> Expr { Expr.variable(name) }
 fn total(count: Size) -> Expr { Expr.sum(List.filled_by(count, j => v("x{j}"))) }
 fn text_of(original: Problem) -> Text { linearize(original).lp_text() }
 
-fn complaint(rewritten: LinearProblem) -> Text {
+fn why_no_text(rewritten: LinearProblem) -> Text {
   _ = rewritten.lp_text() catch reason { return "{reason}" }
   "none"
 }
@@ -113,7 +113,7 @@ test "a problem with no variables is rewritten, but has no text" {
   rewritten = linearize(Problem.minimize(Expr.constant(5)))
   expect "{rewritten}" == "minimize 5"
   expect rewritten.lp_text() fails Unwritable.no_columns
-  expect complaint(rewritten) == "there's no LP text, since the problem has no columns"
+  expect why_no_text(rewritten) == "there's no LP text, since the problem has no columns"
 }
 
 test "a number with no exact decimal is refused wherever it is, and never rounded" {
@@ -129,7 +129,7 @@ test "a number with no exact decimal is refused wherever it is, and never rounde
     limit,
     limit,
   ])) fails Unwritable.no_exact_decimal(:row(1), third)
-  expect complaint(linearize(Problem.minimize(x.times(third).abs())))
+  expect why_no_text(linearize(Problem.minimize(x.times(third).abs())))
     == "there's no LP text, since {third} in row 0 has no exact decimal"
 }
 
@@ -137,7 +137,7 @@ test "a row of thirds isn't multiplied through" {
   mean = Expr.sum([v("x"), v("y"), v("z")]).times(Fraction(1, 3))
   rewritten = linearize(Problem.minimize(v("x"), [mean.at_least(4)]))
   expect "{rewritten}" == "minimize x\n  1/3 x + 1/3 y + 1/3 z >= 4"
-  expect complaint(rewritten) == "there's no LP text, since 1/3 in row 0 has no exact decimal"
+  expect why_no_text(rewritten) == "there's no LP text, since 1/3 in row 0 has no exact decimal"
 }
 
 test "thirds that come to a decimal are written" {
@@ -154,7 +154,7 @@ test "a term that's added by hand is refused if its column is unknown, repeated 
   expect rewritten.lp_text() fails Unwritable.bad_column(:row(0), column)
 
   rewritten.objective = rewritten.rows[0].terms
-  expect complaint(rewritten)
+  expect why_no_text(rewritten)
     .ends_with("since column {column} in the objective is unknown, repeated or out of order")
 }
 

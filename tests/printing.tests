@@ -1,5 +1,6 @@
 // Whatever is printed about a problem has to grow no faster than the problem, however deep that is.
 import linform { Expr, Problem, linearize }
+import ./shorthand { complaint }
 
 type Layer = add_error | add_error_first | add_variable | floor | worst_so_far | negate_twice
 
@@ -16,11 +17,6 @@ fn Layer.wrap(self, inner: Expr) -> Expr {
     :worst_so_far => x.abs().max(inner)
     :negate_twice => x.minus(inner).min(x).times(-1)
   }
-}
-
-fn complaint(original: Problem) -> Text {
-  _ = linearize(original) catch refusal { return "{refusal}" }
-  panic("it should have been refused")
 }
 
 test "a deep problem's text is in proportion to its nodes" (pattern: [Layer; 3]) {
