@@ -1,6 +1,6 @@
 // Solves random problems twice: by trying every way that their bends could go, and by their rows.
 import linform { Fraction, LinearProblem, Term, linearize }
-import ./formulas { Generator, Model }
+import ./formulas { ModelGenerator, Model }
 import ./solver { Affine, Best }
 
 fn dense(problem: LinearProblem, terms: [Term], constant: Fraction) -> Affine {
@@ -24,13 +24,13 @@ pub fn least(problem: LinearProblem) -> Best {
 }
 
 test "the linear problem has the same best value" (seed: Int) {
-  var generator = Generator(seed, slip_percent: 0)
+  var generator = ModelGenerator(seed, slip_percent: 0)
   model = generator.model()
   expect least_by_rows(model) == model.least()
 }
 
 test "the best value is the same with numbers near and past 64 bits" (seed: Int) {
-  var generator = Generator(seed, slip_percent: 0, scale: Int.max_value() / 4)
+  var generator = ModelGenerator(seed, slip_percent: 0, scale: Int.max_value() / 4)
   model = generator.model()
   expect least_by_rows(model) == model.least()
 }
@@ -42,7 +42,7 @@ test "at each point, the rows allow just what the original does" (
   x: Coordinate,
   y: Coordinate,
 ) {
-  var generator = Generator(seed, slip_percent: 0), model = generator.model()
+  var generator = ModelGenerator(seed, slip_percent: 0), model = generator.model()
   model.conditions.append(formulas.pin(x, y))
   expect least_by_rows(model) == model.least()
 }
@@ -52,7 +52,8 @@ test "with definitions, the best value is the same, and so is what's allowed at 
   x: Coordinate,
   y: Coordinate,
 ) {
-  var generator = Generator.with_uses(seed, slip_percent: 0, count: 5), model = generator.model()
+  var generator = ModelGenerator.with_uses(seed, slip_percent: 0, count: 5)
+  var model = generator.model()
   expect least_by_rows(model) == model.least()
   model.conditions.append(formulas.pin(x, y))
   expect least_by_rows(model) == model.least()
@@ -61,7 +62,7 @@ test "with definitions, the best value is the same, and so is what's allowed at 
 test "the random problems are of every kind" {
   var solved = 0, infeasible = 0, unbounded = 0
   for seed in 0..200 {
-    var generator = Generator(seed, slip_percent: 0)
+    var generator = ModelGenerator(seed, slip_percent: 0)
     model = generator.model()
     if linearize(model.to_problem()).helpers.size < 2 { continue }
     match least_by_rows(model) {

@@ -156,7 +156,7 @@ pub fn limits(form: Affine, relation: Relation) -> List<Affine> {
 }
 
 // The regions multiply with each bend, so a problem only gets a few.
-pub type Generator {
+pub type ModelGenerator {
   rng: random.Rng,
   bends_left: Int,
   slip_percent: Int,
@@ -167,16 +167,16 @@ pub type Generator {
 
 // This percentage of the bends are chosen with no regard for their direction. Each constant and
 // factor is multiplied by the scale.
-pub fn Generator.new(seed: Int, slip_percent: Int, scale: Int = 1) -> Generator {
-  Generator { rng: random.new(u64.wrap(seed)), bends_left: 4, slip_percent, scale }
+pub fn ModelGenerator.new(seed: Int, slip_percent: Int, scale: Int = 1) -> ModelGenerator {
+  ModelGenerator { rng: random.new(u64.wrap(seed)), bends_left: 4, slip_percent, scale }
 }
 
 // Its problems have up to this many uses of definitions.
-pub fn Generator.with_uses(seed: Int, slip_percent: Int, count: Int) -> Generator {
-  Generator { ..Generator(seed, slip_percent), uses_left: count }
+pub fn ModelGenerator.with_uses(seed: Int, slip_percent: Int, count: Int) -> ModelGenerator {
+  ModelGenerator { ..ModelGenerator(seed, slip_percent), uses_left: count }
 }
 
-pub fn Generator.model(edit self) -> Model {
+pub fn ModelGenerator.model(edit self) -> Model {
   if @uses_left > 0 {
     // Few formulas bend by chance, so these two are there to be shared.
     @named.push((1, :max([:x, @formula(0, 0)])))
@@ -202,7 +202,7 @@ pub fn Generator.model(edit self) -> Model {
 }
 
 // The curve is 1 for a convex formula, -1 for a concave one and 0 for a linear one.
-pub fn Generator.formula(edit self, depth: Int, wanted_curve: Int) -> Formula {
+pub fn ModelGenerator.formula(edit self, depth: Int, wanted_curve: Int) -> Formula {
   if @uses_left > 0 and @rng.below(3) == 0 { return @use(depth, wanted_curve) }
   if depth == 0 {
     return [Formula.x, :y, :number((@rng.below(9) - 4) * @scale)][@rng.below(3)]
@@ -222,7 +222,7 @@ pub fn Generator.formula(edit self, depth: Int, wanted_curve: Int) -> Formula {
   if curve > 0 { :max(parts) } else { :min(parts) }
 }
 
-fn Generator.use(edit self, depth: Int, curve: Int) -> Formula {
+fn ModelGenerator.use(edit self, depth: Int, curve: Int) -> Formula {
   @uses_left -= 1
   index = @rng.below(@named.size + 1)
   if @named.get(index) is some((own_curve, formula)) {
@@ -236,13 +236,13 @@ fn Generator.use(edit self, depth: Int, curve: Int) -> Formula {
   @define(depth, curve)
 }
 
-fn Generator.define(edit self, depth: Int, curve: Int) -> Formula {
+fn ModelGenerator.define(edit self, depth: Int, curve: Int) -> Formula {
   formula = @formula(depth, curve)
   @named.push((curve, formula))
   :use(@named.size - 1, formula)
 }
 
-fn Generator.formulas(edit self, count: Int, depth: Int, curve: Int) -> List<Formula> {
+fn ModelGenerator.formulas(edit self, count: Int, depth: Int, curve: Int) -> List<Formula> {
   var formulas = List<Formula>()
   for _ in 0..count { formulas.push(@formula(depth, curve)) }
   formulas

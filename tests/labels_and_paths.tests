@@ -1,6 +1,6 @@
 // Checks the labels, the refusals and the paths of random problems, some of which misuse a bend.
 import linform { Expr, Fraction, linearize }
-import ./formulas { Formula, Generator, Model }
+import ./formulas { Formula, ModelGenerator, Model }
 
 type Coordinate = Int where -6 <= it <= 6
 type Point = (Coordinate, Coordinate)
@@ -10,7 +10,7 @@ fn value_at(expression: Expr, x: Fraction, y: Fraction) -> Fraction {
 }
 
 test "each node bends the way that its label says" (seed: Int, a: Point, b: Point) {
-  var generator = Generator(seed, slip_percent: 30)
+  var generator = ModelGenerator(seed, slip_percent: 30)
   for node in generator.formula(4, 1).to_expr().nodes() {
     at_a = value_at(node, Fraction(a.0), Fraction(a.1))
     at_b = value_at(node, Fraction(b.0), Fraction(b.1))
@@ -32,7 +32,7 @@ test "the model keeps up with abs(abs(min(x + 1, min(-3, -1, x), -4 + y)))" {
 }
 
 fn check_evaluation(seed: Int, point: Point) {
-  var generator = Generator(seed, slip_percent: 50)
+  var generator = ModelGenerator(seed, slip_percent: 50)
   objective = generator.formula(4, 1)
   pinned = Model { goal: :minimize, objective, conditions: formulas.pin(point.0, point.1) }
   expect pinned.least()
@@ -89,7 +89,7 @@ fn all_bends(model: Model) -> List<Bend> {
 }
 
 test "the first misused bend is refused, or else each bend gets one helper" (seed: Int) {
-  var generator = Generator(seed, slip_percent: 25)
+  var generator = ModelGenerator(seed, slip_percent: 25)
   model = generator.model()
   original = model.to_problem()
   expected = all_bends(model)
@@ -110,7 +110,7 @@ test "the first misused bend is refused, or else each bend gets one helper" (see
 test "definitions are refused as they would be written out, or else share their helpers" (
   seed: Int,
 ) {
-  var generator = Generator.with_uses(seed, slip_percent: each(0, 25), count: 20)
+  var generator = ModelGenerator.with_uses(seed, slip_percent: each(0, 25), count: 20)
   model = generator.model()
   original = model.to_problem()
   expected = all_bends(model)
@@ -141,7 +141,7 @@ fn distinct_paths(found: [Bend]) -> List<Text> {
 test "the random problems do share bends, and do misuse them through definitions" {
   var sharing = 0, refused = 0
   for seed in 0..200 {
-    var generator = Generator.with_uses(seed, slip_percent: 25, count: 20)
+    var generator = ModelGenerator.with_uses(seed, slip_percent: 25, count: 20)
     found = all_bends(generator.model())
     if found.first_where(bend => bend.is_misused) is some(first) {
       if first.definition is not none { refused += 1 }
@@ -154,7 +154,7 @@ test "the random problems do share bends, and do misuse them through definitions
 }
 
 test "a formula's label and value are those of the formula written out" (seed: Int, point: Point) {
-  var generator = Generator.with_uses(seed, slip_percent: 25, count: 20)
+  var generator = ModelGenerator.with_uses(seed, slip_percent: 25, count: 20)
   model = generator.model()
   original = model.to_problem()
   (x, y) = (Fraction(point.0), Fraction(point.1))
@@ -171,7 +171,7 @@ test "a formula's label and value are those of the formula written out" (seed: I
 }
 
 test "rows are in order, and have each column at most once" (seed: Int) {
-  var generator = Generator(seed, slip_percent: 0)
+  var generator = ModelGenerator(seed, slip_percent: 0)
   model = generator.model()
   rewritten = linearize(model.to_problem())
   for index, row in rewritten.rows {

@@ -8,38 +8,38 @@ const variable_count = 12
 // An expression, with its values at two points and then at a third of the way between them.
 data Sample { expression: Expr, values: List<Fraction>, names: List<Text> }
 
-type Generator { rng: random.Rng, variables: List<Sample> = [] }
+type Sampler { rng: random.Rng, variables: List<Sample> = [] }
 
 fn a_third_along(a: Fraction, b: Fraction) -> Fraction { a.add(b.sub(a).mul(Fraction(1, 3))) }
 
-fn Generator.new(seed: u64) -> Generator {
-  var generator = Generator { rng: random.new(seed) }
+fn Sampler.new(seed: u64) -> Sampler {
+  var sampler = Sampler { rng: random.new(seed) }
   for i in 0..variable_count {
-    (a, b) = (generator.number(), generator.number())
-    generator.variables.push(Sample {
+    (a, b) = (sampler.number(), sampler.number())
+    sampler.variables.push(Sample {
       expression: Expr.variable("v{i}"),
       values: [a, b, a_third_along(a, b)],
       names: ["v{i}"],
     })
   }
 
-  generator
+  sampler
 }
 
 // Whole numbers cluster where a fraction changes its form, or a product would overflow.
-fn Generator.whole(edit self) -> Fraction {
+fn Sampler.whole(edit self) -> Fraction {
   var edge = Fraction(if @rng.below(2) == 0 { 1 } else { -1 })
   for _ in 0..[0, 2, 32, 62, 63, 64, 127][@rng.below(7)] { edge = edge.add(edge) }
   edge.add(Fraction(@rng.below(3) - 1))
 }
 
-fn Generator.number(edit self) -> Fraction {
+fn Sampler.number(edit self) -> Fraction {
   above = @whole()
   if @rng.below(2) == 0 { above } else { above.div(@whole()) else above }
 }
 
 // The curve is 1 for a convex formula, -1 for a concave one and 0 for a linear one.
-fn Generator.sample(edit self, depth: Int, curve: Int) -> Sample {
+fn Sampler.sample(edit self, depth: Int, curve: Int) -> Sample {
   if depth == 0 {
     if @rng.below(4) > 0 { return @variables[@rng.below(variable_count)] }
     number = @number()
@@ -91,12 +91,12 @@ fn extreme(values: [Fraction], sign: Int) -> Fraction {
     else panic("one of the values isn't beaten")
 }
 
-fn Generator.point(self, index: Size) -> Map<Text, Fraction> {
+fn Sampler.point(self, index: Size) -> Map<Text, Fraction> {
   Map.of(@variables, variable => (variable.names[0], variable.values[index]))
 }
 
 // The trees are the objective, and then each constraint's left and right sides.
-fn Generator.problem(edit self) -> (Problem, List<Sample>) {
+fn Sampler.problem(edit self) -> (Problem, List<Sample>) {
   var trees = List<Sample>(), constraints = List<Constraint>()
   is_minimized = @rng.below(2) == 0
   trees.push(@sample(4, if is_minimized { 1 } else { -1 }))
@@ -125,10 +125,10 @@ fn coefficients(rewritten: LinearProblem) -> List<Fraction> {
 }
 
 test "a large formula has the value that was meant, and bends as its label says" (seed: u64) {
-  var generator = Generator(seed)
+  var sampler = Sampler(seed)
   for curve in [1, 0, -1] {
-    Sample { expression, values, .. } = generator.sample(3, curve)
-    expect List.filled_by(3, index => expression.evaluate(generator.point(index))) == values
+    Sample { expression, values, .. } = sampler.sample(3, curve)
+    expect List.filled_by(3, index => expression.evaluate(sampler.point(index))) == values
     side = values[2].compare(a_third_along(values[0], values[1]))
     expect match expression.curvature() {
       :linear => side == 0
@@ -140,13 +140,13 @@ test "a large formula has the value that was meant, and bends as its label says"
 }
 
 test "a large problem has just the rows that it should, in order" (seed: u64) {
-  var generator = Generator(seed)
-  (original, trees) = generator.problem()
+  var sampler = Sampler(seed)
+  (original, trees) = sampler.problem()
   rewritten = linearize(original)
   expect rewritten.variables == Set.of(trees.flat_map(tree => tree.names)).keys()
 
   // Each row's source, and how far its sum is above its bound when the helpers equal their bends.
-  point = generator.point(0)
+  point = sampler.point(0)
   var expected = List<(Source, Fraction)>(), columns = rewritten.variables.map(name => point[name])
   for i in 0..original.constraints.size {
     expected.push((:constraint(i), trees[2 * i + 1].values[0].sub(trees[2 * i + 2].values[0])))
@@ -174,8 +174,8 @@ test "a large problem has just the rows that it should, in order" (seed: u64) {
 test "the large problems really are large" {
   var large = 0
   for seed in 0..20 {
-    var generator = Generator(u64(seed))
-    rewritten = linearize(generator.problem().0)
+    var sampler = Sampler(u64(seed))
+    rewritten = linearize(sampler.problem().0)
     if rewritten.variables.size == variable_count
         and rewritten.helpers.size >= 20
         and rewritten.rows.any(row => row.source is :helper(_, 5))

@@ -1,7 +1,7 @@
 // Reads the LP text of random problems as a solver would, and compares it with their rows.
 import linform { Expr, Fraction, LinearProblem, Problem, Term, Unwritable, linearize }
 import random
-import ./formulas { Generator }
+import ./formulas { ModelGenerator }
 
 data Sum { terms: List<Term> = [], constant: Fraction = Fraction(0) }
 
@@ -53,7 +53,7 @@ fn numbers(rewritten: LinearProblem) -> List<Fraction> {
 
 // The generator's factors are halves and thirds.
 test "a random problem's text reads back, unless it has thirds or no columns" (seed: Int) {
-  var generator = Generator.with_uses(seed, slip_percent: 0, count: each(0, 5))
+  var generator = ModelGenerator.with_uses(seed, slip_percent: 0, count: each(0, 5))
   rewritten = linearize(generator.model().to_problem())
   thirds = numbers(rewritten)
     .filter(number => number.mul(Fraction(3)).denominator() != number.denominator())
