@@ -90,35 +90,24 @@ fn all_bends(model: Model) -> List<Bend> {
 
 test "the first misused bend is refused, or else each bend gets one helper" (seed: Int) {
   var generator = ModelGenerator(seed, slip_percent: 25)
-  model = generator.model()
-  original = model.to_problem()
-  expected = all_bends(model)
-  rewritten = linearize(original) catch refusal {
-    expect expected.first_where(bend => bend.is_misused)?.path == "{refusal.path}"
-    expect "{try original.node_at(refusal.path)}" == "{refusal.expression}"
-    return
-  }
-
-  expect not expected.any(bend => bend.is_misused)
-  expect rewritten.helpers.map(helper => "{helper.path}").sorted()
-    == expected.map(bend => bend.path).sorted()
-  for helper in rewritten.helpers {
-    expect "{try original.node_at(helper.path)}" == "{helper.expression}"
-  }
+  check_refusal_or_helpers(generator.model())
 }
 
 test "definitions are refused as they would be written out, or else share their helpers" (
   seed: Int,
 ) {
   var generator = ModelGenerator.with_uses(seed, slip_percent: each(0, 25), count: 20)
-  model = generator.model()
+  check_refusal_or_helpers(generator.model())
+}
+
+fn check_refusal_or_helpers(model: Model) {
   original = model.to_problem()
   expected = all_bends(model)
   rewritten = linearize(original) catch refusal {
-    first = try expected.first_where(bend => bend.is_misused)
+    first = expected.first_where(bend => bend.is_misused) else panic("it should have been accepted")
     expect first.path == "{refusal.path}" and first.definition == refusal.use?.definition
     expect first.used_at == refusal.use.map(use => "{use.path}")
-    expect "{try original.node_at(refusal.path)}" == "{refusal.expression}"
+    expect original.node_at(refusal.path).map(node => "{node}") == "{refusal.expression}"
     return
   }
 
@@ -126,7 +115,7 @@ test "definitions are refused as they would be written out, or else share their 
   expect rewritten.helpers.map(helper => "{helper.path}").sorted() == distinct_paths(expected)
   var row_count = model.conditions.size
   for helper in rewritten.helpers {
-    bend = try original.node_at(helper.path)
+    bend = original.node_at(helper.path) else panic("{helper.path} leads nowhere")
     expect "{bend}" == "{helper.expression}"
     row_count += if bend.operator() is :absolute { 2 } else { bend.arguments().size }
   }
