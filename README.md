@@ -296,9 +296,9 @@ With definitions, they cover each assignment for which `at.obeys(problem.definit
 
 ## What's only tested
 - That every call finishes without a panic, and its time and memory. So it's only tested that
-  nothing does the work of writing definitions out (test/long_plans.stet), that differences within a
+  nothing does the work of writing definitions out (test/many_definitions.stet), that differences within a
   running total are quick, and that terms that cancel don't fill the memory
-  (test/running_totals.stet and test/drawn_totals.stet).
+  (test/limits_on_totals.stet and test/drawn_limits_on_totals.stet).
 - The order of the variables and of the helpers and their rows, and which misuse is reported first.
 - That each bend gets just one helper and one set of rows, however often its definition is used, and
   none if it's unused.

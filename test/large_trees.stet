@@ -1,29 +1,19 @@
-// Runs very wide and very deep problems through the built package. Work that grew with the square
-// of their size, or a recursion over them, would never get to the end.
+// Very wide and very deep problems that have no definitions. Work that grew with the square of
+// their size, or a recursion over them, would never get to the end.
 import linform { Expr, Fraction, Problem, linearize }
+import ./support/measuring { run_case }
 
 const size = 200_000
 
-// Each case takes about a second at most, so this leaves room for a slow or busy machine.
-const time_limit = 20s
-
 fn main() {
-  timed("the worst of many errors", fit_many_readings)
-  timed("a sum built one term at a time", add_one_at_a_time)
-  timed("maximums nested in each other", carry_a_backlog)
-  timed("a misuse at the bottom of a deep tree", refuse_deep_down)
-  timed("a stock that decays for ten years", decay_daily)
-  timed("a sum with many denominators", add_relative_errors)
-  timed("the LP text of many rows", write_many_rows)
-  timed("the LP text of long decimals", write_long_decimals)
-}
-
-fn timed<E>(title: Str, work: fn() -> Bool fails E) fails E {
-  start = Clock.monotonic()
-  if not work() { panic("wrong answer for {title}") }
-  elapsed = Clock.monotonic() - start
-  Console.print("{title}: {elapsed}")
-  if elapsed > time_limit { panic("that took too long") }
+  run_case("the worst of many errors", fit_many_readings)
+  run_case("a sum built one term at a time", add_one_at_a_time)
+  run_case("maximums nested in each other", carry_a_backlog)
+  run_case("a misuse at the bottom of a deep tree", refuse_deep_down)
+  run_case("a stock that decays for ten years", decay_daily)
+  run_case("a sum with many denominators", add_relative_errors)
+  run_case("the LP text of many rows", write_many_rows)
+  run_case("the LP text of long decimals", write_long_decimals)
 }
 
 fn fit_many_readings() -> Bool {

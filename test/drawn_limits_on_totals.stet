@@ -7,7 +7,8 @@ import linform {
   Constraint, Definition, Definitions, Expr, Fraction, LinearProblem, Problem, linearize,
 }
 import random { Rng }
-import unix
+import /tests/shorthand { define, v }
+import ./support/measuring { usage }
 
 // A plan's items are its definitions, its rows and their terms. This leaves room for a slow
 // machine.
@@ -46,33 +47,28 @@ fn main() {
     var rng = random.new(seed)
     shape = Shape { ..draw_shape(edit rng), periods: 1500, schedule: 1500 }
     Console.print("seed {seed}, as twins: {shape}")
-    _ = measure(shape.twin_plan(edit rng), 100)
+    _ = check_plan(shape.twin_plan(edit rng), 100)
   }
 
   for seed in first_seed..end_seed {
     var rng = random.new(seed)
     shape = draw_shape(edit rng)
     Console.print("seed {seed}: {shape}")
-    if measure(shape.plan(edit rng), 400) > time_per_item { panic("that took too long") }
+    if check_plan(shape.plan(edit rng), 400) > time_per_item { panic("that took too long") }
   }
 }
 
 // Checks the plan's rows and memory, and returns its time for each item.
-fn measure(plan: Problem, max_megabytes: Int) -> Duration {
-  (start, _) = usage()
+fn check_plan(plan: Problem, max_megabytes: Int) -> Duration {
+  before = usage()
   rewritten = linearize(plan)
-  (end, megabytes) = usage()
+  after = usage()
+  time = after.processor_time - before.processor_time
   items = plan.definitions.list.size + rewritten.rows.sum(row => 1 + row.terms.size)
-  Console.print("  {(end - start).ms()} ms for {items} items, {megabytes} MB so far")
+  Console.print("  {time.ms()} ms for {items} items, {after.peak_megabytes} MB so far")
   if not rows_agree(plan, rewritten) { panic("wrong answer") }
-  if megabytes > max_megabytes { panic("that took too much memory") }
-  (end - start) / items
-}
-
-// Returns the processor time so far, and the peak of memory in megabytes.
-fn usage() -> (Duration, Int) {
-  :ok(user, system, peak) = Process.resource_usage() else panic("can't measure usage")
-  (Duration.from_ms((user + system) / 1000), peak / 1_000_000)
+  if after.peak_megabytes > max_megabytes { panic("that took too much memory") }
+  time / items
 }
 
 fn pick<T: Copy>(edit rng: Rng, choices: [T]) -> T { choices[rng.below(choices.size)] }
@@ -92,14 +88,6 @@ fn draw_shape(edit rng: Rng) -> Shape {
     first: pick(edit rng, [0, 1, 2, 777]),
     order: pick(edit rng, Order.all),
   }
-}
-
-fn v(name: Str) -> Expr { Expr.variable(name) }
-
-// Returns a use of the new definition.
-fn define(edit list: List<Definition>, name: Str, formula: Expr) -> Expr {
-  list.push(Definition { name, formula })
-  v(name)
 }
 
 fn Shape.plan(self, edit rng: Rng) -> Problem {
