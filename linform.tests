@@ -66,6 +66,12 @@ test "the third row of a maximum leads back to its third argument" {
   expect rewritten.rows.map(row => row.source) == [:helper(0, 0), :helper(0, 1), :helper(0, 2)]
 }
 
+test "a maximum of one thing twice has the same row twice" {
+  rewritten = linearize(Problem.minimize(x().max(x())))
+  expect "{rewritten}" == "minimize #0\n  x - #0 <= 0\n  x - #0 <= 0\n#0 is objective"
+  expect rewritten.rows.map(row => row.source) == [:helper(0, 0), :helper(0, 1)]
+}
+
 test "an expression that's used twice gets a helper for each place" {
   gap = x().abs()
   rewritten = linearize(Problem.minimize(gap.plus(gap), [gap.at_most(1)]))
@@ -113,6 +119,17 @@ test "a total of many errors that's built in a loop can be printed" {
 
 test "a misused bend is refused" {
   expect linearize(Problem.minimize(x(), [x().abs().at_least(1)])) fails Refusal { pushed: :up, .. }
+}
+
+test "an absolute value of another is refused, though it's convex in fact" {
+  twice = x().abs().abs()
+  expect twice.curvature() == :unknown
+  _ = linearize(Problem.minimize(twice)) catch refusal {
+    expect "{refusal.path}" == "objective[0]" and refusal.pushed == :both_ways
+    return
+  }
+
+  panic("it should have been refused")
 }
 
 test "every kind of failure has a message" {

@@ -4,7 +4,7 @@ import linform {
   linearize,
 }
 import ./best_value
-import ./shorthand { complaint, named, numbers, v }
+import ./shorthand { complaint, define, named, numbers, v }
 
 fn backlog() -> Problem {
   definitions = Definitions([
@@ -64,6 +64,42 @@ test "each bend of a backlog gets one helper, though the first is used twice" {
   expect rewritten.drop_helpers([4, 6, 1, 2]) == Map<Text, Int>.of_pairs([("m1", 4), ("m2", 6)])
 }
 
+test "a helper's own evaluate needs the definitions' values, and the problem's doesn't" {
+  plan = Problem.minimize(v("b2"), [], backlog().definitions)
+  bend = linearize(plan).helpers[1].expression
+  var values = numbers([("m1", 4), ("m2", 6)])
+  expect plan.evaluate(bend, values) == Fraction(2)
+  expect bend.evaluate(values) fails MissingValue { variable: "b1" }
+
+  for name, number in plan.definition_values(values) { values[name] = number }
+  expect bend.evaluate(values) == Fraction(2)
+}
+
+test "the definitions' helpers and their rows come first, whatever order they're used in" {
+  definitions = Definitions([named("p", v("x").abs()), named("q", v("y").max(0))])
+  cost = Expr.sum([v("z").abs(), v("q"), v("p")])
+  rewritten = linearize(Problem.minimize(cost, [], definitions))
+  expect rewritten.variables == ["z", "x", "y"]
+  expect "{rewritten}" == """
+    minimize #0 + #1 + #2
+      x - #0 <= 0
+      -x - #0 <= 0
+      y - #1 <= 0
+      -#1 <= 0
+      z - #2 <= 0
+      -z - #2 <= 0
+    #0 is definitions[0]
+    #1 is definitions[1]
+    #2 is objective[0]
+    """
+}
+
+test "a misspelled defined name is a new free variable" {
+  definitions = Definitions([named("late", v("x").max(0))])
+  rewritten = linearize(Problem.maximize(v("x"), [v("Late").at_most(3)], definitions))
+  expect rewritten.variables == ["x", "Late"] and "{rewritten}" == "maximize x\n  Late <= 3"
+}
+
 fn sales() -> Problem {
   definitions = Definitions([named("sold", v("stock").min(8))])
   Problem.minimize(v("stock").minus(v("sold").times(3)), [v("sold").at_least(2)], definitions)
@@ -106,6 +142,19 @@ test "thirty years of interest are exact" {
   rewritten = linearize(savings(360))
   expect rewritten.variables[0] == "open"
     and rewritten.objective[0] == Term { column: 0, coefficient: growth }
+}
+
+test "loans that a total adds and later takes off cancel out of the rows that span both" {
+  var list = List<Definition>(), total = define(edit list, "s0", Expr.constant(0))
+  for t in 1..=2000 {
+    loan = if t <= 1000 { v("loan{t}") } else { v("loan{2001 - t}").times(-1) }
+    total = define(edit list, "s{t}", total.plus(v("y")).plus(loan))
+  }
+
+  limits = List.filled_by(1000, t => v("s{2000 - t}").minus(v("s{t}")).at_most(1))
+  rewritten = linearize(Problem.maximize(v("y"), limits, Definitions(list)))
+  rows = List.filled_by(1000, t => "\n  {2000 - 2 * t} y <= 1")
+  expect rewritten.variables.size == 1001 and "{rewritten}" == "maximize y{rows.join("")}"
 }
 
 test "a maximum of defined constants isn't a bend" {

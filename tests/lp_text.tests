@@ -46,6 +46,13 @@ test "numbers are plain decimals, and the objective's constant is its last term"
     """)
 }
 
+test "tiny and huge numbers are written in full" {
+  limit = v("x").times(try Fraction.parse("1e-12")).at_most(try Fraction.parse("1e30"))
+  text = text_of(Problem.maximize(v("x").plus(7), [limit]))
+  expect text.lines()[1] == " obj: c0 + 7"
+  expect text.lines()[3] == " r0: 0.000000000001 c0 <= 1000000000000000000000000000000"
+}
+
 test "a sum with no columns begins with 0 c0, and an unused column is still free" {
   u = v("unit cost")
   expect text_of(Problem.minimize(Expr.constant(5), [u.minus(u).at_most(-1)]))
