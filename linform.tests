@@ -143,6 +143,15 @@ test "every kind of failure has a message" {
   expect "{MissingValue { variable: "x" }}" == "the variable x has no value"
   expect "{WrongSize { columns: 3, values: 2 }}"
     == "the solution has 2 values, but there are 3 columns"
+  expect "{BadName { index: 2, name: "a", mistake: :defined_twice }}"
+    == "a is defined a second time at definitions[2]"
+  expect "{BadName { index: 2, name: "a", mistake: :used_too_early }}"
+    == "a is used in definitions[2] before it's defined"
+  expect "{Unwritable.no_columns}" == "there's no LP text, since the problem has no columns"
+  expect "{Unwritable.no_exact_decimal(:objective, Fraction(1, 3))}"
+    == "there's no LP text, since 1/3 in the objective has no exact decimal"
+  expect "{Unwritable.bad_column(:row(4), 7)}"
+    == "there's no LP text, since column 7 in row 4 is unknown, repeated or out of order"
 }
 
 fn shortfall(made: Expr, wanted: any Operand, penalty: any Numeric) -> Expr {

@@ -17,7 +17,7 @@ pub data LinearProblem {
   helpers: List<Helper>,
   goal: Goal,
   objective: List<Term>,
-  offset: Fraction,  // The objective's constant, to add to a solver's best value.
+  offset: Fraction,  // The objective's constant. `objective` leaves it out, but the LP text has it.
   rows: List<Row>,   // One for each constraint, in the same order, and then those of each helper.
 }
 
