@@ -6,13 +6,14 @@ part proofs/rewrite
 
 import ./direction { Direction, relation_of, suits }
 import ./expression { Expr }
-import ./forms { Form, SharedForms }
+import ./forms { Form }
 import ./fraction { Fraction }
 import ./linear { Helper, LinearProblem, Row, Source, Term, are_tidy, columns_exist, rows_are_tidy }
 import ./meaning { Assignment, Point, compares }
 import ./naming { Definitions }
 import ./problem { Constraint, Problem, Relation, Subtree }
 import ./rational { Rational }
+import ./shared_forms { SharedForms }
 import ./usage
 
 // A subtree times a factor.

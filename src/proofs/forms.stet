@@ -1,101 +1,7 @@
-// Lemmas about shared forms.
+// Lemmas about a form's arithmetic.
 part of forms
 
-spec fn values_of(forms: [Form], point: Point) -> [Rational] {
-  claim result.size == forms.size
-
-  last = forms.last() else return []
-  earlier = values_of(forms[..forms.size - 1], point)
-  earlier + [last.value(point, Point { values: earlier })]
-}
-
-spec fn are_equivalent(slots: [List<Version>], as_added: [Form]) -> Bool {
-  slots.size == as_added.size and every slot, versions in slots {
-    every version in versions { stands_for(version.form, slot, as_added) }
-  }
-}
-
-spec fn stands_for(form: Form, slot: Int, as_added: [Form]) -> Bool {
-  0 <= slot < as_added.size and columns_exist(form.uses, slot) and every point: Point {
-    form.value(point, Point { values: values_of(as_added, point) })
-      == values_of(as_added, point)[slot]
-  }
-}
-
-// The form may be one of the slot's versions.
-spec fn SharedForms.can_keep(self, slot: Int, form: Form) -> Bool {
-  stands_for(form, slot, @as_added) and every count: Int {
-    if @are_within(count) { columns_exist(form.terms, count) }
-  }
-}
-
-// The expanded form has the same value, and brings in only the shared forms' columns and earlier
-// slots. It has no uses left unless it's from just one step.
-spec fn SharedForms.expands(self, form: Form, step: Step?, expanded: Form) -> Bool {
-  (expanded.uses.is_empty() or step is not none)
-    and (every point: Point {
-      expanded.value(point, @values(point)) == form.value(point, @values(point))
-    })
-    and (every count: Int {
-      if @are_within(count) and columns_exist(form.terms, count) {
-        columns_exist(expanded.terms, count)
-      }
-    })
-    and every count: Int {
-      if columns_exist(form.uses, count) { columns_exist(expanded.uses, count) }
-    }
-}
-
-// The value of a form, along with more uses that are kept apart from it.
-spec fn Form.with_uses(self, uses: [Term], point: Point, shared: Point) -> Rational {
-  @value(point, shared).plus(shared.sum(uses))
-}
-
-proof fn one_more_form(slots: [List<Version>], as_added: [Form], first: Version, added: Form) {
-  require are_equivalent(slots, as_added), columns_exist(first.form.uses, slots.size)
-  require every point: Point {
-    every shared: Point {
-      first.form.value(point, shared) == added.value(point, shared)
-    }
-  }
-
-  claim stands_for(first.form, slots.size, as_added + [added])
-  claim every slot, versions in slots {
-    every version in versions { stands_for(version.form, slot, as_added + [added]) }
-  } by {
-    later_forms_are_ignored(version.form, as_added, added)
-  }
-
-  later_forms_are_ignored(first.form, as_added, added)
-}
-
-proof fn later_forms_are_ignored(form: Form, as_added: [Form], added: Form) {
-  require columns_exist(form.uses, as_added.size)
-  claim every point: Point {
-    form.value(point, Point { values: values_of(as_added + [added], point) })
-      == form.value(point, Point { values: values_of(as_added, point) })
-  } by {
-    later_values_are_ignored(
-      Point { values: values_of(as_added, point) },
-      Point { values: values_of(as_added + [added], point) },
-      form.uses,
-    )
-  }
-}
-
-proof fn use_may_join_form(form: Form, others: [Term], use: Term) {
-  claim every point: Point {
-    every shared: Point {
-      form.value(point, shared).plus(shared.weigh(use)).plus(shared.sum(others))
-        == form.value(point, shared).plus(shared.sum(others).plus(shared.weigh(use)))
-    }
-  } by {
-    rational.plus_associates(form.value(point, shared), shared.sum(others), shared.weigh(use))
-    rational.swap_last_two(form.value(point, shared), shared.sum(others), shared.weigh(use))
-  }
-}
-
-proof fn no_uses_add_nothing(form: Form) {
+pub proof fn no_uses_add_nothing(form: Form) {
   require form.uses.is_empty()
   claim every point: Point {
     every shared: Point { form.value(point, shared) == form.own_value(point) }
@@ -104,24 +10,7 @@ proof fn no_uses_add_nothing(form: Form) {
   }
 }
 
-proof fn zero_adds_nothing(terms: [Term], term: Term) {
-  claim every point: Point {
-    if term.coefficient.value().numerator == 0 {
-      point.sum(terms).plus(point.weigh(term)) == point.sum(terms)
-    }
-  } by {
-    linear.one_more_term(point, terms, term)
-  }
-}
-
-proof fn later_values_are_ignored(short: Point, long: Point, terms: [Term]) {
-  require short.values.is_prefix_of(long.values), columns_exist(terms, short.values.size)
-  claim long.sum(terms) == short.sum(terms)
-
-  prove terms.map(term => long.weigh(term)) == terms.map(term => short.weigh(term))
-}
-
-proof fn sum_of_two_lists(point: Point, first: [Term], second: [Term]) {
+pub proof fn sum_of_two_lists(point: Point, first: [Term], second: [Term]) {
   claim point.sum(first + second) == point.sum(first).plus(point.sum(second))
 
   rational.total_of_two_lists(
@@ -148,38 +37,6 @@ proof fn scaling_scales_sum(point: Point, terms: [Term], factor: Rational, scale
     rational.times_associates(factor, term.coefficient.value(), point.of(term.column))
     rational.times_distributes(factor, point.sum(terms[..last]), point.weigh(term))
   }
-}
-
-proof fn multiple_joins_sum(
-  a: Rational,
-  b: Rational,
-  held: Rational,
-  c: Rational,
-  factor: Rational,
-  x: Rational,
-  y: Rational,
-  z: Rational,
-) {
-  claim a
-      .plus(factor.times(x))
-      .plus(b.plus(factor.times(y)))
-      .plus(held)
-      .plus(c.plus(factor.times(z)))
-    == a.plus(b).plus(held).plus(c.plus(factor.times(x.plus(y).plus(z))))
-
-  rational.times_distributes(factor, x, y)
-  rational.times_distributes(factor, x.plus(y), z)
-  middle_two_swap(a, factor.times(x), b, factor.times(y))
-  rational.swap_last_two(a.plus(b), factor.times(x.plus(y)), held)
-  middle_two_swap(a.plus(b).plus(held), factor.times(x.plus(y)), c, factor.times(z))
-  rational.plus_associates(a.plus(b).plus(held), c, factor.times(x.plus(y).plus(z)))
-}
-
-proof fn middle_two_swap(a: Rational, b: Rational, c: Rational, d: Rational) {
-  claim a.plus(b).plus(c.plus(d)) == a.plus(c).plus(b.plus(d))
-
-  rational.plus_associates(a.plus(b), c, d)
-  rational.swap_last_two(a, b, c)
 }
 
 proof fn sum_gains_term(terms: [Term], term: Term) {
