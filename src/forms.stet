@@ -1,28 +1,27 @@
 // Weighted sums of columns, and of other such sums that many rows share.
 part proofs/forms
 
+import ./form_uses { FormUse, SlotValues }
 import ./fraction { Fraction }
 import ./linear { Term, columns_exist }
 import ./meaning { Point }
 import ./rational { Rational }
 
 // A sum of terms, a constant and multiples of shared forms. A column may be in it more than once.
-// In a use, the `column` is the slot of a shared form.
-pub data Form { terms: List<Term> = [], constant: Fraction = Fraction(0), uses: List<Term> = [] }
+pub data Form { terms: List<Term> = [], constant: Fraction = Fraction(0), uses: List<FormUse> = [] }
 
 pub spec fn Form.own_value(self, point: Point) -> Rational {
   point.sum(@terms).plus(@constant.value())
 }
 
-// The second point has the value of each shared form.
-pub spec fn Form.value(self, point: Point, shared: Point) -> Rational {
+pub spec fn Form.value(self, point: Point, shared: SlotValues) -> Rational {
   opaque
   @own_value(point).plus(shared.sum(@uses))
 }
 
 pub fn Form.add_constant(edit self, number: Fraction) {
   claim every point: Point {
-    every shared: Point {
+    every shared: SlotValues {
       @value(point, shared) == (old self).value(point, shared).plus(number.value())
     }
   } by {
@@ -45,7 +44,7 @@ pub fn Form.add_term(edit self, term: Term) {
   }
 
   claim every point: Point {
-    every shared: Point {
+    every shared: SlotValues {
       @value(point, shared) == (old self).value(point, shared).plus(point.weigh(term))
     }
   } by {
@@ -61,9 +60,9 @@ pub fn Form.add_term(edit self, term: Term) {
   @terms.push(term)
 }
 
-pub fn Form.add_use(edit self, use: Term) {
+pub fn Form.add_use(edit self, use: FormUse) {
   claim every point: Point {
-    every shared: Point {
+    every shared: SlotValues {
       @value(point, shared) == (old self).value(point, shared).plus(shared.weigh(use))
     }
   } by {
@@ -75,7 +74,7 @@ pub fn Form.add_use(edit self, use: Term) {
     )
   }
 
-  proof sum_gains_term(@uses, use)
+  proof form_uses.one_more_use(@uses, use)
   @uses.push(use)
 }
 
@@ -83,7 +82,7 @@ pub fn Form.add_use(edit self, use: Term) {
 pub fn Form.size(self) -> Size {
   @constant.bulk()
     + @terms.sum(term => term.coefficient.bulk())
-    + @uses.sum(use => use.coefficient.bulk())
+    + @uses.sum(use => use.factor.bulk())
 }
 
 pub fn scale(terms: [Term], factor: Fraction) -> List<Term> {

@@ -1,7 +1,7 @@
 // Ranks the shared forms, so that shortcuts through them end at the same few places, as the links
 // of a skip list do. Along a chain, each rank has about a quarter as many forms as the one below
 // it. Ranks only affect time and memory, and never a result.
-import ./linear { Term }
+import ./form_uses { FormUse }
 
 pub type Ranks { standings: List<Standing> }
 
@@ -23,10 +23,10 @@ pub fn Ranks.of(self, slot: Size) -> Int {
 }
 
 // Ranks the form in the next slot.
-pub fn Ranks.add(edit self, size: Size, uses: [Term]) {
-  depth: Size = uses.map(use => @standings[use.column].depth + 1).max() else 0
+pub fn Ranks.add(edit self, size: Size, uses: [FormUse]) {
+  depth: Size = uses.map(use => @standings[use.slot].depth + 1).max() else 0
   for use in uses {
-    edit used = @standings[use.column]
+    edit used = @standings[use.slot]
     used.height = max(used.height, height_between(used.depth, depth))
     used.weight += 1
   }

@@ -1,8 +1,6 @@
-import ./fraction { Fraction }
+import ./form_uses { use_of }
 
-fn uses_of(slots: [Size]) -> List<Term> {
-  slots.map(column => Term { column, coefficient: Fraction(1) })
-}
+fn uses_of(slots: [Size]) -> List<FormUse> { slots.map(slot => use_of(slot, 1)) }
 
 // Each form uses those that are this many slots back.
 fn chain(length: Size, lags: [Size]) -> Ranks {

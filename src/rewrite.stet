@@ -6,6 +6,7 @@ part proofs/rewrite
 
 import ./direction { Direction, relation_of, suits }
 import ./expression { Expr }
+import ./form_uses { FormUse, SlotValues, slots_exist }
 import ./forms { Form }
 import ./fraction { Fraction }
 import ./linear { Helper, LinearProblem, Row, Source, Term, are_tidy, columns_exist, rows_are_tidy }
@@ -616,7 +617,7 @@ fn Columns.add_single(edit self, edit form: Form, piece: Piece, pushed: ProofOnl
         rational.order_is_total(trial.at.value(node.full()), trial.at.value(node.full()))
       }
 
-      form.add_use(Term { column: slot, coefficient: factor })
+      form.add_use(FormUse { slot, factor })
     }
   } else {
     form.add_term(Term { column: @variables.size + @helpers.size, coefficient: factor })

@@ -1,6 +1,7 @@
 // The forms that many rows share, and the expanding of their uses.
 part proofs/shared_forms
 
+import ./form_uses { FormUse, SlotValues, UseQueue, collect_uses, slots_exist }
 import ./forms { Form, no_uses_add_nothing, scale, sum_of_two_lists }
 import ./fraction { Fraction }
 import ./linear { Term, collect_terms, columns_exist }
@@ -35,8 +36,8 @@ data History {
 
 pub spec fn SharedForms.count(self) -> Int { @versions.size }
 
-pub spec fn SharedForms.values(self, point: Point) -> Point {
-  Point { values: values_of(@as_added, point) }
+pub spec fn SharedForms.values(self, point: Point) -> SlotValues {
+  SlotValues { values: values_of(@as_added, point) }
 }
 
 pub spec fn SharedForms.are_within(self, column_count: Int) -> Bool {
@@ -77,7 +78,7 @@ pub fn SharedForms.new() -> SharedForms {
 
 // Returns the form's slot.
 pub fn SharedForms.add(edit self, form: Form) -> Size {
-  proved require columns_exist(form.uses, @count())
+  proved require slots_exist(form.uses, @count())
   claim result == (old self).count() and @count() == result + 1
   claim every point: Point {
     @values(point).values
@@ -91,7 +92,7 @@ pub fn SharedForms.add(edit self, form: Form) -> Size {
   tidied = Form {
     terms: collect_terms(form.terms),
     constant: form.constant,
-    uses: collect_terms(form.uses),
+    uses: collect_uses(form.uses),
   }
 
   version = Version { form: tidied, size: tidied.size() }
@@ -111,7 +112,7 @@ const spare_room = 256       // A form of any rank may keep one that's this much
 
 // Returns an equal form that has no uses.
 pub fn SharedForms.flatten(edit self, take form: Form) -> Form {
-  proved require columns_exist(form.uses, @count())
+  proved require slots_exist(form.uses, @count())
   claim (old self).flattens(old form, result) and @is_like(old self)
 
   if form.uses.is_empty() {
@@ -160,7 +161,7 @@ fn SharedForms.sweep(edit self, room: Int) {
   for slot in 0..@versions.size {
     history = @histories[slot]
     if not history.is_known_short
-        and @versions[slot][0].form.uses.all(use => @histories[use.column].is_known_short) {
+        and @versions[slot][0].form.uses.all(use => @histories[use.slot].is_known_short) {
       @make_shortcuts(slot, room, history.wasted_work + @total_waste / @versions.size)
     }
   }
@@ -210,7 +211,7 @@ data Step { slot: Size, rank: Int, size: Int }
 // The lowest rank goes first. Wide forms go last, and one at a time, so that there's a stage at
 // which a wide opening balance is still a single use. Returns none if the form is flat.
 fn SharedForms.next_step(self, form: Form, room: Int) -> Step? {
-  slots = form.uses.map(use => use.column)
+  slots = form.uses.map(use => use.slot)
 
   // Each step goes through all the uses, so it isn't worth taking one for a smaller form.
   size = max(room, slots.size)
@@ -224,7 +225,7 @@ fn SharedForms.is_in_step(self, slot: Size, step: Step) -> Bool {
 
 // The form has no uses left, or just one of a wide form, such as an opening balance.
 fn SharedForms.is_at_start(self, form: Form, room: Int) -> Bool {
-  form.uses.size <= 1 and form.uses.all(use => @size_as_added(use.column) > room)
+  form.uses.size <= 1 and form.uses.all(use => @size_as_added(use.slot) > room)
 }
 
 fn SharedForms.size_as_added(self, slot: Size) -> Size { @versions[slot][0].size }
@@ -242,7 +243,7 @@ data Visit { slot: Size, work: Int }
 // would have canceled as one use, so it's only taken once going without has cost several times its
 // size.
 fn SharedForms.expand(self, form: Form, step: Step?, max_work: Int) -> Reading {
-  proved require columns_exist(form.uses, @count())
+  proved require slots_exist(form.uses, @count())
   claim if result.expanded is some(expanded) { @expands(form, step, expanded) }
 
   var shortcut_size = @shortcut_size
@@ -262,24 +263,18 @@ fn SharedForms.read(
   max_work: Int,
   shortcut_size: Int,
 ) -> Reading {
-  proved require columns_exist(form.uses, @count())
+  proved require slots_exist(form.uses, @count())
   claim if result.expanded is some(expanded) { @expands(old form, step, expanded) }
 
   spec whole = form
   Form { terms, constant, uses } = take form
-  var sum = Form { terms, constant }, pending = Heap.of(uses, is_later), visits = List<Visit>()
+  var sum = Form { terms, constant }, pending = UseQueue(uses), visits = List<Visit>()
   var work = 0, patience = max_work
   proof no_uses_add_nothing(sum)
-  prove every point: Point {
-    with_uses(sum, pending.items(), point, @values(point)) == whole.value(point, @values(point))
-  } by {
-    linear.order_is_ignored(@values(point), pending.items(), whole.uses)
-  }
-
   while not pending.is_empty() {
     invariant sum.uses.is_empty() or step is not none
     invariant every point: Point {
-      with_uses(sum, pending.items(), point, @values(point)) == whole.value(point, @values(point))
+      with_uses(sum, pending, point, @values(point)) == whole.value(point, @values(point))
     }
 
     invariant every count: Int {
@@ -289,45 +284,43 @@ fn SharedForms.read(
     }
 
     invariant every count: Int {
-      if columns_exist(whole.uses, count) {
-        columns_exist(sum.uses, count) and columns_exist(pending.items(), count)
+      if slots_exist(whole.uses, count) {
+        slots_exist(sum.uses, count) and pending.is_within(count)
       }
     }
 
-    use = pop_last_slot(edit pending)
-    proof zero_adds_nothing(pending.items(), use)
+    use = pending.pop_last_slot()
+    proof form_uses.use_may_move(pending, use)
 
     // A use that cancels out, as in the difference of two running totals, needn't be followed.
-    if use.coefficient.is_zero() { continue }
-    if step is some(only) and not @is_in_step(use.column, only) {
-      proof use_may_join_form(sum, pending.items(), use)
+    if use.factor.is_zero() { continue }
+    if step is some(only) and not @is_in_step(use.slot, only) {
       sum.add_use(use)
       continue
     }
 
-    versions = @versions[use.column]
-    max_size = max(shortcut_size, @size_as_added(use.column))
+    versions = @versions[use.slot]
+    max_size = max(shortcut_size, @size_as_added(use.slot))
     chosen = versions.find_last_where(version => version.size <= max_size)
       else panic("the first version fits")
     for larger in versions[chosen + 1..] {
       patience = min(patience, max_work_per_term * larger.size)
     }
 
-    visit = Visit { slot: use.column, work: versions[chosen].size * use.coefficient.bulk() }
+    visit = Visit { slot: use.slot, work: versions[chosen].size * use.factor.bulk() }
     work += visit.work
     if work > patience {
       return Reading { expanded: none, visits, work, shortcut_size }
     }
 
-    add_multiple(edit sum, edit pending, versions[chosen].form, use.coefficient)
+    add_multiple(edit sum, edit pending, versions[chosen].form, use.factor)
     visits.push(visit)
   }
 
   prove every point: Point {
     sum.value(point, @values(point)) == whole.value(point, @values(point))
   } by {
-    prove with_uses(sum, pending.items(), point, @values(point))
-      == whole.value(point, @values(point))
+    prove with_uses(sum, pending, point, @values(point)) == whole.value(point, @values(point))
     rational.identities(sum.value(point, @values(point)))
   }
 
@@ -336,20 +329,19 @@ fn SharedForms.read(
 }
 
 // Adds the multiple's terms and constant to the sum, and leaves its uses pending.
-fn add_multiple(edit sum: Form, edit pending: Heap<Term>, form: Form, factor: Fraction) {
+fn add_multiple(edit sum: Form, edit pending: UseQueue, form: Form, factor: Fraction) {
   claim sum.uses == old sum.uses
   claim every point: Point {
-    every shared: Point {
-      with_uses(sum, pending.items(), point, shared) == (old sum).value(point, shared).plus(
-        shared.sum((old pending).items()).plus(factor.value().times(form.value(point, shared)))
-      )
+    every shared: SlotValues {
+      with_uses(sum, pending, point, shared) == (old sum).value(point, shared)
+        .plus((old pending).value(shared).plus(factor.value().times(form.value(point, shared))))
     }
   } by {
     multiple_joins_sum(
       point.sum(old sum.terms),
       (old sum.constant).value(),
       shared.sum(sum.uses),
-      shared.sum((old pending).items()),
+      (old pending).value(shared),
       factor.value(),
       point.sum(form.terms),
       form.constant.value(),
@@ -364,9 +356,7 @@ fn add_multiple(edit sum: Form, edit pending: Heap<Term>, form: Form, factor: Fr
   }
 
   claim every count: Int {
-    if columns_exist((old pending).items(), count) and columns_exist(form.uses, count) {
-      columns_exist(pending.items(), count)
-    }
+    if (old pending).is_within(count) and slots_exist(form.uses, count) { pending.is_within(count) }
   }
 
   terms = scale(form.terms, factor)
@@ -378,82 +368,5 @@ fn add_multiple(edit sum: Form, edit pending: Heap<Term>, form: Form, factor: Fr
 
   sum.terms.append(terms)
   sum.constant = sum.constant.add(factor.mul(form.constant))
-  push_all(edit pending, scale(form.uses, factor))
-}
-
-fn is_later(a: Term, b: Term) -> Bool { a.column > b.column }
-
-// Removes all the uses of the last slot, and returns their total.
-fn pop_last_slot(edit pending: Heap<Term>) -> Term {
-  claim every shared: Point {
-    shared.sum((old pending).items()) == shared.sum(pending.items()).plus(shared.weigh(result))
-  }
-
-  claim every count: Int {
-    if columns_exist((old pending).items(), count) {
-      columns_exist(pending.items(), count) and result.column < count
-    }
-  }
-
-  var total = pop(edit pending)
-  while pending.peek()?.column == total.column {
-    spec before = total
-    next = pop(edit pending)
-    total.coefficient = next.coefficient.add(total.coefficient)
-    prove every shared: Point {
-      shared.sum((old pending).items()) == shared.sum(pending.items()).plus(shared.weigh(total))
-    } by {
-      linear.like_terms_add_up(shared, pending.items(), next, before, total)
-      linear.one_more_term(shared, pending.items(), next)
-      linear.one_more_term(shared, pending.items(), total)
-    }
-  }
-
-  total
-}
-
-fn pop(edit pending: Heap<Term>) -> Term {
-  claim identical((old pending).items().first(), some(result))
-  claim every shared: Point {
-    shared.sum((old pending).items()) == shared.sum(pending.items()).plus(shared.weigh(result))
-  }
-
-  claim every count: Int {
-    if columns_exist((old pending).items(), count) { columns_exist(pending.items(), count) }
-  }
-
-  use = pending.pop(is_later) else panic("the caller saw a use")
-  prove every shared: Point {
-    shared.sum((old pending).items()) == shared.sum(pending.items()).plus(shared.weigh(use))
-  } by {
-    linear.order_is_ignored(shared, pending.items() + [use], (old pending).items())
-    linear.one_more_term(shared, pending.items(), use)
-  }
-
-  use
-}
-
-fn push_all(edit pending: Heap<Term>, uses: [Term]) {
-  claim every shared: Point {
-    shared.sum(pending.items()) == shared.sum((old pending).items()).plus(shared.sum(uses))
-  }
-
-  claim every count: Int {
-    if columns_exist((old pending).items(), count) and columns_exist(uses, count) {
-      columns_exist(pending.items(), count)
-    }
-  }
-
-  for position, use in uses {
-    invariant is_permutation(pending.items(), (old pending).items() + uses[..position])
-
-    pending.push(use, is_later)
-  }
-
-  prove every shared: Point {
-    shared.sum(pending.items()) == shared.sum((old pending).items()).plus(shared.sum(uses))
-  } by {
-    linear.order_is_ignored(shared, pending.items(), (old pending).items() + uses)
-    sum_of_two_lists(shared, (old pending).items(), uses)
-  }
+  pending.push_all(form.uses, factor)
 }

@@ -1,3 +1,4 @@
+import ./form_uses { use_of }
 import /tests/shorthand { term }
 
 type Few = Int where 0 <= it <= 3
@@ -10,9 +11,7 @@ fn Sketch.to_form(self, slot: Size) -> Form {
   Form {
     terms: @terms.map(((column, coefficient)) => term(column, coefficient)),
     constant: Fraction(@constant),
-    uses: @uses.filter_map(
-      ((back, coefficient)) => some(term(try Size.of(slot - 1 - back), coefficient))
-    ),
+    uses: @uses.filter_map(((back, factor)) => some(use_of(try Size.of(slot - 1 - back), factor))),
   }
 }
 
@@ -24,9 +23,7 @@ fn dense(form: Form, earlier: [List<Fraction>]) -> List<Fraction> {
   }
 
   for use in form.uses {
-    for i, number in earlier[use.column] {
-      numbers[i] = numbers[i].add(number.mul(use.coefficient))
-    }
+    for i, number in earlier[use.slot] { numbers[i] = numbers[i].add(number.mul(use.factor)) }
   }
 
   numbers
@@ -47,25 +44,25 @@ test "flattening agrees with dense rows" (sketches: [Sketch; 12]) {
 test "a form that's reached in many ways is read once" {
   var shared = SharedForms(), last = shared.add(Form { terms: [term(0, 1)] })
   for _ in 0..200 {
-    double = shared.add(Form { uses: [term(last, 2)] })
-    last = shared.add(Form { uses: [term(double, 1), term(last, -1)] })
+    double = shared.add(Form { uses: [use_of(last, 2)] })
+    last = shared.add(Form { uses: [use_of(double, 1), use_of(last, -1)] })
   }
 
-  expect shared.flatten(Form { uses: [term(last, 3)] }).terms == [term(0, 3)]
+  expect shared.flatten(Form { uses: [use_of(last, 3)] }).terms == [term(0, 3)]
 }
 
 test "forms that get shortcuts keep their values" (sketches: [Sketch; 3]) {
   var shared = SharedForms(), expected = List<List<Fraction>>()
   for slot in 0..60 {
     var form = sketches[slot % 3].to_form(slot)
-    if slot > 0 { form.uses.push(term(slot - 1, 1)) }
+    if slot > 0 { form.uses.push(use_of(slot - 1, 1)) }
     _ = shared.add(form)
     expected.push(dense(form, expected))
   }
 
   for slot in reverse 0..60 {
-    expect dense(shared.flatten(Form { uses: [term(slot, 1)] }), []) == expected[slot]
-    difference = Form { uses: [term(59, 1), term(slot, -1)] }
+    expect dense(shared.flatten(Form { uses: [use_of(slot, 1)] }), []) == expected[slot]
+    difference = Form { uses: [use_of(59, 1), use_of(slot, -1)] }
     expect dense(shared.flatten(difference), []) == dense(difference, expected)
   }
 }
@@ -74,14 +71,14 @@ test "a long chain gets shortcuts only if it comes to few terms, and is read aga
   (columns, reads, has_shortcuts) = each((2, 2, true), (2, 1, false), (100, 20, false))
   var shared = SharedForms(), last = shared.add(Form { terms: [term(0, 1)] })
   for slot in 1..100 {
-    last = shared.add(Form { terms: [term(slot % columns, 1)], uses: [term(last, 1)] })
+    last = shared.add(Form { terms: [term(slot % columns, 1)], uses: [use_of(last, 1)] })
   }
 
   for _ in 0..reads {
-    expect shared.flatten(Form { uses: [term(last, 1)] }).terms.size == columns
+    expect shared.flatten(Form { uses: [use_of(last, 1)] }).terms.size == columns
   }
 
-  slots_read = shared.expand(Form { uses: [term(last, 1)] }, none, Int.max_value()).visits.size
+  slots_read = shared.expand(Form { uses: [use_of(last, 1)] }, none, Int.max_value()).visits.size
   expect if has_shortcuts { slots_read <= 4 } else { slots_read == 100 }
   expect shared.versions.any(versions => versions.size > 1) == has_shortcuts
 }
@@ -99,10 +96,10 @@ test "a wide purchase and its sale soon cost nothing, though the opening is as w
       else => [term(0, 1)]
     }
 
-    last = shared.add(Form { terms, uses: [term(last, 1)] })
+    last = shared.add(Form { terms, uses: [use_of(last, 1)] })
   }
 
-  gain = Form { uses: [term(last, 1), term(0, -1)] }
+  gain = Form { uses: [use_of(last, 1), use_of(0, -1)] }
   for _ in 0..20 { expect shared.flatten(gain).terms == [term(0, 10)] }
   expect shared.expand(gain, none, Int.max_value()).work < 20
 }
@@ -111,11 +108,11 @@ test "a row in each period of a balance with interest builds on the last few" {
   var shared = SharedForms(), last = shared.add(Form { terms: [term(0, 1)] })
   rate = Fraction(1_000_000_000_000_000_001, 1_000_000_000_000_000_000)
   for month in 1..=200 {
-    carried = Term { column: last, coefficient: rate }
+    carried = FormUse { slot: last, factor: rate }
     last = shared.add(Form { terms: [term(month % 12, 1)], uses: [carried] })
-    _ = shared.flatten(Form { uses: [term(last, 1)] })
+    _ = shared.flatten(Form { uses: [use_of(last, 1)] })
   }
 
-  expect shared.expand(Form { uses: [term(last, 1)] }, none, Int.max_value()).visits
+  expect shared.expand(Form { uses: [use_of(last, 1)] }, none, Int.max_value()).visits
     .all(visit => visit.slot > 100)
 }

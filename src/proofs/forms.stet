@@ -4,7 +4,7 @@ part of forms
 pub proof fn no_uses_add_nothing(form: Form) {
   require form.uses.is_empty()
   claim every point: Point {
-    every shared: Point { form.value(point, shared) == form.own_value(point) }
+    every shared: SlotValues { form.value(point, shared) == form.own_value(point) }
   } by {
     rational.identities(form.own_value(point))
   }

@@ -79,7 +79,7 @@ spec fn Trial.covers_definitions(
   self,
   definitions: Definitions,
   slots: Map<Text, Size>,
-  shared: Point,
+  shared: SlotValues,
 ) -> Bool {
   opaque
   every name, slot in slots { @covers_definition(definitions, name, shared.of(slot)) }
@@ -199,7 +199,7 @@ spec fn Columns.value(self, form: Form, point: Point) -> Rational {
 }
 
 spec fn Columns.holds(self, form: Form) -> Bool {
-  columns_exist(form.terms, @count()) and columns_exist(form.uses, @shared.count())
+  columns_exist(form.terms, @count()) and slots_exist(form.uses, @shared.count())
 }
 
 spec fn Columns.listed(self) -> [Helper] { @helpers.map(to_helper) }

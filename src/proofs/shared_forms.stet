@@ -6,7 +6,7 @@ spec fn values_of(forms: [Form], point: Point) -> [Rational] {
 
   last = forms.last() else return []
   earlier = values_of(forms[..forms.size - 1], point)
-  earlier + [last.value(point, Point { values: earlier })]
+  earlier + [last.value(point, SlotValues { values: earlier })]
 }
 
 spec fn are_equivalent(slots: [List<Version>], as_added: [Form]) -> Bool {
@@ -16,8 +16,8 @@ spec fn are_equivalent(slots: [List<Version>], as_added: [Form]) -> Bool {
 }
 
 spec fn stands_for(form: Form, slot: Int, as_added: [Form]) -> Bool {
-  0 <= slot < as_added.size and columns_exist(form.uses, slot) and every point: Point {
-    form.value(point, Point { values: values_of(as_added, point) })
+  0 <= slot < as_added.size and slots_exist(form.uses, slot) and every point: Point {
+    form.value(point, SlotValues { values: values_of(as_added, point) })
       == values_of(as_added, point)[slot]
   }
 }
@@ -42,19 +42,19 @@ spec fn SharedForms.expands(self, form: Form, step: Step?, expanded: Form) -> Bo
       }
     })
     and every count: Int {
-      if columns_exist(form.uses, count) { columns_exist(expanded.uses, count) }
+      if slots_exist(form.uses, count) { slots_exist(expanded.uses, count) }
     }
 }
 
 // The value of a form, along with more uses that are kept apart from it.
-spec fn with_uses(form: Form, uses: [Term], point: Point, shared: Point) -> Rational {
-  form.value(point, shared).plus(shared.sum(uses))
+spec fn with_uses(form: Form, uses: UseQueue, point: Point, shared: SlotValues) -> Rational {
+  form.value(point, shared).plus(uses.value(shared))
 }
 
 proof fn one_more_form(slots: [List<Version>], as_added: [Form], first: Version, added: Form) {
-  require are_equivalent(slots, as_added), columns_exist(first.form.uses, slots.size)
+  require are_equivalent(slots, as_added), slots_exist(first.form.uses, slots.size)
   require every point: Point {
-    every shared: Point {
+    every shared: SlotValues {
       first.form.value(point, shared) == added.value(point, shared)
     }
   }
@@ -70,46 +70,24 @@ proof fn one_more_form(slots: [List<Version>], as_added: [Form], first: Version,
 }
 
 proof fn later_forms_are_ignored(form: Form, as_added: [Form], added: Form) {
-  require columns_exist(form.uses, as_added.size)
+  require slots_exist(form.uses, as_added.size)
   claim every point: Point {
-    form.value(point, Point { values: values_of(as_added + [added], point) })
-      == form.value(point, Point { values: values_of(as_added, point) })
+    form.value(point, SlotValues { values: values_of(as_added + [added], point) })
+      == form.value(point, SlotValues { values: values_of(as_added, point) })
   } by {
     later_values_are_ignored(
-      Point { values: values_of(as_added, point) },
-      Point { values: values_of(as_added + [added], point) },
+      SlotValues { values: values_of(as_added, point) },
+      SlotValues { values: values_of(as_added + [added], point) },
       form.uses,
     )
   }
 }
 
-proof fn use_may_join_form(form: Form, others: [Term], use: Term) {
-  claim every point: Point {
-    every shared: Point {
-      form.value(point, shared).plus(shared.weigh(use)).plus(shared.sum(others))
-        == form.value(point, shared).plus(shared.sum(others).plus(shared.weigh(use)))
-    }
-  } by {
-    rational.plus_associates(form.value(point, shared), shared.sum(others), shared.weigh(use))
-    rational.swap_last_two(form.value(point, shared), shared.sum(others), shared.weigh(use))
-  }
-}
+proof fn later_values_are_ignored(short: SlotValues, long: SlotValues, uses: [FormUse]) {
+  require short.values.is_prefix_of(long.values), slots_exist(uses, short.values.size)
+  claim long.sum(uses) == short.sum(uses)
 
-proof fn zero_adds_nothing(terms: [Term], term: Term) {
-  claim every point: Point {
-    if term.coefficient.value().numerator == 0 {
-      point.sum(terms).plus(point.weigh(term)) == point.sum(terms)
-    }
-  } by {
-    linear.one_more_term(point, terms, term)
-  }
-}
-
-proof fn later_values_are_ignored(short: Point, long: Point, terms: [Term]) {
-  require short.values.is_prefix_of(long.values), columns_exist(terms, short.values.size)
-  claim long.sum(terms) == short.sum(terms)
-
-  prove terms.map(term => long.weigh(term)) == terms.map(term => short.weigh(term))
+  prove uses.map(use => long.weigh(use)) == uses.map(use => short.weigh(use))
 }
 
 proof fn multiple_joins_sum(
