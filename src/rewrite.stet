@@ -14,7 +14,7 @@ import ./meaning { Assignment, Point, compares }
 import ./naming { Definitions }
 import ./problem { Constraint, Problem, Relation, Subtree }
 import ./rational { Rational }
-import ./shared_forms { SharedForms }
+import ./shortcuts { Flattener }
 import ./usage
 
 // A subtree times a factor.
@@ -24,7 +24,7 @@ data Piece { factor: Fraction, node: Subtree }
 type Columns {
   variables: Map<Text, Size>,
   helpers: List<Subtree> = [],
-  shared: SharedForms = SharedForms(),
+  flattener: Flattener = Flattener(),
   slots: Map<Text, Size> = Map(),
   original: ProofOnly<Problem>,
 }
@@ -34,9 +34,9 @@ type Columns {
   }
   claim every _, column in @variables { column < @variables.size }
   claim every name, slot in @slots {
-    slot < @shared.count() and @original.definitions.full_of(name) is not none
+    slot < @flattener.shared.count() and @original.definitions.full_of(name) is not none
   }
-  claim @shared.are_within(@variables.size + @helpers.size)
+  claim @flattener.shared.are_within(@variables.size + @helpers.size)
 
 // One of the values that a bend chooses among: the argument at this position, times 1 or -1.
 data Choice { position: Size, factor: Fraction }
@@ -221,7 +221,7 @@ fn Columns.share(edit self, name: Text, form: Form, rows: ProofOnly<List<Row>>) 
 
   claim @is_settled_by(rows)
 
-  @slots[name] = @shared.add(form)
+  @slots[name] = @flattener.share(form)
   prove every trial: Trial {
     if trial.covers(old self, 0) { trial.covers(self, 0) }
   }
@@ -527,7 +527,7 @@ fn Columns.flat_form_of(edit self, pieces: [Piece], pushed: ProofOnly<Direction>
   }
 
   form = @form_of(pieces, pushed)
-  @shared.flatten(form)
+  @flattener.flatten(form)
 }
 
 // Returns the sum of the pieces, with a new helper in place of each outermost bend.
@@ -605,14 +605,14 @@ fn Columns.add_single(edit self, edit form: Form, piece: Piece, pushed: ProofOnl
           compares(
             trial.at.value(node.full()),
             trial.toward(piece.inward(pushed)),
-            @shared.values(trial.point).of(slot),
+            @flattener.shared.values(trial.point).of(slot),
           )
         }
       } by {
         prove trial.covers_definition(
           @original.definitions,
           name,
-          @shared.values(trial.point).of(slot),
+          @flattener.shared.values(trial.point).of(slot),
         )
         rational.order_is_total(trial.at.value(node.full()), trial.at.value(node.full()))
       }

@@ -1,118 +1,27 @@
 import ./form_uses { use_of }
 import /tests/shorthand { term }
 
-type Few = Int where 0 <= it <= 3
-type Tiny = Int where -2 <= it <= 2
-
-// Each use counts back from the form's own slot.
-data Sketch { terms: List<(Few, Tiny)>, constant: Tiny, uses: List<(Few, Tiny)> }
-
-fn Sketch.to_form(self, slot: Size) -> Form {
-  Form {
-    terms: @terms.map(((column, coefficient)) => term(column, coefficient)),
-    constant: Fraction(@constant),
-    uses: @uses.filter_map(((back, factor)) => some(use_of(try Size.of(slot - 1 - back), factor))),
-  }
+// Slot 1 has a shortcut past slot 0.
+fn two_forms() -> SharedForms {
+  var shared = SharedForms()
+  _ = shared.add(Form { terms: [term(0, 1)] })
+  _ = shared.add(Form { terms: [term(1, 1)], uses: [use_of(0, 2)] })
+  flat = Form { terms: [term(0, 2), term(1, 1)] }
+  shared.add_shortcut(1, Version { form: flat, size: flat.size() })
+  shared
 }
 
-// A coefficient for each of the four columns, and then the constant.
-fn dense(form: Form, earlier: [List<Fraction>]) -> List<Fraction> {
-  var numbers = List.filled(4, Fraction(0)) + [form.constant]
-  for own in form.terms {
-    numbers[own.column] = numbers[own.column].add(own.coefficient)
-  }
-
-  for use in form.uses {
-    for i, number in earlier[use.slot] { numbers[i] = numbers[i].add(number.mul(use.factor)) }
-  }
-
-  numbers
+test "either version of a form expands to the same terms" {
+  position = each(0, 1)
+  expanded = two_forms().expand(
+    Form { uses: [use_of(1, 3)] },
+    _ => true,
+    (use, _) => if use.slot == 1 { position } else { 0 },
+  )
+  expect expanded == Form { terms: [term(0, 6), term(1, 3)] }
 }
 
-test "flattening agrees with dense rows" (sketches: [Sketch; 12]) {
-  var shared = SharedForms(), expected = List<List<Fraction>>()
-  for slot, sketch in sketches {
-    expect shared.add(sketch.to_form(slot)) == slot
-    expected.push(dense(sketch.to_form(slot), expected))
-  }
-
-  for slot, sketch in reverse sketches {
-    expect dense(shared.flatten(sketch.to_form(slot)), []) == expected[slot]
-  }
-}
-
-test "a form that's reached in many ways is read once" {
-  var shared = SharedForms(), last = shared.add(Form { terms: [term(0, 1)] })
-  for _ in 0..200 {
-    double = shared.add(Form { uses: [use_of(last, 2)] })
-    last = shared.add(Form { uses: [use_of(double, 1), use_of(last, -1)] })
-  }
-
-  expect shared.flatten(Form { uses: [use_of(last, 3)] }).terms == [term(0, 3)]
-}
-
-test "forms that get shortcuts keep their values" (sketches: [Sketch; 3]) {
-  var shared = SharedForms(), expected = List<List<Fraction>>()
-  for slot in 0..60 {
-    var form = sketches[slot % 3].to_form(slot)
-    if slot > 0 { form.uses.push(use_of(slot - 1, 1)) }
-    _ = shared.add(form)
-    expected.push(dense(form, expected))
-  }
-
-  for slot in reverse 0..60 {
-    expect dense(shared.flatten(Form { uses: [use_of(slot, 1)] }), []) == expected[slot]
-    difference = Form { uses: [use_of(59, 1), use_of(slot, -1)] }
-    expect dense(shared.flatten(difference), []) == dense(difference, expected)
-  }
-}
-
-test "a long chain gets shortcuts only if it comes to few terms, and is read again" {
-  (columns, reads, has_shortcuts) = each((2, 2, true), (2, 1, false), (100, 20, false))
-  var shared = SharedForms(), last = shared.add(Form { terms: [term(0, 1)] })
-  for slot in 1..100 {
-    last = shared.add(Form { terms: [term(slot % columns, 1)], uses: [use_of(last, 1)] })
-  }
-
-  for _ in 0..reads {
-    expect shared.flatten(Form { uses: [use_of(last, 1)] }).terms.size == columns
-  }
-
-  slots_read = shared.expand(Form { uses: [use_of(last, 1)] }, none, Int.max_value()).visits.size
-  expect if has_shortcuts { slots_read <= 4 } else { slots_read == 100 }
-  expect shared.versions.any(versions => versions.size > 1) == has_shortcuts
-}
-
-fn wide(first: Size, coefficient: Int) -> List<Term> {
-  List.filled_by(500, i => term(first + i, coefficient))
-}
-
-test "a wide purchase and its sale soon cost nothing, though the opening is as wide" {
-  var shared = SharedForms(), last = shared.add(Form { terms: wide(1, 1) })
-  for month in 1..=12 {
-    terms = match month {
-      3 => wide(1000, 1)
-      9 => wide(1000, -1)
-      else => [term(0, 1)]
-    }
-
-    last = shared.add(Form { terms, uses: [use_of(last, 1)] })
-  }
-
-  gain = Form { uses: [use_of(last, 1), use_of(0, -1)] }
-  for _ in 0..20 { expect shared.flatten(gain).terms == [term(0, 10)] }
-  expect shared.expand(gain, none, Int.max_value()).work < 20
-}
-
-test "a row in each period of a balance with interest builds on the last few" {
-  var shared = SharedForms(), last = shared.add(Form { terms: [term(0, 1)] })
-  rate = Fraction(1_000_000_000_000_000_001, 1_000_000_000_000_000_000)
-  for month in 1..=200 {
-    carried = FormUse { slot: last, factor: rate }
-    last = shared.add(Form { terms: [term(month % 12, 1)], uses: [carried] })
-    _ = shared.flatten(Form { uses: [use_of(last, 1)] })
-  }
-
-  expect shared.expand(Form { uses: [use_of(last, 1)] }, none, Int.max_value()).visits
-    .all(visit => visit.slot > 100)
+test "a use of a slot that isn't wanted is left whole" {
+  expanded = two_forms().expand(Form { uses: [use_of(1, 3)] }, slot => slot == 1, (_, _) => 0)
+  expect expanded == Form { terms: [term(1, 3)], uses: [use_of(0, 6)] }
 }

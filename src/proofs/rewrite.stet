@@ -59,8 +59,10 @@ spec fn Columns.extends(self, earlier: Columns) -> Bool {
   identical(@variables, earlier.variables)
     and identical(@original, earlier.original)
     and identical(@slots, earlier.slots)
-    and @shared.count() == earlier.shared.count()
-    and (every point: Point { @shared.values(point) == earlier.shared.values(point) })
+    and @flattener.shared.count() == earlier.flattener.shared.count()
+    and (every point: Point {
+      @flattener.shared.values(point) == earlier.flattener.shared.values(point)
+    })
     and @helpers.size >= earlier.helpers.size
     and every index, helper in earlier.helpers { identical(@helpers[index], helper) }
 }
@@ -70,7 +72,7 @@ spec fn Trial.covers(self, columns: Columns, first: Int) -> Bool {
     and @covers_definitions(
       columns.original.definitions,
       columns.slots,
-      columns.shared.values(@point),
+      columns.flattener.shared.values(@point),
     )
 }
 
@@ -195,11 +197,11 @@ spec fn Trial.estimates(self, pieces: [Piece], pushed: Direction, estimate: Rati
 }
 
 spec fn Columns.value(self, form: Form, point: Point) -> Rational {
-  form.value(point, @shared.values(point))
+  form.value(point, @flattener.shared.values(point))
 }
 
 spec fn Columns.holds(self, form: Form) -> Bool {
-  columns_exist(form.terms, @count()) and slots_exist(form.uses, @shared.count())
+  columns_exist(form.terms, @count()) and slots_exist(form.uses, @flattener.shared.count())
 }
 
 spec fn Columns.listed(self) -> [Helper] { @helpers.map(to_helper) }

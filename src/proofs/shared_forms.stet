@@ -22,30 +22,6 @@ spec fn stands_for(form: Form, slot: Int, as_added: [Form]) -> Bool {
   }
 }
 
-// The form may be one of the slot's versions.
-spec fn SharedForms.can_keep(self, slot: Int, form: Form) -> Bool {
-  stands_for(form, slot, @as_added) and every count: Int {
-    if @are_within(count) { columns_exist(form.terms, count) }
-  }
-}
-
-// The expanded form has the same value, and brings in only the shared forms' columns and earlier
-// slots. It has no uses left unless it's from just one step.
-spec fn SharedForms.expands(self, form: Form, step: Step?, expanded: Form) -> Bool {
-  (expanded.uses.is_empty() or step is not none)
-    and (every point: Point {
-      expanded.value(point, @values(point)) == form.value(point, @values(point))
-    })
-    and (every count: Int {
-      if @are_within(count) and columns_exist(form.terms, count) {
-        columns_exist(expanded.terms, count)
-      }
-    })
-    and every count: Int {
-      if slots_exist(form.uses, count) { slots_exist(expanded.uses, count) }
-    }
-}
-
 // The value of a form, along with more uses that are kept apart from it.
 spec fn with_uses(form: Form, uses: UseQueue, point: Point, shared: SlotValues) -> Rational {
   form.value(point, shared).plus(uses.value(shared))
