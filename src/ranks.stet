@@ -19,8 +19,13 @@ pub fn Ranks.new() -> Ranks { Ranks { standings: [] } }
 // A wide or much used form ranks high, so that it stays whole in most shortcuts, and can cancel.
 pub fn Ranks.of(self, slot: Size) -> Int {
   standing = @standings[slot]
-  (standing.height + standing.weight.bit_width()) / 2
+  rank(standing.height, standing.weight)
 }
+
+// The rank that a form would have for its size alone.
+pub fn rank_for_size(size: Size) -> Int { rank(0, size) }
+
+fn rank(height: Size, weight: Size) -> Int { (height + weight.bit_width()) / 2 }
 
 // Ranks the form in the next slot.
 pub fn Ranks.add(edit self, size: Size, uses: [FormUse]) {

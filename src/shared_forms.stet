@@ -8,18 +8,21 @@ import ./linear { Term, collect_terms, columns_exist }
 import ./meaning { Point }
 import ./rational { Rational }
 
-// A form can only use those in earlier slots. Each slot has equal versions of its form: the one
-// that was added, and then any shortcuts, each of which has more of its uses expanded. Since
-// they're equal, it can't change a result which of them shortcuts.stet chooses to make or to read.
-pub type SharedForms { pub readonly versions: List<List<Version>>, as_added: ProofOnly<List<Form>> }
-  claim are_equivalent(@versions, @as_added)
+// A form can only use those in earlier slots. Each slot has equal versions of its form. The first
+// is its base, which only has its like terms added up. Any others are shortcuts, each of which has
+// more of its uses expanded. It can't change a result which of them shortcuts.stet makes or reads.
+pub type SharedForms {
+  pub readonly versions: List<List<Version>>,
+  originals: ProofOnly<List<Form>>,  // What `add` was given, which fixes each slot's value.
+}
+  claim are_equivalent(@versions, @originals)
 
 pub data Version { form: Form, size: Size }
 
 pub spec fn SharedForms.count(self) -> Int { @versions.size }
 
 pub spec fn SharedForms.values(self, point: Point) -> SlotValues {
-  SlotValues { values: values_of(@as_added, point) }
+  SlotValues { values: values_of(@originals, point) }
 }
 
 pub spec fn SharedForms.are_within(self, column_count: Int) -> Bool {
@@ -57,13 +60,13 @@ pub spec fn SharedForms.flattens(self, form: Form, flat: Form) -> Bool {
 
 // The form may be one of the slot's versions.
 pub spec fn SharedForms.can_keep(self, slot: Int, form: Form) -> Bool {
-  stands_for(form, slot, @as_added) and every count: Int {
+  stands_for(form, slot, @originals) and every count: Int {
     if @are_within(count) { columns_exist(form.terms, count) }
   }
 }
 
 pub spec fn SharedForms.is_like(self, earlier: SharedForms) -> Bool {
-  @count() == earlier.count() and identical(@as_added, earlier.as_added) and every count: Int {
+  @count() == earlier.count() and identical(@originals, earlier.originals) and every count: Int {
     if earlier.are_within(count) { @are_within(count) }
   }
 }
@@ -83,7 +86,7 @@ pub spec fn SharedForms.has_gained(self, earlier: SharedForms, form: Form) -> Bo
 pub fn SharedForms.new() -> SharedForms {
   claim result.count() == 0
 
-  SharedForms { versions: [], as_added: proof_only([]) }
+  SharedForms { versions: [], originals: proof_only([]) }
 }
 
 // Returns the form's slot.
@@ -97,12 +100,14 @@ pub fn SharedForms.add(edit self, form: Form) -> Size {
     uses: collect_uses(form.uses),
   }
 
-  version = Version { form: tidied, size: tidied.size() }
-  proof one_more_form(@versions, @as_added, version, form)
-  @versions.push([version])
-  @as_added = proof_only(@as_added + [form])
+  base = Version { form: tidied, size: tidied.size() }
+  proof one_more_form(@versions, @originals, base, form)
+  @versions.push([base])
+  @originals = proof_only(@originals + [form])
   @versions.size - 1
 }
+
+pub fn SharedForms.base(self, slot: Size) -> read Version { @versions[slot][0] }
 
 pub fn SharedForms.add_shortcut(edit self, slot: Size, take shortcut: Version) {
   proved require @can_keep(slot, shortcut.form)

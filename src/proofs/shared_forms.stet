@@ -9,16 +9,16 @@ spec fn values_of(forms: [Form], point: Point) -> [Rational] {
   earlier + [last.value(point, SlotValues { values: earlier })]
 }
 
-spec fn are_equivalent(slots: [List<Version>], as_added: [Form]) -> Bool {
-  slots.size == as_added.size and every slot, versions in slots {
-    every version in versions { stands_for(version.form, slot, as_added) }
+spec fn are_equivalent(slots: [List<Version>], originals: [Form]) -> Bool {
+  slots.size == originals.size and every slot, versions in slots {
+    every version in versions { stands_for(version.form, slot, originals) }
   }
 }
 
-spec fn stands_for(form: Form, slot: Int, as_added: [Form]) -> Bool {
-  0 <= slot < as_added.size and slots_exist(form.uses, slot) and every point: Point {
-    form.value(point, SlotValues { values: values_of(as_added, point) })
-      == values_of(as_added, point)[slot]
+spec fn stands_for(form: Form, slot: Int, originals: [Form]) -> Bool {
+  0 <= slot < originals.size and slots_exist(form.uses, slot) and every point: Point {
+    form.value(point, SlotValues { values: values_of(originals, point) })
+      == values_of(originals, point)[slot]
   }
 }
 
@@ -27,33 +27,31 @@ spec fn with_uses(form: Form, uses: UseQueue, point: Point, shared: SlotValues) 
   form.value(point, shared).plus(uses.value(shared))
 }
 
-proof fn one_more_form(slots: [List<Version>], as_added: [Form], first: Version, added: Form) {
-  require are_equivalent(slots, as_added), slots_exist(first.form.uses, slots.size)
+proof fn one_more_form(slots: [List<Version>], originals: [Form], base: Version, added: Form) {
+  require are_equivalent(slots, originals), slots_exist(base.form.uses, slots.size)
   require every point: Point {
-    every shared: SlotValues {
-      first.form.value(point, shared) == added.value(point, shared)
-    }
+    every shared: SlotValues { base.form.value(point, shared) == added.value(point, shared) }
   }
 
-  claim stands_for(first.form, slots.size, as_added + [added])
+  claim stands_for(base.form, slots.size, originals + [added])
   claim every slot, versions in slots {
-    every version in versions { stands_for(version.form, slot, as_added + [added]) }
+    every version in versions { stands_for(version.form, slot, originals + [added]) }
   } by {
-    later_forms_are_ignored(version.form, as_added, added)
+    later_forms_are_ignored(version.form, originals, added)
   }
 
-  later_forms_are_ignored(first.form, as_added, added)
+  later_forms_are_ignored(base.form, originals, added)
 }
 
-proof fn later_forms_are_ignored(form: Form, as_added: [Form], added: Form) {
-  require slots_exist(form.uses, as_added.size)
+proof fn later_forms_are_ignored(form: Form, originals: [Form], added: Form) {
+  require slots_exist(form.uses, originals.size)
   claim every point: Point {
-    form.value(point, SlotValues { values: values_of(as_added + [added], point) })
-      == form.value(point, SlotValues { values: values_of(as_added, point) })
+    form.value(point, SlotValues { values: values_of(originals + [added], point) })
+      == form.value(point, SlotValues { values: values_of(originals, point) })
   } by {
     later_values_are_ignored(
-      SlotValues { values: values_of(as_added, point) },
-      SlotValues { values: values_of(as_added + [added], point) },
+      SlotValues { values: values_of(originals, point) },
+      SlotValues { values: values_of(originals + [added], point) },
       form.uses,
     )
   }
