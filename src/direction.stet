@@ -62,78 +62,78 @@ fn check_tree(problem: Problem, root: Root, top_direction: Direction) fails Refu
   }
 
   var node = problem.top(root), direction = top_direction
-  proof full_labels_find_misuse(problem.definitions, node.written, node.full(), direction)
-  if suits(node.full().curvature(), direction) { return }
+  proof full_labels_find_misuse(problem.definitions, node.stated, node.full_tree(), direction)
+  if suits(node.full_tree().curvature(), direction) { return }
 
   descend_to_fault(edit node, edit direction, proof_only(problem))
   outermost = node
   spec outer_direction = direction
   var use: Use? = none
-  while node.written.operator() is :variable(name) {
+  while node.stated.operator() is :variable(name) {
     invariant node.is_from(problem) and is_at_fault(node, direction)
-    invariant pushes(outermost.full(), outer_direction, node.full(), direction)
+    invariant pushes(outermost.full_tree(), outer_direction, node.full_tree(), direction)
     invariant if use is some(found) {
       identical(found.path, outermost.path)
-        and outermost.written.operator() is :variable(_)
+        and outermost.stated.operator() is :variable(_)
         and starts_in(problem, node.path, found.definition)
     } else {
       identical(node, outermost) and direction == outer_direction
     }
 
-    spec used = node.full()
+    spec used = node.full_tree()
     spec used_direction = direction
     use = Use { definition: name, path: outermost.path }
     index = problem.definitions.index_of(name) else panic("a variable suits every direction")
     node = problem.top(:definition(index))
     descend_to_fault(edit node, edit direction, proof_only(problem))
     proof pushing_carries_on(
-      outermost.full(),
+      outermost.full_tree(),
       outer_direction,
       used,
       used_direction,
-      node.full(),
+      node.full_tree(),
       direction,
     )
   }
 
-  proof fixed_parts_are_folded(node.full())
-  fail Refusal { path: node.path, expression: node.written, pushed: direction, use }
+  proof fixed_parts_are_folded(node.full_tree())
+  fail Refusal { path: node.path, expression: node.stated, pushed: direction, use }
 }
 
 // Goes down to the first misused bend, or to the use of a definition that has it. The labels say
 // which subtrees hold one, so this only has to follow one branch.
 fn descend_to_fault(edit node: Subtree, edit direction: Direction, problem: ProofOnly<Problem>) {
-  proved require node.is_from(problem) and not suits(node.full().curvature(), direction)
+  proved require node.is_from(problem) and not suits(node.full_tree().curvature(), direction)
   claim node.is_from(problem)
     and is_at_fault(node, direction)
     and node.path.root == old node.path.root
-  claim pushes(old node.full(), old direction, node.full(), direction)
+  claim pushes(old node.full_tree(), old direction, node.full_tree(), direction)
   claim if is_pushed(problem, old node.path, old direction) {
     is_pushed(problem, node.path, direction)
   }
 
-  while node.written.operator() is not :variable(_) and suits(node.full().bend(), direction) {
-    invariant node.is_from(problem) and not suits(node.full().curvature(), direction)
-    invariant pushes(old node.full(), old direction, node.full(), direction)
+  while node.stated.operator() is not :variable(_) and suits(node.full_tree().bend(), direction) {
+    invariant node.is_from(problem) and not suits(node.full_tree().curvature(), direction)
+    invariant pushes(old node.full_tree(), old direction, node.full_tree(), direction)
     invariant if is_pushed(problem, old node.path, old direction) {
       is_pushed(problem, node.path, direction)
     }
 
-    proof fixed_parts_are_folded(node.full())
-    spec parent = node.full()
+    proof fixed_parts_are_folded(node.full_tree())
+    spec parent = node.full_tree()
     spec parent_direction = direction
-    direction = of_arguments(node.full().operator(), direction)
-    position = node.full()
+    direction = of_arguments(node.full_tree().operator(), direction)
+    position = node.full_tree()
         .arguments()
         .find_where(argument => not suits(argument.curvature(), direction))
       else panic("a label that doesn't suit comes from the node or from an argument")
     node = node.child(position)
     proof pushing_carries_on(
-      old node.full(),
+      old node.full_tree(),
       old direction,
       parent,
       parent_direction,
-      node.full(),
+      node.full_tree(),
       direction,
     )
   }
@@ -337,8 +337,8 @@ pub proof fn labels_find_misuse(node: Expr, pushed: Direction) {
 }
 
 spec fn is_at_fault(node: Subtree, pushed: Direction) -> Bool {
-  not suits(node.full().curvature(), pushed)
-    and (node.written.operator() is :variable(_) or not suits(node.full().bend(), pushed))
+  not suits(node.full_tree().curvature(), pushed)
+    and (node.stated.operator() is :variable(_) or not suits(node.full_tree().bend(), pushed))
 }
 
 proof fn pushing_carries_on(
@@ -365,7 +365,7 @@ proof fn pushing_carries_on(
   }
 }
 
-// It doesn't matter which copy of the written-out tree is judged.
+// It doesn't matter which copy of the full tree is judged.
 proof fn copies_agree(definitions: Definitions, node: Expr, a: Expr, b: Expr, pushed: Direction) {
   require definitions.writes_out(node, a), definitions.writes_out(node, b)
   claim is_fixed(a) == is_fixed(b) and tree_has_misuse(a, pushed) == tree_has_misuse(b, pushed)

@@ -1,4 +1,10 @@
 // Quantities that are named once, and then used by name as variables are.
+//
+// A formula means what it would written out, with a copy of a definition in place of each use. That
+// could double its size with each definition, so it's never done. The code makes the
+// formula's *full tree* instead, which has that same shape, but in which all the uses of a
+// definition share one subtree. A full tree is quick to make, and has the right labels and
+// constants. But it may have more paths than could ever be walked, so it never leaves the package.
 part proofs/naming
 
 import ./expression { Expr, MissingValue }
@@ -30,37 +36,38 @@ BadName is Shown {
 pub type Definitions {
   pub readonly list: List<Definition>,
   indexes: Map<Text, Size>,
-  in_full: Map<Text, Expr>,
+  internal readonly full_trees: Map<Text, Expr>,
 }
-  claim are_consistent(@list, @indexes, @in_full)
+  claim are_consistent(@list, @indexes, @full_trees)
 
 spec fn are_consistent(
   list: [Definition],
   indexes: Map<Text, Size>,
-  in_full: Map<Text, Expr>,
+  full_trees: Map<Text, Expr>,
 ) -> Bool {
   opaque
-  are_well_named(list, list.size) and is_index(indexes, list) and are_written_out(list, in_full)
+  are_well_named(list, list.size) and is_index(indexes, list) and are_full_trees(list, full_trees)
 }
 
-// The map has just the defined names, each with its formula written out.
-spec fn are_written_out(list: [Definition], in_full: Map<Text, Expr>) -> Bool {
-  (every name: Text { in_full.has(name) == defines(list, name) }) and every definition in list {
-    in_full.get(definition.name) is some(full) and is_substituted(definition.formula, in_full, full)
+// The map has just the defined names, each with its formula's full tree.
+spec fn are_full_trees(list: [Definition], full_trees: Map<Text, Expr>) -> Bool {
+  (every name: Text { full_trees.has(name) == defines(list, name) }) and every definition in list {
+    full_trees.get(definition.name) is some(full)
+      and is_substituted(definition.formula, full_trees, full)
   }
 }
 
-// A defined name's formula, written out.
-pub spec fn Definitions.full_of(self, name: Text) -> Expr? { @in_full.get(name) }
+// A defined name's full tree, for claims.
+pub spec fn Definitions.full_of(self, name: Text) -> Expr? { @full_trees.get(name) }
 
-// The full tree is the formula with every use written out.
+// The second tree is the formula's full tree.
 pub spec fn Definitions.writes_out(self, formula: Expr, full: Expr) -> Bool {
-  is_substituted(formula, @in_full, full)
+  is_substituted(formula, @full_trees, full)
 }
 
-// The name is this variable's, or is defined by a formula that has the variable when written out.
+// The name is this variable's, or is defined by a formula whose full tree has the variable.
 pub spec fn Definitions.depends_on(self, name: Text, variable: Text) -> Bool {
-  if @in_full.get(name) is some(full) { mentions(full, variable) } else { name == variable }
+  if @full_trees.get(name) is some(full) { mentions(full, variable) } else { name == variable }
 }
 
 pub spec fn Definitions.needs(self, formula: Expr, variable: Text) -> Bool {
@@ -95,7 +102,7 @@ pub spec fn Definitions.are_values(
 pub fn Definitions.empty() -> Definitions {
   claim result.list.is_empty()
 
-  Definitions { list: [], indexes: Map(), in_full: Map() }
+  Definitions { list: [], indexes: Map(), full_trees: Map() }
 }
 
 pub fn Definitions.new(list: [Definition]) -> Definitions fails BadName {
@@ -106,23 +113,13 @@ pub fn Definitions.new(list: [Definition]) -> Definitions fails BadName {
   }
 
   indexes = index_names(list)
-  Definitions { list, indexes, in_full: write_all_out(list) }
+  Definitions { list, indexes, full_trees: make_full_trees(list) }
 }
 
-// The result shares each definition's tree among its uses, so it's quick to make and has the right
-// labels. But it may have more paths than could ever be walked, so it never leaves the package.
-internal fn Definitions.write_out(self, formula: Expr) -> Expr {
+internal fn Definitions.full_tree(self, formula: Expr) -> Expr {
   claim @writes_out(formula, result)
 
-  formula.substitute(@in_full)
-}
-
-internal fn Definitions.full_formula(self, index: Size) -> Expr {
-  require index < @list.size
-  claim @writes_out(@list[index].formula, result)
-  claim identical(@full_of(@list[index].name), some(result))
-
-  @in_full[@list[index].name]
+  formula.substitute(@full_trees)
 }
 
 internal fn Definitions.evaluate(self, formula: Expr, values: Map<Text, Fraction>) -> Fraction
@@ -261,19 +258,19 @@ fn index_names(list: [Definition]) -> Map<Text, Size> fails BadName {
   indexes
 }
 
-fn write_all_out(list: [Definition]) -> Map<Text, Expr> {
+fn make_full_trees(list: [Definition]) -> Map<Text, Expr> {
   proved require are_well_named(list, list.size)
-  claim are_written_out(list, result)
+  claim are_full_trees(list, result)
 
-  var in_full = Map<Text, Expr>()
+  var full_trees = Map<Text, Expr>()
   for index, definition in list {
     // A formula names only earlier definitions, which are in the map by now.
-    invariant are_written_out(list[..index], in_full)
+    invariant are_full_trees(list[..index], full_trees)
 
-    spec before = in_full
-    in_full[definition.name] = definition.formula.substitute(in_full)
-    proof one_more_is_written_out(list, index, before, in_full)
+    spec before = full_trees
+    full_trees[definition.name] = definition.formula.substitute(full_trees)
+    proof one_more_full_tree(list, index, before, full_trees)
   }
 
-  in_full
+  full_trees
 }

@@ -35,23 +35,23 @@ test "the first mistake is the one that's reported" {
     == "a is defined a second time at definitions[2]"
 }
 
-test "a use is written out through any number of definitions" {
+test "a full tree follows a use through any number of definitions" {
   definitions =
     Definitions([named("a", v("x").max(1)), named("b", v("a")), named("c", v("y").minus(v("b")))])
-  full = definitions.write_out(v("c").min(v("z")))
+  full = definitions.full_tree(v("c").min(v("z")))
   expect "{full}" == "min(y - max(x, 1), z)" and full.curvature() == :concave
 }
 
 test "constants count through definitions" {
   definitions =
     Definitions([named("base", v("x").times(0).plus(3)), named("cap", v("base").plus(2))])
-  expect definitions.write_out(v("cap").max(4)).constant_value() == Fraction(5)
+  expect definitions.full_tree(v("cap").max(4)).constant_value() == Fraction(5)
 }
 
-test "writing out shares each definition among its uses" {
+test "a full tree shares each definition among its uses" {
   var list: List<Definition> = [named("a0", v("x").abs())]
   for t in 1..=200 { list.push(named("a{t}", v("a{t - 1}").plus(v("a{t - 1}")))) }
-  expect Definitions(list).write_out(v("a200")).curvature() == :convex
+  expect Definitions(list).full_tree(v("a200")).curvature() == :convex
 }
 
 fn report() -> Definitions {

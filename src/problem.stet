@@ -61,7 +61,7 @@ pub fn Problem.curvature_of(self, formula: Expr) -> Curvature {
     @definitions.writes_out(formula, full) and result == full.curvature()
   }
 
-  @definitions.write_out(formula).curvature()
+  @definitions.full_tree(formula).curvature()
 }
 
 // Returns the exact value that the formula would have written out. A value that's supplied for a
@@ -113,37 +113,37 @@ fn Problem.tree(self, root: Root) -> Expr? {
   }
 }
 
-// A node of a problem, both as its author wrote it and with its uses written out. Labels and
-// constants come from the full tree, but a walk has to stop where the written one does.
+// A node of a problem, both as its author stated it and as a full tree (see naming.stet). Labels
+// and constants come from the full tree, but a walk has to stop where the stated one does.
 internal data Subtree {
-  written: Expr,
-  written_out: Expr?,  // None if there are no definitions, since a second handle would slow a walk.
+  stated: Expr,
+  full: Expr?,  // None if there are no definitions, since a second handle would slow a walk.
   path: NodePath,
 }
 
-internal fn Subtree.full(self) -> read Expr {
-  if @written_out is some(full) { full } else { @written }
+internal fn Subtree.full_tree(self) -> read Expr {
+  if @full is some(full) { full } else { @stated }
 }
 
 internal inline fn Problem.top(self, root: Root) -> Subtree {
-  claim result.is_from(self) and identical(@follow(root, []), some(result.written))
+  claim result.is_from(self) and identical(@follow(root, []), some(result.stated))
   claim result.path.root == root and result.path.positions().is_empty()
   claim if root is :definition(index) {
     @definitions.list.get(index) is some(definition)
-      and identical(@definitions.full_of(definition.name), some(result.full()))
+      and identical(@definitions.full_of(definition.name), some(result.full_tree()))
   }
 
-  written = @tree(root) else panic("the root is one of this problem's")
-  written_out: Expr? = if root is :definition(index) {
-    @definitions.full_formula(index)
+  stated = @tree(root) else panic("the root is one of this problem's")
+  full: Expr? = if root is :definition(index) {
+    @definitions.full_trees[@definitions.list[index].name]
   } else if @definitions.list.is_empty() {
-    proof naming.nothing_to_write_out(@definitions, written)
+    proof naming.is_its_own_full_tree(@definitions, stated)
     none
   } else {
-    @definitions.write_out(written)
+    @definitions.full_tree(stated)
   }
 
-  Subtree { written, written_out, path: NodePath(root) }
+  Subtree { stated, full, path: NodePath(root) }
 }
 
 internal inline fn Subtree.child(self, position: Size) -> Subtree {
@@ -152,15 +152,15 @@ internal inline fn Subtree.child(self, position: Size) -> Subtree {
   }
 
   Subtree {
-    written: @written.arguments()[position],
-    written_out: if @written_out is some(full) { some(full.arguments()[position]) } else { none },
+    stated: @stated.arguments()[position],
+    full: if @full is some(full) { some(full.arguments()[position]) } else { none },
     path: @path.child(position),
   }
 }
 
 internal spec fn Subtree.is_from(self, problem: Problem) -> Bool {
   opaque
-  problem.has_at(@path, @written) and problem.definitions.writes_out(@written, @full())
+  problem.has_at(@path, @stated) and problem.definitions.writes_out(@stated, @full_tree())
 }
 
 pub spec fn Problem.has_at(self, path: NodePath, node: Expr) -> Bool {

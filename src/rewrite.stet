@@ -30,7 +30,7 @@ type Columns {
 }
   claim every helper in @helpers { helper.is_from(@original) }
   claim every helper in @helpers {
-    is_usable_bend(helper.full()) and helper.written.operator() is not :variable(_)
+    is_usable_bend(helper.full_tree()) and helper.stated.operator() is not :variable(_)
   }
   claim every _, column in @variables { column < @variables.size }
   claim every name, slot in @slots {
@@ -99,13 +99,13 @@ pub fn rewrite(problem: Problem) -> LinearProblem {
     prove trial.point.objective(rewritten) == estimate.own_value(trial.point)
   }
 
-  proof helpers_are_written_bends(final)
+  proof helpers_are_stated_bends(final)
   proof trials_settle_it(problem, rewritten, final)
   proof explained_rows_lead_back(rewritten, final)
   rewritten
 }
 
-fn to_helper(bend: Subtree) -> Helper { Helper { expression: bend.written, path: bend.path } }
+fn to_helper(bend: Subtree) -> Helper { Helper { expression: bend.stated, path: bend.path } }
 
 // A variable gets a column even if it cancels out, so that a solution gives it a value.
 fn number_variables(problem: Problem) -> Map<Text, Size> {
@@ -178,15 +178,15 @@ fn Columns.add_definitions(edit self, problem: Problem) -> List<Row> {
 }
 
 fn Columns.add_definition(edit self, name: Text, top: Subtree, edit rows: List<Row>) {
-  spec pushed = natural_side(top.full())
+  spec pushed = natural_side(top.full_tree())
 
   proved require top.is_from(@original)
-    and identical(@original.definitions.full_of(name), some(top.full()))
-  proved require @is_settled_by(rows) and top.full().curvature() != :unknown
+    and identical(@original.definitions.full_of(name), some(top.full_tree()))
+  proved require @is_settled_by(rows) and top.full_tree().curvature() != :unknown
   claim @is_settled_by(rows)
     and identical(@variables, old @variables)
     and identical(@original, old @original)
-  claim if top.full().curvature() == :linear {
+  claim if top.full_tree().curvature() == :linear {
     @helpers.size == old @helpers.size and rows.size == old rows.size
   }
 
@@ -203,7 +203,7 @@ fn Columns.add_definition(edit self, name: Text, top: Subtree, edit rows: List<R
     }
   } by {
     worth_of_one(trial.at, whole[0])
-    rational.identities(trial.at.value(top.full()))
+    rational.identities(trial.at.value(top.full_tree()))
   }
 
   @share(name, form, proof_only(rows))
@@ -249,9 +249,9 @@ fn Columns.objective_form(edit self, problem: Problem) -> Form {
 
   whole = [Piece { factor: Fraction(1), node: problem.top(:objective) }]
   proof full_tree_stands_in(problem, whole[0].node, pushed)
-  prove every at: Assignment { worth(at, whole) == at.value(whole[0].node.full()) } by {
+  prove every at: Assignment { worth(at, whole) == at.value(whole[0].node.full_tree()) } by {
     worth_of_one(at, whole[0])
-    rational.identities(at.value(whole[0].node.full()))
+    rational.identities(at.value(whole[0].node.full_tree()))
   }
 
   @flat_form_of(whole, proof_only(pushed))
@@ -374,9 +374,9 @@ fn Columns.helper_rows(edit self, index: Size) -> List<Row> {
     }
   }
 
-  spec bend = @helpers[index].full()
+  spec bend = @helpers[index].full_tree()
   spec column = @variables.size + index
-  options = choices(@helpers[index].full())
+  options = choices(@helpers[index].full_tree())
   var rows = List<Row>()
   for position, choice in options {
     invariant every trial: Trial {
@@ -399,7 +399,7 @@ fn Columns.helper_rows(edit self, index: Size) -> List<Row> {
 
 // Compares the choice minus the helper with 0.
 fn Columns.choice_row(edit self, index: Size, choice: Choice) -> Row {
-  spec bend = old @helpers[index].full()
+  spec bend = old @helpers[index].full_tree()
   spec column = old @variables.size + index
 
   proved require index < @helpers.size and choice.is_usable_in(bend)
@@ -417,7 +417,7 @@ fn Columns.choice_row(edit self, index: Size, choice: Choice) -> Row {
   spec without_helper = form
   form.add_term(Term { column: @variables.size + index, coefficient: Fraction(-1) })
   spec sum = form
-  relation: Relation = if helper.full().bend() == :convex { :at_most } else { :at_least }
+  relation: Relation = if helper.full_tree().bend() == :convex { :at_most } else { :at_least }
   row = into_row(form, relation, :helper(index, choice.position))
   prove every trial: Trial {
     if trial.is_exact(self) { trial.at.explains(row, trial.point, @original, @listed()) }
@@ -425,15 +425,15 @@ fn Columns.choice_row(edit self, index: Size, choice: Choice) -> Row {
     worth_of_one(trial.at, pieces[0])
     full_tree_stands_in(@original, (old @helpers)[index], :both_ways)
     full_tree_stands_in(@original, pieces[0].node, :both_ways)
-    has_written_shape(@original, (old @helpers)[index])
+    has_stated_shape(@original, (old @helpers)[index])
     prove identical(
-      (old @helpers)[index].written.arguments().get(choice.position),
-      some(pieces[0].node.written),
+      (old @helpers)[index].stated.arguments().get(choice.position),
+      some(pieces[0].node.stated),
     )
     prove trial.point.of(column) == trial.at.value(bend)
     prove trial.point.excess(row) == pieces[0].value(trial.at).plus(trial.at.value(bend).negated())
-    prove identical(@listed()[index].expression, (old @helpers)[index].written)
-    rational.identities(trial.at.value(pieces[0].node.full()))
+    prove identical(@listed()[index].expression, (old @helpers)[index].stated)
+    rational.identities(trial.at.value(pieces[0].node.full_tree()))
   }
 
   prove every trial: Trial {
@@ -590,11 +590,11 @@ fn Columns.add_single(edit self, edit form: Form, piece: Piece, pushed: ProofOnl
   }
 
   Piece { factor, node } = piece
-  proof has_written_shape(@original, node)
+  proof has_stated_shape(@original, node)
   prove every x: Rational { x.is_at_most(x) } by { rational.order_is_total(x, x) }
-  if node.full().constant_value() is some(number) {
+  if node.full_tree().constant_value() is some(number) {
     form.add_constant(factor.mul(number))
-  } else if node.written.operator() is :variable(name) {
+  } else if node.stated.operator() is :variable(name) {
     if @variables.get(name) is some(column) {
       proof full_tree_stands_in(@original, node, pushed)
       form.add_term(Term { column, coefficient: factor })
@@ -603,7 +603,7 @@ fn Columns.add_single(edit self, edit form: Form, piece: Piece, pushed: ProofOnl
       prove every trial: Trial {
         if trial.covers(self, @helpers.size) {
           compares(
-            trial.at.value(node.full()),
+            trial.at.value(node.full_tree()),
             trial.toward(piece.inward(pushed)),
             @flattener.shared.values(trial.point).of(slot),
           )
@@ -614,7 +614,7 @@ fn Columns.add_single(edit self, edit form: Form, piece: Piece, pushed: ProofOnl
           name,
           @flattener.shared.values(trial.point).of(slot),
         )
-        rational.order_is_total(trial.at.value(node.full()), trial.at.value(node.full()))
+        rational.order_is_total(trial.at.value(node.full_tree()), trial.at.value(node.full_tree()))
       }
 
       form.add_use(FormUse { slot, factor })
@@ -696,14 +696,14 @@ fn push_arguments(
     worth(at, pending) == worth(at, old pending).plus(piece.value(at))
   }
 
-  proof has_written_shape(problem, piece.node)
+  proof has_stated_shape(problem, piece.node)
   var factor = piece.factor
-  if piece.node.full().operator() is :times(own) {
+  if piece.node.full_tree().operator() is :times(own) {
     factor = factor.mul(own)
     proof rational.sign_of_product(piece.factor.value(), own.value())
   }
 
-  arguments = piece.node.full().arguments()
+  arguments = piece.node.full_tree().arguments()
   prove every at: Assignment {
     worth(at, pending)
       == worth(at, old pending).plus(scaled_total(at, factor, arguments[arguments.size..]))
@@ -743,7 +743,7 @@ fn push_arguments(
 }
 
 fn is_single(node: Subtree) -> Bool {
-  node.full().constant_value() is not none
-    or node.written.operator() is :variable(_)
-    or node.full().bend() != :linear
+  node.full_tree().constant_value() is not none
+    or node.stated.operator() is :variable(_)
+    or node.full_tree().bend() != :linear
 }

@@ -30,29 +30,31 @@ fn mark_uses(edit used: List<Bool>, problem: Problem, root: Root) {
   claim used.size == old used.size and are_usable(problem, used)
 
   top = problem.top(root)
-  prove is_usable(problem, top.full()) by {
-    direction.full_labels_find_misuse(problem.definitions, top.written, top.full(), :down)
-    direction.full_labels_find_misuse(problem.definitions, top.written, top.full(), :up)
-    direction.full_labels_find_misuse(problem.definitions, top.written, top.full(), :both_ways)
+  prove is_usable(problem, top.full_tree()) by {
+    direction.full_labels_find_misuse(problem.definitions, top.stated, top.full_tree(), :down)
+    direction.full_labels_find_misuse(problem.definitions, top.stated, top.full_tree(), :up)
+    direction.full_labels_find_misuse(problem.definitions, top.stated, top.full_tree(), :both_ways)
   }
 
   var pending: List<Subtree> = [top]
   while pending.pop() is some(node) {
     invariant used.size == old used.size and are_usable(problem, used)
-    invariant every other in pending { other.is_from(problem) and is_usable(problem, other.full()) }
+    invariant every other in pending {
+      other.is_from(problem) and is_usable(problem, other.full_tree())
+    }
 
-    if node.full().constant_value() is not none { continue }
-    if node.written.operator() is :variable(name)
+    if node.full_tree().constant_value() is not none { continue }
+    if node.stated.operator() is :variable(name)
         and problem.definitions.index_of(name) is some(index) {
       used[index] = true
     }
 
-    for position in 0..node.written.arguments().size {
+    for position in 0..node.stated.arguments().size {
       invariant every other in pending {
-        other.is_from(problem) and is_usable(problem, other.full())
+        other.is_from(problem) and is_usable(problem, other.full_tree())
       }
 
-      proof arguments_bend_no_more(node.full(), position)
+      proof arguments_bend_no_more(node.full_tree(), position)
       pending.push(node.child(position))
     }
   }

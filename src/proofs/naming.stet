@@ -9,7 +9,7 @@ spec fn is_index(indexes: Map<Text, Size>, list: [Definition]) -> Bool {
     }
 }
 
-pub proof fn nothing_to_write_out(definitions: Definitions, node: Expr) {
+pub proof fn is_its_own_full_tree(definitions: Definitions, node: Expr) {
   require definitions.list.is_empty()
   claim definitions.writes_out(node, node)
 }
@@ -42,21 +42,21 @@ proof fn only_its_names_matter(
   }
 }
 
-proof fn one_more_is_written_out(
+proof fn one_more_full_tree(
   list: [Definition],
   index: Int,
   before: Map<Text, Expr>,
   after: Map<Text, Expr>,
 ) {
   require are_well_named(list, list.size), 0 <= index < list.size
-  require are_written_out(list[..index], before)
+  require are_full_trees(list[..index], before)
   require after.get(list[index].name) is some(full)
     and is_substituted(list[index].formula, before, full)
   require every name: Text {
     name == list[index].name or identical(after.get(name), before.get(name))
   }
 
-  claim are_written_out(list[..index + 1], after)
+  claim are_full_trees(list[..index + 1], after)
 
   prove every definition in list[..index + 1] {
     after.has(definition.name) and is_substituted(definition.formula, after, after[definition.name])
@@ -120,7 +120,7 @@ proof fn needs_what_it_names(definitions: Definitions, index: Size) {
       == definitions.needs(definitions.list[index].formula, variable)
   } by {
     Definition { name, formula } = definitions.list[index]
-    needs_its_full_variables(definitions, formula, definitions.in_full[name], variable)
+    needs_its_full_variables(definitions, formula, definitions.full_trees[name], variable)
   }
 }
 
@@ -151,7 +151,7 @@ proof fn substituting_keeps_value(
 proof fn names_have_full_values(definitions: Definitions, at: Assignment, count: Int) {
   require at.obeys(definitions.list), 0 <= count <= definitions.list.size
   decreases count
-  claim every name, full in definitions.in_full {
+  claim every name, full in definitions.full_trees {
     if defines(definitions.list[..count], name) { at.of(name) == at.value(full) }
   }
 
@@ -160,7 +160,12 @@ proof fn names_have_full_values(definitions: Definitions, at: Assignment, count:
     last = list[count - 1]
     names_have_full_values(definitions, at, count - 1)
 
-    substituting_keeps_value(at, last.formula, definitions.in_full, definitions.in_full[last.name])
+    substituting_keeps_value(
+      at,
+      last.formula,
+      definitions.full_trees,
+      definitions.full_trees[last.name],
+    )
   }
 }
 
@@ -170,7 +175,7 @@ pub proof fn writing_out_keeps_value(definitions: Definitions, node: Expr, full:
     if at.obeys(definitions.list) { at.value(full) == at.value(node) }
   } by {
     names_have_full_values(definitions, at, definitions.list.size)
-    substituting_keeps_value(at, node, definitions.in_full, full)
+    substituting_keeps_value(at, node, definitions.full_trees, full)
   }
 }
 

@@ -41,7 +41,7 @@ spec fn natural_side(formula: Expr) -> Direction {
   }
 }
 
-spec fn is_flat(piece: Piece) -> Bool { piece.node.full().curvature() == :linear }
+spec fn is_flat(piece: Piece) -> Bool { piece.node.full_tree().curvature() == :linear }
 
 spec fn is_numbered(variables: Map<Text, Size>) -> Bool {
   every column, entry in variables.entry_list() { entry.value == column }
@@ -104,8 +104,8 @@ spec fn Trial.covers_columns(self, columns: Columns, first: Int) -> Bool {
     and every index, helper in columns.helpers {
       if index >= first {
         compares(
-          @at.value(helper.full()),
-          @toward(side(helper.full())),
+          @at.value(helper.full_tree()),
+          @toward(side(helper.full_tree())),
           @point.of(columns.variables.size + index),
         )
       }
@@ -114,7 +114,7 @@ spec fn Trial.covers_columns(self, columns: Columns, first: Int) -> Bool {
 
 // The helper is on the safe side of its bend, even if the trial is tight.
 spec fn Trial.bounds(self, columns: Columns, index: Int) -> Bool {
-  bend = columns.helpers.get(index)?.full() else return false
+  bend = columns.helpers.get(index)?.full_tree() else return false
   compares(@at.value(bend), relation_of(side(bend)), @point.of(columns.variables.size + index))
 }
 
@@ -207,7 +207,7 @@ spec fn Columns.holds(self, form: Form) -> Bool {
 spec fn Columns.listed(self) -> [Helper] { @helpers.map(to_helper) }
 
 spec fn Piece.value(self, at: Assignment) -> Rational {
-  @factor.value().times(at.value(@node.full()))
+  @factor.value().times(at.value(@node.full_tree()))
 }
 
 spec fn worth(at: Assignment, pieces: [Piece]) -> Rational {
@@ -225,7 +225,7 @@ spec fn through(factor: Fraction, pushed: Direction) -> Direction {
 spec fn Piece.inward(self, pushed: Direction) -> Direction { through(@factor, pushed) }
 
 spec fn Piece.suits(self, pushed: Direction) -> Bool {
-  @factor.value().numerator != 0 and suits(@node.full().curvature(), @inward(pushed))
+  @factor.value().numerator != 0 and suits(@node.full_tree().curvature(), @inward(pushed))
 }
 
 spec fn Choice.is_usable_in(self, bend: Expr) -> Bool {
@@ -257,35 +257,35 @@ pub proof fn no_bends_no_misuse(problem: Problem) {
   }
 }
 
-// The full tree has the written one's value, and its label says how that may be pushed.
+// The full tree has the stated one's value, and its label says how that may be pushed.
 proof fn full_tree_stands_in(problem: Problem, node: Subtree, pushed: Direction) {
   require node.is_from(problem)
-  claim direction.formula_has_misuse(problem.definitions, node.written, pushed)
-    == not suits(node.full().curvature(), pushed)
-  claim direction.formula_has_misuse(problem.definitions, node.written, :both_ways)
-    == (node.full().curvature() != :linear)
+  claim direction.formula_has_misuse(problem.definitions, node.stated, pushed)
+    == not suits(node.full_tree().curvature(), pushed)
+  claim direction.formula_has_misuse(problem.definitions, node.stated, :both_ways)
+    == (node.full_tree().curvature() != :linear)
   claim every at: Assignment {
-    if at.obeys(problem.definitions.list) { at.value(node.full()) == at.value(node.written) }
+    if at.obeys(problem.definitions.list) { at.value(node.full_tree()) == at.value(node.stated) }
   }
 
-  direction.full_labels_find_misuse(problem.definitions, node.written, node.full(), pushed)
-  naming.writing_out_keeps_value(problem.definitions, node.written, node.full())
+  direction.full_labels_find_misuse(problem.definitions, node.stated, node.full_tree(), pushed)
+  naming.writing_out_keeps_value(problem.definitions, node.stated, node.full_tree())
 }
 
-proof fn has_written_shape(problem: Problem, node: Subtree) {
+proof fn has_stated_shape(problem: Problem, node: Subtree) {
   require node.is_from(problem)
-  claim problem.has_at(node.path, node.written)
-  claim if node.written.operator() is :variable(name) {
-    if problem.definitions.full_of(name) is some(full) { identical(node.full(), full) }
+  claim problem.has_at(node.path, node.stated)
+  claim if node.stated.operator() is :variable(name) {
+    if problem.definitions.full_of(name) is some(full) { identical(node.full_tree(), full) }
   } else {
-    identical(node.full().operator(), node.written.operator())
+    identical(node.full_tree().operator(), node.stated.operator())
   }
 }
 
-proof fn helpers_are_written_bends(columns: Columns) {
+proof fn helpers_are_stated_bends(columns: Columns) {
   claim every helper in columns.helpers {
-    columns.original.has_at(helper.path, helper.written)
-      and helper.written.operator() is :maximum | :minimum | :absolute
+    columns.original.has_at(helper.path, helper.stated)
+      and helper.stated.operator() is :maximum | :minimum | :absolute
   }
 }
 
@@ -293,7 +293,7 @@ proof fn helpers_keep_their_values(columns: Columns) {
   claim every helper in columns.helpers {
     every at: Assignment {
       if at.obeys(columns.original.definitions.list) {
-        at.value(helper.full()) == at.value(helper.written)
+        at.value(helper.full_tree()) == at.value(helper.stated)
       }
     }
   } by {
@@ -456,7 +456,7 @@ proof fn one_more_argument(
   piece: Piece,
   arguments: [Expr],
 ) {
-  require arguments.size > 0, identical(piece.node.full(), arguments[0])
+  require arguments.size > 0, identical(piece.node.full_tree(), arguments[0])
   require worth(at, pending) == base.plus(scaled_total(at, piece.factor, arguments[1..]))
   claim worth(at, pending + [piece]) == base.plus(scaled_total(at, piece.factor, arguments))
 
@@ -471,29 +471,29 @@ proof fn one_more_argument(
 }
 
 proof fn factor_moves_inward(at: Assignment, piece: Piece, factor: Fraction) {
-  require not is_single(piece.node), piece.node.full().operator() is not :variable(_)
+  require not is_single(piece.node), piece.node.full_tree().operator() is not :variable(_)
   require factor.value()
-    == if piece.node.full().operator() is :times(own) {
+    == if piece.node.full_tree().operator() is :times(own) {
       piece.factor.value().times(own.value())
     } else {
       piece.factor.value()
     }
 
-  claim piece.value(at) == scaled_total(at, factor, piece.node.full().arguments())
+  claim piece.value(at) == scaled_total(at, factor, piece.node.full_tree().arguments())
 
-  values = at.values_of(piece.node.full().arguments())
+  values = at.values_of(piece.node.full_tree().arguments())
   if values.size == 1 {
     prove values == [values[0]]
     rational.total_of_one(values[0])
   }
 
-  if piece.node.full().operator() is :times(own) {
+  if piece.node.full_tree().operator() is :times(own) {
     rational.times_associates(piece.factor.value(), own.value(), rational.total(values))
   }
 }
 
 proof fn scaling_keeps_estimate(trial: Trial, piece: Piece, pushed: Direction, estimate: Rational) {
-  spec value = trial.at.value(piece.node.full())
+  spec value = trial.at.value(piece.node.full_tree())
 
   require compares(value, trial.toward(piece.inward(pushed)), estimate)
 
@@ -512,7 +512,7 @@ spec fn Trial.gains(
   after: Rational,
 ) -> Bool {
   any estimate: Rational {
-    compares(@at.value(piece.node.full()), @toward(piece.inward(pushed)), estimate)
+    compares(@at.value(piece.node.full_tree()), @toward(piece.inward(pushed)), estimate)
       and after == before.plus(piece.factor.value().times(estimate))
   }
 }
@@ -530,7 +530,11 @@ proof fn gain_keeps_estimate(
 
   one_more_piece(trial.at, pieces, piece)
   prove every estimate: Rational {
-    if compares(trial.at.value(piece.node.full()), trial.toward(piece.inward(pushed)), estimate) {
+    if compares(
+      trial.at.value(piece.node.full_tree()),
+      trial.toward(piece.inward(pushed)),
+      estimate,
+    ) {
       trial.estimates(pieces + [piece], pushed, before.plus(piece.factor.value().times(estimate)))
     }
   } by {
