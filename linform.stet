@@ -97,7 +97,7 @@ pub fn linearize(original: Problem) -> LinearProblem fails Refusal {
     succeeds and result.helpers.is_empty() and result.rows.size == original.constraints.size
   }
 
-  proof rewrite.no_bends_no_misuse(original)
+  proof direction.no_bends_no_misuse(original)
   direction.check(original)
   rewrite.rewrite(original)
 }

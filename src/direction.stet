@@ -336,6 +336,18 @@ pub proof fn labels_find_misuse(node: Expr, pushed: Direction) {
   }
 }
 
+pub proof fn no_bends_no_misuse(problem: Problem) {
+  claim if has_no_bends(problem) { not has_misuse(problem) }
+
+  prove every node: Expr {
+    every pushed: Direction {
+      tree_has_misuse(node, pushed) == not suits(node.curvature(), pushed)
+    }
+  } by {
+    labels_find_misuse(node, pushed)
+  }
+}
+
 spec fn is_at_fault(node: Subtree, pushed: Direction) -> Bool {
   not suits(node.full_tree().curvature(), pushed)
     and (node.stated.operator() is :variable(_) or not suits(node.full_tree().bend(), pushed))

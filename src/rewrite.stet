@@ -20,8 +20,9 @@ import ./usage
 // A subtree times a factor.
 data Piece { factor: Fraction, node: Subtree }
 
-// Each definition that has been rewritten has a slot among the shared forms.
-type Columns {
+// Makes a problem's rows, and keeps what they refer to: the variables' columns, the helpers so far,
+// and a slot among the shared forms for each definition that has been rewritten.
+type Rewriter {
   variables: Map<Text, Size>,
   helpers: List<Subtree> = [],
   flattener: Flattener = Flattener(),
@@ -56,25 +57,25 @@ pub fn rewrite(problem: Problem) -> LinearProblem {
     result.helpers.is_empty() and result.rows.size == problem.constraints.size
   }
 
-  var columns = Columns { variables: number_variables(problem), original: proof_only(problem) }
-  definition_rows = columns.add_definitions(problem)
-  spec defined = columns
+  var rewriter = Rewriter { variables: number_variables(problem), original: proof_only(problem) }
+  definition_rows = rewriter.add_definitions(problem)
+  spec defined = rewriter
   spec settling = definition_rows
-  first_helper = columns.helpers.size
-  objective = columns.objective_form(problem)
-  spec with_objective = columns
+  first_helper = rewriter.helpers.size
+  objective = rewriter.objective_form(problem)
+  spec with_objective = rewriter
   spec estimate = objective
-  var rows = columns.constraint_rows(problem)
-  spec with_constraints = columns
+  var rows = rewriter.constraint_rows(problem)
+  spec with_constraints = rewriter
   spec restating = rows
-  proof rows_stay_explained(defined, columns, definition_rows, rows)
+  proof rows_stay_explained(defined, rewriter, definition_rows, rows)
   rows.append(definition_rows)
-  columns.add_helper_rows(first_helper, edit rows)
+  rewriter.add_helper_rows(first_helper, edit rows)
 
-  spec final = columns
+  spec final = rewriter
   rewritten = LinearProblem {
-    variables: columns.variables.keys(),
-    helpers: columns.helpers.map(to_helper),
+    variables: rewriter.variables.keys(),
+    helpers: rewriter.helpers.map(to_helper),
     goal: problem.goal,
     objective: linear.collect_terms(objective.terms),
     offset: objective.constant,
@@ -152,7 +153,7 @@ fn number_new_variables(edit variables: Map<Text, Size>, problem: Problem, expre
 }
 
 // Rewrites each definition that the problem uses, once, and returns the rows of their helpers.
-fn Columns.add_definitions(edit self, problem: Problem) -> List<Row> {
+fn Rewriter.add_definitions(edit self, problem: Problem) -> List<Row> {
   proved require identical(problem, @original) and not direction.has_misuse(problem)
   proved require @helpers.is_empty() and @slots.is_empty()
   claim @is_settled_by(result)
@@ -177,7 +178,7 @@ fn Columns.add_definitions(edit self, problem: Problem) -> List<Row> {
   rows
 }
 
-fn Columns.add_definition(edit self, name: Text, top: Subtree, edit rows: List<Row>) {
+fn Rewriter.add_definition(edit self, name: Text, top: Subtree, edit rows: List<Row>) {
   spec pushed = natural_side(top.full_tree())
 
   proved require top.is_from(@original)
@@ -209,7 +210,7 @@ fn Columns.add_definition(edit self, name: Text, top: Subtree, edit rows: List<R
   @share(name, form, proof_only(rows))
 }
 
-fn Columns.share(edit self, name: Text, form: Form, rows: ProofOnly<List<Row>>) {
+fn Rewriter.share(edit self, name: Text, form: Form, rows: ProofOnly<List<Row>>) {
   proved require @holds(form)
     and @is_settled_by(rows)
     and @original.definitions.full_of(name) is not none
@@ -231,11 +232,11 @@ fn Columns.share(edit self, name: Text, form: Form, rows: ProofOnly<List<Row>>) 
   }
 }
 
-fn Columns.objective_form(edit self, problem: Problem) -> Form {
+fn Rewriter.objective_form(edit self, problem: Problem) -> Form {
   spec pushed = direction.of_objective(problem.goal)
 
   proved require identical(problem, @original) and not direction.has_misuse(problem)
-  claim @extends(old self) and columns_exist(result.terms, @count())
+  claim @extends(old self) and columns_exist(result.terms, @column_count())
   claim if direction.has_no_bends(problem) { @helpers.size == old @helpers.size }
   claim every trial: Trial {
     if trial.covers(self, old @helpers.size) {
@@ -257,12 +258,12 @@ fn Columns.objective_form(edit self, problem: Problem) -> Form {
   @flat_form_of(whole, proof_only(pushed))
 }
 
-fn Columns.constraint_rows(edit self, problem: Problem) -> List<Row> {
+fn Rewriter.constraint_rows(edit self, problem: Problem) -> List<Row> {
   spec constraints = problem.constraints
 
   proved require identical(problem, @original) and not direction.has_misuse(problem)
   claim @extends(old self) and result.size == constraints.size
-  claim rows_are_tidy(result, @count())
+  claim rows_are_tidy(result, @column_count())
   claim @explains(result) and linear.constraints_come_first(result, constraints.size)
   claim if direction.has_no_bends(problem) { @helpers.size == old @helpers.size }
   claim every trial: Trial {
@@ -280,11 +281,16 @@ fn Columns.constraint_rows(edit self, problem: Problem) -> List<Row> {
 }
 
 // Compares the left side minus the right side with 0.
-fn Columns.constraint_row(edit self, problem: Problem, index: Size, constraint: Constraint) -> Row {
+fn Rewriter.constraint_row(
+  edit self,
+  problem: Problem,
+  index: Size,
+  constraint: Constraint,
+) -> Row {
   proved require identical(problem, @original)
     and not direction.constraint_has_misuse(problem.definitions, constraint)
   proved require identical(@original.constraints.get(index), some(constraint))
-  claim @extends(old self) and are_tidy(result.terms, @count())
+  claim @extends(old self) and are_tidy(result.terms, @column_count())
   claim @explains([result]) and result.source == :constraint(index)
   claim if direction.has_no_bends(problem) { @helpers.size == old @helpers.size }
   claim every trial: Trial {
@@ -335,7 +341,7 @@ fn Columns.constraint_row(edit self, problem: Problem, index: Size, constraint: 
 
 // Adds the rows of the helpers from this one on. Those may bring in more helpers, which then get
 // their turn.
-fn Columns.add_helper_rows(edit self, first: Size, edit rows: List<Row>) {
+fn Rewriter.add_helper_rows(edit self, first: Size, edit rows: List<Row>) {
   proved require @accounts_for(rows) and first <= @helpers.size
   claim @extends(old self) and @accounts_for(rows)
   claim if old @helpers.size == first { @helpers.size == first and rows.size == old rows.size }
@@ -364,9 +370,9 @@ fn Columns.add_helper_rows(edit self, first: Size, edit rows: List<Row>) {
   }
 }
 
-fn Columns.helper_rows(edit self, index: Size) -> List<Row> {
+fn Rewriter.helper_rows(edit self, index: Size) -> List<Row> {
   proved require index < @helpers.size
-  claim @extends(old self) and rows_are_tidy(result, @count())
+  claim @extends(old self) and rows_are_tidy(result, @column_count())
   claim @explains(result) and result.all(row => row.source is :helper(_, _))
   claim every trial: Trial {
     if trial.covers(self, old @helpers.size) {
@@ -398,12 +404,12 @@ fn Columns.helper_rows(edit self, index: Size) -> List<Row> {
 }
 
 // Compares the choice minus the helper with 0.
-fn Columns.choice_row(edit self, index: Size, choice: Choice) -> Row {
+fn Rewriter.choice_row(edit self, index: Size, choice: Choice) -> Row {
   spec bend = old @helpers[index].full_tree()
   spec column = old @variables.size + index
 
   proved require index < @helpers.size and choice.is_usable_in(bend)
-  claim @extends(old self) and are_tidy(result.terms, @count())
+  claim @extends(old self) and are_tidy(result.terms, @column_count())
   claim @explains([result]) and result.source is :helper(_, _)
   claim every trial: Trial {
     if trial.covers(self, old @helpers.size) {
@@ -515,11 +521,11 @@ fn into_row(take form: Form, relation: Relation, source: Source) -> Row {
 }
 
 // Returns the sum of the pieces in terms of columns alone.
-fn Columns.flat_form_of(edit self, pieces: [Piece], pushed: ProofOnly<Direction>) -> Form {
+fn Rewriter.flat_form_of(edit self, pieces: [Piece], pushed: ProofOnly<Direction>) -> Form {
   proved require every piece in pieces { piece.suits(pushed) }
   proved require are_from(pieces, @original)
-  claim @extends(old self) and columns_exist(result.terms, @count())
-  claim if pieces.all(is_flat) { @helpers.size == old @helpers.size }
+  claim @extends(old self) and columns_exist(result.terms, @column_count())
+  claim if pieces.all(is_linear) { @helpers.size == old @helpers.size }
   claim every trial: Trial {
     if trial.covers(self, old @helpers.size) {
       trial.estimates(pieces, pushed, result.own_value(trial.point))
@@ -531,11 +537,11 @@ fn Columns.flat_form_of(edit self, pieces: [Piece], pushed: ProofOnly<Direction>
 }
 
 // Returns the sum of the pieces, with a new helper in place of each outermost bend.
-fn Columns.form_of(edit self, pieces: [Piece], pushed: ProofOnly<Direction>) -> Form {
+fn Rewriter.form_of(edit self, pieces: [Piece], pushed: ProofOnly<Direction>) -> Form {
   proved require every piece in pieces { piece.suits(pushed) }
   proved require are_from(pieces, @original)
   claim @extends(old self) and @holds(result)
-  claim if pieces.all(is_flat) { @helpers.size == old @helpers.size }
+  claim if pieces.all(is_linear) { @helpers.size == old @helpers.size }
   claim every trial: Trial {
     if trial.covers(self, old @helpers.size) {
       trial.estimates(pieces, pushed, @value(result, trial.point))
@@ -576,13 +582,13 @@ fn Columns.form_of(edit self, pieces: [Piece], pushed: ProofOnly<Direction>) -> 
 }
 
 // Adds a constant, a use or a variable to the form, or else a new helper for a bend.
-fn Columns.add_single(edit self, edit form: Form, piece: Piece, pushed: ProofOnly<Direction>) {
+fn Rewriter.add_single(edit self, edit form: Form, piece: Piece, pushed: ProofOnly<Direction>) {
   proved require piece.suits(pushed)
     and is_single(piece.node)
     and piece.is_from(@original)
     and @holds(form)
   claim @extends(old self) and @holds(form)
-  claim if is_flat(piece) { @helpers.size == old @helpers.size }
+  claim if is_linear(piece) { @helpers.size == old @helpers.size }
   claim every trial: Trial {
     if trial.covers(self, old @helpers.size) {
       trial.gains(piece, pushed, (old self).value(old form, trial.point), @value(form, trial.point))
@@ -635,7 +641,7 @@ fn multiply_out(
   proved require are_from(pieces, problem)
   proved require every piece in pieces { piece.suits(pushed) }
   claim every piece in result { piece.suits(pushed) and is_single(piece.node) }
-  claim if pieces.all(is_flat) { result.all(is_flat) }
+  claim if pieces.all(is_linear) { result.all(is_linear) }
   claim are_from(result, problem)
   claim every at: Assignment { worth(at, result) == worth(at, pieces) }
 
@@ -650,7 +656,7 @@ fn multiply_out(
 
   while pending.pop() is some(piece) {
     invariant every piece in pending { piece.suits(pushed) }
-    invariant if pieces.all(is_flat) { done.all(is_flat) and pending.all(is_flat) }
+    invariant if pieces.all(is_linear) { done.all(is_linear) and pending.all(is_linear) }
     invariant are_from(done, problem) and are_from(pending, problem)
     invariant every at: Assignment {
       worth(at, done).plus(worth(at, pending)) == worth(at, pieces)
@@ -690,7 +696,7 @@ fn push_arguments(
   proved require piece.suits(pushed) and not is_single(piece.node)
   proved require every other in pending { other.suits(pushed) }
   claim every other in pending { other.suits(pushed) }
-  claim if is_flat(piece) and (old pending).all(is_flat) { pending.all(is_flat) }
+  claim if is_linear(piece) and (old pending).all(is_linear) { pending.all(is_linear) }
   claim are_from(pending, problem)
   claim every at: Assignment {
     worth(at, pending) == worth(at, old pending).plus(piece.value(at))
@@ -714,7 +720,7 @@ fn push_arguments(
 
   for position, _ in reverse arguments {
     invariant every other in pending { other.suits(pushed) }
-    invariant if is_flat(piece) and (old pending).all(is_flat) { pending.all(is_flat) }
+    invariant if is_linear(piece) and (old pending).all(is_linear) { pending.all(is_linear) }
     invariant are_from(pending, problem)
     invariant every at: Assignment {
       worth(at, pending)

@@ -41,13 +41,13 @@ spec fn natural_side(formula: Expr) -> Direction {
   }
 }
 
-spec fn is_flat(piece: Piece) -> Bool { piece.node.full_tree().curvature() == :linear }
+spec fn is_linear(piece: Piece) -> Bool { piece.node.full_tree().curvature() == :linear }
 
 spec fn is_numbered(variables: Map<Text, Size>) -> Bool {
   every column, entry in variables.entry_list() { entry.value == column }
 }
 
-spec fn Columns.count(self) -> Int { @variables.size + @helpers.size }
+spec fn Rewriter.column_count(self) -> Int { @variables.size + @helpers.size }
 
 spec fn Piece.is_from(self, problem: Problem) -> Bool { @node.is_from(problem) }
 
@@ -55,7 +55,7 @@ spec fn are_from(pieces: [Piece], problem: Problem) -> Bool {
   every piece in pieces { piece.is_from(problem) }
 }
 
-spec fn Columns.extends(self, earlier: Columns) -> Bool {
+spec fn Rewriter.extends(self, earlier: Rewriter) -> Bool {
   identical(@variables, earlier.variables)
     and identical(@original, earlier.original)
     and identical(@slots, earlier.slots)
@@ -67,12 +67,12 @@ spec fn Columns.extends(self, earlier: Columns) -> Bool {
     and every index, helper in earlier.helpers { identical(@helpers[index], helper) }
 }
 
-spec fn Trial.covers(self, columns: Columns, first: Int) -> Bool {
-  @covers_columns(columns, first)
+spec fn Trial.covers(self, rewriter: Rewriter, first: Int) -> Bool {
+  @covers_columns(rewriter, first)
     and @covers_definitions(
-      columns.original.definitions,
-      columns.slots,
-      columns.flattener.shared.values(@point),
+      rewriter.original.definitions,
+      rewriter.slots,
+      rewriter.flattener.shared.values(@point),
     )
 }
 
@@ -98,24 +98,24 @@ spec fn Trial.covers_definition(
 }
 
 // The point agrees with the assignment, and covers the helpers from this one on.
-spec fn Trial.covers_columns(self, columns: Columns, first: Int) -> Bool {
-  @at.obeys(columns.original.definitions.list)
-    and (every name, column in columns.variables { @point.of(column) == @at.of(name) })
-    and every index, helper in columns.helpers {
+spec fn Trial.covers_columns(self, rewriter: Rewriter, first: Int) -> Bool {
+  @at.obeys(rewriter.original.definitions.list)
+    and (every name, column in rewriter.variables { @point.of(column) == @at.of(name) })
+    and every index, helper in rewriter.helpers {
       if index >= first {
         compares(
           @at.value(helper.full_tree()),
           @toward(side(helper.full_tree())),
-          @point.of(columns.variables.size + index),
+          @point.of(rewriter.variables.size + index),
         )
       }
     }
 }
 
 // The helper is on the safe side of its bend, even if the trial is tight.
-spec fn Trial.bounds(self, columns: Columns, index: Int) -> Bool {
-  bend = columns.helpers.get(index)?.full_tree() else return false
-  compares(@at.value(bend), relation_of(side(bend)), @point.of(columns.variables.size + index))
+spec fn Trial.bounds(self, rewriter: Rewriter, index: Int) -> Bool {
+  bend = rewriter.helpers.get(index)?.full_tree() else return false
+  compares(@at.value(bend), relation_of(side(bend)), @point.of(rewriter.variables.size + index))
 }
 
 // The rows imply the fact, and in a tight trial they follow from it too.
@@ -127,34 +127,34 @@ spec fn Trial.restates(self, rows: [Row], fact: Bool) -> Bool {
 // out the point at which they equal their bends.
 spec fn Trial.is_held(
   self,
-  columns: Columns,
+  rewriter: Rewriter,
   first: Int,
   end: Int,
   earlier: [Row],
   rows: [Row],
 ) -> Bool {
   if @is_tight {
-    return not (@covers(columns, first) and @point.meets_all(earlier)) or @point.meets_all(rows)
+    return not (@covers(rewriter, first) and @point.meets_all(earlier)) or @point.meets_all(rows)
   }
 
   not @point.meets_all(rows)
-    or (@point.meets_all(earlier) and (not @covers(columns, end) or @covers(columns, first)))
+    or (@point.meets_all(earlier) and (not @covers(rewriter, end) or @covers(rewriter, first)))
 }
 
 // The rows do that for every helper so far, and for every definition's form.
-spec fn Trial.is_settled(self, columns: Columns, rows: [Row]) -> Bool {
+spec fn Trial.is_settled(self, rewriter: Rewriter, rows: [Row]) -> Bool {
   if @is_tight {
-    return not @covers_columns(columns, 0) or (@covers(columns, 0) and @point.meets_all(rows))
+    return not @covers_columns(rewriter, 0) or (@covers(rewriter, 0) and @point.meets_all(rows))
   }
 
-  not (@covers_columns(columns, columns.helpers.size) and @point.meets_all(rows))
-    or @covers(columns, 0)
+  not (@covers_columns(rewriter, rewriter.helpers.size) and @point.meets_all(rows))
+    or @covers(rewriter, 0)
 }
 
 // Every helper equals its bend.
-spec fn Trial.is_exact(self, columns: Columns) -> Bool { @is_tight and @covers(columns, 0) }
+spec fn Trial.is_exact(self, rewriter: Rewriter) -> Bool { @is_tight and @covers(rewriter, 0) }
 
-spec fn Columns.explains(self, rows: [Row]) -> Bool {
+spec fn Rewriter.explains(self, rows: [Row]) -> Bool {
   opaque
   every trial: Trial {
     every row in rows {
@@ -163,12 +163,12 @@ spec fn Columns.explains(self, rows: [Row]) -> Bool {
   }
 }
 
-spec fn Columns.accounts_for(self, rows: [Row]) -> Bool {
-  rows_are_tidy(rows, @count()) and @explains(rows)
+spec fn Rewriter.accounts_for(self, rows: [Row]) -> Bool {
+  rows_are_tidy(rows, @column_count()) and @explains(rows)
 }
 
 // What holds between one definition and the next.
-spec fn Columns.is_settled_by(self, rows: [Row]) -> Bool {
+spec fn Rewriter.is_settled_by(self, rows: [Row]) -> Bool {
   @accounts_for(rows)
     and linear.constraints_come_first(rows, 0)
     and every trial: Trial { trial.is_settled(self, rows) }
@@ -178,17 +178,17 @@ spec fn Trial.confirms(
   self,
   original: Problem,
   rewritten: LinearProblem,
-  columns: Columns,
+  rewriter: Rewriter,
 ) -> Bool {
   relation = @toward(direction.of_objective(original.goal))
   is_estimate = compares(@at.value(original.objective), relation, @point.objective(rewritten))
   is_feasible = @at.meets_all(original.constraints)
   if @is_tight {
-    return not (@covers_columns(columns, 0) and is_feasible)
+    return not (@covers_columns(rewriter, 0) and is_feasible)
       or (@point.meets_all(rewritten.rows) and is_estimate)
   }
 
-  not (@covers_columns(columns, columns.helpers.size) and @point.meets_all(rewritten.rows))
+  not (@covers_columns(rewriter, rewriter.helpers.size) and @point.meets_all(rewritten.rows))
     or (is_feasible and is_estimate)
 }
 
@@ -196,15 +196,15 @@ spec fn Trial.estimates(self, pieces: [Piece], pushed: Direction, estimate: Rati
   compares(worth(@at, pieces), @toward(pushed), estimate)
 }
 
-spec fn Columns.value(self, form: Form, point: Point) -> Rational {
+spec fn Rewriter.value(self, form: Form, point: Point) -> Rational {
   form.value(point, @flattener.shared.values(point))
 }
 
-spec fn Columns.holds(self, form: Form) -> Bool {
-  columns_exist(form.terms, @count()) and slots_exist(form.uses, @flattener.shared.count())
+spec fn Rewriter.holds(self, form: Form) -> Bool {
+  columns_exist(form.terms, @column_count()) and slots_exist(form.uses, @flattener.shared.count())
 }
 
-spec fn Columns.listed(self) -> [Helper] { @helpers.map(to_helper) }
+spec fn Rewriter.listed(self) -> [Helper] { @helpers.map(to_helper) }
 
 spec fn Piece.value(self, at: Assignment) -> Rational {
   @factor.value().times(at.value(@node.full_tree()))
@@ -245,18 +245,6 @@ spec fn bounds_all(at: Assignment, bend: Expr, options: [Choice], limit: Rationa
   every choice in options { choice.is_bounded(at, bend, limit) }
 }
 
-pub proof fn no_bends_no_misuse(problem: Problem) {
-  claim if direction.has_no_bends(problem) { not direction.has_misuse(problem) }
-
-  prove every node: Expr {
-    every pushed: Direction {
-      direction.tree_has_misuse(node, pushed) == not suits(node.curvature(), pushed)
-    }
-  } by {
-    direction.labels_find_misuse(node, pushed)
-  }
-}
-
 // The full tree has the stated one's value, and its label says how that may be pushed.
 proof fn full_tree_stands_in(problem: Problem, node: Subtree, pushed: Direction) {
   require node.is_from(problem)
@@ -282,26 +270,26 @@ proof fn has_stated_shape(problem: Problem, node: Subtree) {
   }
 }
 
-proof fn helpers_are_stated_bends(columns: Columns) {
-  claim every helper in columns.helpers {
-    columns.original.has_at(helper.path, helper.stated)
+proof fn helpers_are_stated_bends(rewriter: Rewriter) {
+  claim every helper in rewriter.helpers {
+    rewriter.original.has_at(helper.path, helper.stated)
       and helper.stated.operator() is :maximum | :minimum | :absolute
   }
 }
 
-proof fn helpers_keep_their_values(columns: Columns) {
-  claim every helper in columns.helpers {
+proof fn helpers_keep_their_values(rewriter: Rewriter) {
+  claim every helper in rewriter.helpers {
     every at: Assignment {
-      if at.obeys(columns.original.definitions.list) {
+      if at.obeys(rewriter.original.definitions.list) {
         at.value(helper.full_tree()) == at.value(helper.stated)
       }
     }
   } by {
-    full_tree_stands_in(columns.original, helper, :both_ways)
+    full_tree_stands_in(rewriter.original, helper, :both_ways)
   }
 }
 
-proof fn covers_both_parts(trial: Trial, earlier: Columns, later: Columns, first: Int) {
+proof fn covers_both_parts(trial: Trial, earlier: Rewriter, later: Rewriter, first: Int) {
   require later.extends(earlier), first <= earlier.helpers.size
   claim trial.covers_columns(later, first)
     == (trial.covers_columns(earlier, first) and trial.covers_columns(later, earlier.helpers.size))
@@ -309,39 +297,39 @@ proof fn covers_both_parts(trial: Trial, earlier: Columns, later: Columns, first
     == (trial.covers(earlier, first) and trial.covers(later, earlier.helpers.size))
 }
 
-proof fn rows_stay_explained(earlier: Columns, later: Columns, rows: [Row], added: [Row]) {
+proof fn rows_stay_explained(earlier: Rewriter, later: Rewriter, rows: [Row], added: [Row]) {
   require later.extends(earlier), earlier.explains(rows), later.explains(added)
   claim later.explains(rows + added) and later.explains(added + rows)
 }
 
-proof fn explained_rows_lead_back(rewritten: LinearProblem, columns: Columns) {
-  require is_numbered(columns.variables), columns.explains(rewritten.rows)
-  require rewritten.variables == columns.variables.keys(),
-    identical(rewritten.helpers, columns.listed())
+proof fn explained_rows_lead_back(rewritten: LinearProblem, rewriter: Rewriter) {
+  require is_numbered(rewriter.variables), rewriter.explains(rewritten.rows)
+  require rewritten.variables == rewriter.variables.keys(),
+    identical(rewritten.helpers, rewriter.listed())
   require every trial: Trial {
-    if trial.is_tight and trial.covers_columns(columns, 0) { trial.is_exact(columns) }
+    if trial.is_tight and trial.covers_columns(rewriter, 0) { trial.is_exact(rewriter) }
   }
 
-  claim meaning.rows_lead_back(columns.original, rewritten)
+  claim meaning.rows_lead_back(rewriter.original, rewritten)
 
-  helpers_keep_their_values(columns)
+  helpers_keep_their_values(rewriter)
   prove every at: Assignment {
     every row in rewritten.rows {
-      if at.obeys(columns.original.definitions.list) {
-        at.explains(row, at.extend(rewritten), columns.original, rewritten.helpers)
+      if at.obeys(rewriter.original.definitions.list) {
+        at.explains(row, at.extend(rewritten), rewriter.original, rewritten.helpers)
       }
     }
   } by {
     tight = Trial { at, point: at.extend(rewritten), is_tight: true }
-    prove tight.covers_columns(columns, 0)
-    prove tight.is_exact(columns)
+    prove tight.covers_columns(rewriter, 0)
+    prove tight.is_exact(rewriter)
   }
 }
 
 proof fn one_more_is_held(
   trial: Trial,
-  before: Columns,
-  after: Columns,
+  before: Rewriter,
+  after: Rewriter,
   first: Int,
   index: Int,
   earlier: [Row],
@@ -357,15 +345,15 @@ proof fn one_more_is_held(
   claim trial.is_held(after, first, index + 1, earlier, rows + added)
 }
 
-proof fn trials_settle_it(original: Problem, rewritten: LinearProblem, columns: Columns) {
-  require is_numbered(columns.variables), identical(original, columns.original)
-  require rewritten.variables == columns.variables.keys(),
-    identical(rewritten.helpers, columns.listed())
-  require every trial: Trial { trial.confirms(original, rewritten, columns) }
+proof fn trials_settle_it(original: Problem, rewritten: LinearProblem, rewriter: Rewriter) {
+  require is_numbered(rewriter.variables), identical(original, rewriter.original)
+  require rewritten.variables == rewriter.variables.keys(),
+    identical(rewritten.helpers, rewriter.listed())
+  require every trial: Trial { trial.confirms(original, rewritten, rewriter) }
   claim meaning.adds_no_solutions(original, rewritten)
   claim meaning.loses_no_solutions(original, rewritten)
 
-  helpers_keep_their_values(columns)
+  helpers_keep_their_values(rewriter)
   prove every point: Point {
     every at: Assignment {
       if at.obeys(original.definitions.list)
@@ -381,7 +369,7 @@ proof fn trials_settle_it(original: Problem, rewritten: LinearProblem, columns: 
     }
   } by {
     loose = Trial { at, point, is_tight: false }
-    prove loose.confirms(original, rewritten, columns)
+    prove loose.confirms(original, rewritten, rewriter)
   }
 
   prove every at: Assignment {
@@ -391,7 +379,7 @@ proof fn trials_settle_it(original: Problem, rewritten: LinearProblem, columns: 
     }
   } by {
     tight = Trial { at, point: at.extend(rewritten), is_tight: true }
-    prove tight.confirms(original, rewritten, columns)
+    prove tight.confirms(original, rewritten, rewriter)
   }
 }
 
