@@ -59,50 +59,54 @@ pub fn rewrite(problem: Problem) -> LinearProblem {
 
   var rewriter = Rewriter { variables: number_variables(problem), original: proof_only(problem) }
   definition_rows = rewriter.add_definitions(problem)
-  spec defined = rewriter
-  spec settling = definition_rows
+  spec after_definitions = rewriter
   first_helper = rewriter.helpers.size
   objective = rewriter.objective_form(problem)
-  spec with_objective = rewriter
-  spec estimate = objective
   var rows = rewriter.constraint_rows(problem)
-  spec with_constraints = rewriter
-  spec restating = rows
-  proof rows_stay_explained(defined, rewriter, definition_rows, rows)
+  proof parts_make_a_draft(after_definitions, rewriter, objective, rows, definition_rows)
   rows.append(definition_rows)
-  rewriter.add_helper_rows(first_helper, edit rows)
+  rewriter.finish(problem, objective, rows, first_helper)
+}
 
-  spec final = rewriter
+// Adds the rows of the helpers from this one on, and puts the linear problem together.
+fn Rewriter.finish(
+  edit self,
+  problem: Problem,
+  take objective: Form,
+  take rows: List<Row>,
+  first_helper: Size,
+) -> LinearProblem {
+  proved require identical(problem, @original) and is_numbered(@variables)
+  proved require @has_drafted(objective, rows, first_helper)
+  claim meaning.adds_no_solutions(problem, result) and meaning.loses_no_solutions(problem, result)
+  claim meaning.helpers_lead_back(problem, result) and meaning.rows_lead_back(problem, result)
+  claim result.goal == problem.goal
+    and result.variables == (old @variables).keys()
+    and result.is_tidy()
+  claim every count: Int {
+    if linear.constraints_come_first(old rows, count) {
+      linear.constraints_come_first(result.rows, count)
+    }
+  }
+
+  claim if old @helpers.size == first_helper {
+    result.helpers.size == first_helper and result.rows.size == old rows.size
+  }
+
+  @add_helper_rows(first_helper, edit rows)
   rewritten = LinearProblem {
-    variables: rewriter.variables.keys(),
-    helpers: rewriter.helpers.map(to_helper),
+    variables: @variables.keys(),
+    helpers: @helpers.map(to_helper),
     goal: problem.goal,
     objective: linear.collect_terms(objective.terms),
     offset: objective.constant,
     rows,
   }
 
-  prove every trial: Trial {
-    trial.confirms(problem, rewritten, final)
-      and (not (trial.is_tight and trial.covers_columns(final, 0)) or trial.is_exact(final))
-  } by {
-    prove trial.is_settled(defined, settling)
-    covers_both_parts(trial, defined, final, 0)
-    covers_both_parts(trial, defined, final, first_helper)
-    covers_both_parts(trial, with_objective, with_constraints, first_helper)
-    covers_both_parts(trial, with_constraints, final, first_helper)
-    prove if trial.covers_columns(final, final.helpers.size) {
-      trial.covers_columns(defined, first_helper)
-    }
-
-    prove trial.point.meets_all(restating + settling)
-      == (trial.point.meets_all(restating) and trial.point.meets_all(settling))
-    prove trial.point.objective(rewritten) == estimate.own_value(trial.point)
-  }
-
-  proof helpers_are_stated_bends(final)
-  proof trials_settle_it(problem, rewritten, final)
-  proof explained_rows_lead_back(rewritten, final)
+  proof last_rows_confirm_it(old self, self, old objective, old rows, first_helper, rewritten)
+  proof helpers_are_stated_bends(self)
+  proof trials_settle_it(problem, rewritten, self)
+  proof explained_rows_lead_back(rewritten, self)
   rewritten
 }
 

@@ -174,14 +174,40 @@ spec fn Rewriter.is_settled_by(self, rows: [Row]) -> Bool {
     and every trial: Trial { trial.is_settled(self, rows) }
 }
 
+// The objective and the rows stand for the problem, once the helpers from this one on are held.
+spec fn Rewriter.has_drafted(self, objective: Form, rows: [Row], first: Int) -> Bool {
+  0 <= first <= @helpers.size
+    and columns_exist(objective.terms, @column_count())
+    and @accounts_for(rows)
+    and every trial: Trial { trial.confirms_draft(self, objective, rows, first) }
+}
+
+spec fn Trial.confirms_draft(
+  self,
+  rewriter: Rewriter,
+  objective: Form,
+  rows: [Row],
+  first: Int,
+) -> Bool {
+  is_estimate = @estimates_objective(rewriter.original, objective.own_value(@point))
+  is_feasible = @at.meets_all(rewriter.original.constraints)
+  if @is_tight {
+    return not @covers_columns(rewriter, 0)
+      or (@covers(rewriter, 0) and is_estimate and @point.meets_all(rows) == is_feasible)
+  }
+
+  not (@covers_columns(rewriter, rewriter.helpers.size) and @point.meets_all(rows))
+    or (@covers(rewriter, rewriter.helpers.size)
+      and (not @covers(rewriter, first) or (is_feasible and is_estimate)))
+}
+
 spec fn Trial.confirms(
   self,
   original: Problem,
   rewritten: LinearProblem,
   rewriter: Rewriter,
 ) -> Bool {
-  relation = @toward(direction.of_objective(original.goal))
-  is_estimate = compares(@at.value(original.objective), relation, @point.objective(rewritten))
+  is_estimate = @estimates_objective(original, @point.objective(rewritten))
   is_feasible = @at.meets_all(original.constraints)
   if @is_tight {
     return not (@covers_columns(rewriter, 0) and is_feasible)
@@ -194,6 +220,10 @@ spec fn Trial.confirms(
 
 spec fn Trial.estimates(self, pieces: [Piece], pushed: Direction, estimate: Rational) -> Bool {
   compares(worth(@at, pieces), @toward(pushed), estimate)
+}
+
+spec fn Trial.estimates_objective(self, problem: Problem, estimate: Rational) -> Bool {
+  compares(@at.value(problem.objective), @toward(direction.of_objective(problem.goal)), estimate)
 }
 
 spec fn Rewriter.value(self, form: Form, point: Point) -> Rational {
@@ -343,6 +373,69 @@ proof fn one_more_is_held(
   }
 
   claim trial.is_held(after, first, index + 1, earlier, rows + added)
+}
+
+proof fn parts_make_a_draft(
+  earlier: Rewriter,
+  later: Rewriter,
+  objective: Form,
+  constraint_rows: [Row],
+  definition_rows: [Row],
+) {
+  spec first = earlier.helpers.size
+  spec rows = constraint_rows + definition_rows
+
+  require later.extends(earlier), earlier.is_settled_by(definition_rows)
+  require later.accounts_for(constraint_rows), columns_exist(objective.terms, later.column_count())
+  require every trial: Trial {
+    if trial.covers(later, first) {
+      trial.estimates_objective(later.original, objective.own_value(trial.point))
+        and trial.restates(constraint_rows, trial.at.meets_all(later.original.constraints))
+    }
+  }
+
+  claim later.has_drafted(objective, rows, first)
+
+  rows_stay_explained(earlier, later, definition_rows, constraint_rows)
+  prove every trial: Trial { trial.confirms_draft(later, objective, rows, first) } by {
+    prove trial.is_settled(earlier, definition_rows)
+    covers_both_parts(trial, earlier, later, 0)
+    covers_both_parts(trial, earlier, later, first)
+    prove if trial.covers_columns(later, later.helpers.size) {
+      trial.covers_columns(earlier, first)
+    }
+
+    prove trial.point.meets_all(rows)
+      == (trial.point.meets_all(constraint_rows) and trial.point.meets_all(definition_rows))
+  }
+}
+
+proof fn last_rows_confirm_it(
+  earlier: Rewriter,
+  later: Rewriter,
+  objective: Form,
+  rows: [Row],
+  first: Int,
+  rewritten: LinearProblem,
+) {
+  require later.extends(earlier), earlier.has_drafted(objective, rows, first)
+  require every trial: Trial {
+    trial.is_held(later, first, later.helpers.size, rows, rewritten.rows)
+  }
+
+  require every point: Point { point.objective(rewritten) == objective.own_value(point) }
+  claim every trial: Trial {
+    trial.confirms(later.original, rewritten, later)
+      and (not (trial.is_tight and trial.covers_columns(later, 0)) or trial.is_exact(later))
+  } by {
+    prove trial.confirms_draft(earlier, objective, rows, first)
+    prove trial.is_held(later, first, later.helpers.size, rows, rewritten.rows)
+    covers_both_parts(trial, earlier, later, 0)
+    covers_both_parts(trial, earlier, later, first)
+    prove if trial.covers_columns(later, later.helpers.size) {
+      trial.covers_columns(earlier, earlier.helpers.size)
+    }
+  }
 }
 
 proof fn trials_settle_it(original: Problem, rewritten: LinearProblem, rewriter: Rewriter) {
