@@ -361,10 +361,12 @@ pub fn Expr.nodes(self) -> List<Expr> {
   nodes
 }
 
-// Returns the name in each variable's node, from left to right.
+// Returns the name in each variable's node, from left to right. This repeats the walk of `nodes`,
+// since listing a copy of every node would add up to a quarter to the work of rewriting a problem.
 internal fn Expr.names(self) -> List<read Text> {
   claim every name: Text { result.any(own => own == name) == mentions(self, name) }
 
+  // Many constraints have a leaf on one side, and this saves allocating a stack for it.
   if @arguments().is_empty() {
     return if @operator() is :variable(name) { [name] } else { [] }
   }
