@@ -31,26 +31,41 @@ pub fn collect_uses(uses: [FormUse]) -> List<FormUse> {
     if slots_exist(uses, count) { slots_exist(result, count) }
   }
 
-  var queue = UseQueue(uses), collected = List<FormUse>()
-  proof empty_sum_adds_nothing()
-  while not queue.is_empty() {
-    invariant every shared: SlotValues {
-      shared.sum(collected).plus(queue.value(shared)) == shared.sum(uses)
-    }
+  var sorted = copy uses
+  sorted.sort_by_int(use => use.slot)
+  proof order_is_ignored(sorted, uses)
+  var collected = List<FormUse>()
+  for position, use in sorted {
+    invariant every shared: SlotValues { shared.sum(collected) == shared.sum(sorted[..position]) }
 
-    invariant every count: Int {
-      if slots_exist(uses, count) { slots_exist(collected, count) and queue.is_within(count) }
-    }
-
-    use = queue.pop_last_slot()
-    proof use_may_move(queue, use)
-    proof one_more_use(collected, use)
-    if not use.factor.is_zero() { collected.push(use) }
+    prove sorted[..position + 1] == sorted[..position] + [use]
+    proof one_more_use(sorted[..position], use)
+    push_or_merge(edit collected, use)
   }
 
-  proof order_is_ignored(collected.reversed(), collected)
-  collected.reverse()
   collected
+}
+
+fn push_or_merge(edit uses: List<FormUse>, use: FormUse) {
+  claim every shared: SlotValues {
+    shared.sum(uses) == shared.sum(old uses).plus(shared.weigh(use))
+  }
+
+  claim every count: Int {
+    if slots_exist(old uses, count) and use.slot < count { slots_exist(uses, count) }
+  }
+
+  var total = use
+  if uses.last()?.slot == use.slot and uses.pop() is some(last) {
+    total.factor = last.factor.add(use.factor)
+    prove old uses == uses + [last]
+    proof one_more_use(uses, last)
+    proof like_uses_add_up(uses, last, use, total)
+  }
+
+  proof one_more_use(uses, total)
+  proof zero_adds_nothing(uses, total)
+  if not total.factor.is_zero() { uses.push(total) }
 }
 
 pub type UseQueue { heap: Heap<FormUse> }
@@ -118,11 +133,7 @@ pub fn UseQueue.pop_last_slot(edit self) -> FormUse {
     spec before = total
     next = @pop()
     total.factor = next.factor.add(total.factor)
-    prove every shared: SlotValues {
-      (old self).value(shared) == @value(shared).plus(shared.weigh(total))
-    } by {
-      like_uses_add_up(shared, @value(shared), next, before, total)
-    }
+    proof like_uses_add_up(@heap.items(), next, before, total)
   }
 
   total

@@ -33,11 +33,9 @@ pub proof fn use_may_move(queue: UseQueue, use: FormUse) {
     if use.factor.value().numerator == 0 {
       queue.value(shared).plus(shared.weigh(use)) == queue.value(shared)
     }
-  } by {
-    rational.identities(use.factor.value())
-    rational.identities(shared.of(use.slot))
-    rational.identities(queue.value(shared))
   }
+
+  zero_adds_nothing(queue.heap.items(), use)
 }
 
 proof fn order_is_ignored(first: [FormUse], second: [FormUse]) {
@@ -50,20 +48,28 @@ proof fn order_is_ignored(first: [FormUse], second: [FormUse]) {
   }
 }
 
-proof fn like_uses_add_up(
-  shared: SlotValues,
-  others: Rational,
-  first: FormUse,
-  second: FormUse,
-  merged: FormUse,
-) {
+proof fn like_uses_add_up(others: [FormUse], first: FormUse, second: FormUse, merged: FormUse) {
   require first.slot == second.slot and second.slot == merged.slot
   require merged.factor.value() == first.factor.value().plus(second.factor.value())
-  claim others.plus(shared.weigh(merged))
-    == others.plus(shared.weigh(first)).plus(shared.weigh(second))
+  claim every shared: SlotValues {
+    shared.sum(others).plus(shared.weigh(merged))
+      == shared.sum(others).plus(shared.weigh(first)).plus(shared.weigh(second))
+  } by {
+    rational.plus_associates(shared.sum(others), shared.weigh(first), shared.weigh(second))
+    rational.times_distributes(shared.of(merged.slot), first.factor.value(), second.factor.value())
+  }
+}
 
-  rational.plus_associates(others, shared.weigh(first), shared.weigh(second))
-  rational.times_distributes(shared.of(merged.slot), first.factor.value(), second.factor.value())
+proof fn zero_adds_nothing(uses: [FormUse], use: FormUse) {
+  claim every shared: SlotValues {
+    if use.factor.value().numerator == 0 {
+      shared.sum(uses).plus(shared.weigh(use)) == shared.sum(uses)
+    }
+  } by {
+    rational.identities(use.factor.value())
+    rational.identities(shared.of(use.slot))
+    rational.identities(shared.sum(uses))
+  }
 }
 
 proof fn one_more_multiple(
