@@ -1,10 +1,18 @@
 # linform
 
-A Stet package that rewrites objectives and constraints with maximums, minimums and absolute values
-as plain linear ones. It returns rows of exact coefficients for any solver, with a map back to your
-expressions, and can write them as an LP file. It doesn't solve them.
+Planners write goals such as "minimize the worst absolute error", but a linear solver accepts only
+weighted sums and inequalities. This Stet package rewrites objectives and constraints that have
+maximums, minimums and absolute values as plain linear ones. It calls those three *bends*, and
+replaces each with a *helper* variable and a few inequalities.
 
-Add it to a program with `stet add PATH/TO/linform plan/linform`.
+You get rows of exact coefficients for any solver, with a map back to your expressions, and can
+write them as an LP file. The package doesn't solve them.
+
+## A first program
+This program minimizes `abs(x - 3) + y/2`, where the smaller of x and y has to be at least 4. To run
+it, make a project with `stet new planner tool empty`, and go into its folder. Add the package with
+`stet add PATH/TO/linform plan/linform`, save the program as src/main.stet, and run
+`stet run src/main.stet`.
 
 ```stet
 import plan/linform { Expr, Fraction, Problem, linearize }
@@ -34,7 +42,8 @@ minimize 1/2 y + #0
 Map { "x": 4, "y": 4 }
 ```
 
-demo/main.stet fits a line by its worst absolute error.
+The helper `#0` stands for the absolute value, and `#1` for the minimum. For another example, run
+`stet run demo/main.stet` in this folder. It fits a line by its worst absolute error.
 
 ## Stating a problem
 | To make | Write |
@@ -56,12 +65,15 @@ absolute value, have to be linear. Otherwise `linearize` fails with a `Refusal`,
 
     the minimum at objective[2][0] can only be maximized or bounded from below, but it's minimized or bounded from above
 
-A path gives the argument to take at each level, from 0, and `problem.node_at(path)` follows it.
+A path gives the argument to take at each level, from 0, and `problem.node_at(path)` follows it. A
+sum that's built in a loop, by `total = total.plus(part)`, has paths as long as the sum itself,
+which are slow to follow and long to print. `Expr.sum(parts)` avoids that.
 
 ## Naming a quantity
 A problem can carry an ordered list of definitions. The objective, the constraints and later
 definitions use one by its name, as they would a variable, and the problem means what it would with
-every use written out. This plan carries a backlog over three periods.
+every use written out, that is, replaced by its formula. The package never does that work, since all
+the uses share one definition. This plan carries a backlog over three periods.
 
 ```stet
 import plan/linform { Constraint, Definition, Definitions, Expr, Fraction, Problem, linearize }
@@ -110,6 +122,8 @@ The convex cost comes to 7.
 - **Names.** `Definitions(list)` fails with a `BadName` if a name is `defined_twice`, or is
   `used_too_early`, in its own definition or an earlier one. That gives the `index` of the first
   definition at fault, the `name` and the `mistake`.
+- **A misspelled defined name is a new free variable.** If you define `late` and write `Late <= 3`,
+  that's accepted, and doesn't limit `late`. The only sign is one more name in `variables`.
 - **Columns and rows.** A defined name has neither. A bend in a definition gets one helper however
   often it's used, and none if it's unused, so one that's only for a report may bend any way.
 - **Refusals.** If the misused bend is in a definition, `refusal.use` has that `definition`'s name,
@@ -129,7 +143,9 @@ The convex cost comes to 7.
 - **A coefficient** has `numerator()` and `denominator()`, of any size, and `to_float()`, which
   gives the nearest float, or none if that would be infinite.
 - **Each helper** has the `expression` that it stands for, and its `path`. A solver may leave slack
-  in a helper, so use `problem.evaluate` for the expression's true value.
+  in a helper, so use `problem.evaluate` for the expression's true value. Each such call works out
+  the definitions again. So for many helpers, add `problem.definition_values(values)` to your values
+  once, and then call each expression's own `evaluate`.
 
 ## The text for a solver
 `rewritten.lp_text()` returns the text of an LP file. Column j is `cj`, row i is `ri`, the objective
@@ -173,8 +189,11 @@ Map { "x": 4, "y": 4 }
 ```
 
 **Read the answer by name, and not by position,** since a solver may list the columns in the order
-that it met them. Its best value already includes `offset`, which is the objective's last term. What
-it says of `ri` is about `rewritten.rows[i]`.
+that it met them. What it says of `ri` is about `rewritten.rows[i]`.
+
+**No real solver has been tried,** so check two things on yours. The text has `offset` as the
+objective's last term, but whether the best value includes it is up to the solver. So is what it
+makes of tiny and huge numbers, such as 1e-12 and 1e30, which it may take for 0 and infinity.
 
 The call fails with an `Unwritable`, in which a `Place` is `objective` or `row(i)`:
 
@@ -191,44 +210,39 @@ limit a number's or a line's length. `Fraction.from_float(0.1)` has 55 places, s
 `Fraction.parse` for what people wrote.
 
 ## Large problems
-Trees may be of any depth. The worst of 200,000 absolute errors, which makes 600,000 rows, takes
-under a second, with its LP text. Definitions are never written out, so a backlog and its running
-cost over 100,000 periods take about two seconds to build, rewrite and evaluate.
+All the times here are rough, and may be two or three times as long on your machine.
 
-Limits on differences within one running total, such as `cash{t} >= cash0` or
-`cost{t+720} - cost{t} <= limit`, take time and memory roughly in step with your problem and its
-rows. It doesn't matter where they start, what order they're in, which parts have names, or how many
-holdings the opening balance has. 100,000 such rows of ten terms take one to three seconds.
+Trees may be of any depth. The worst of 200,000 absolute errors takes about a second, with its LP
+text. A backlog and its running cost, defined over 100,000 periods, take a few seconds. So do
+100,000 short limits on differences within one running total, such as `cash{t} >= cash0`, in any
+order.
 
-These cost far more:
+These shapes cost far more:
 - **An expression that's used twice without a name counts as two trees,** and its bends get helpers
-  in each place. In a loop, `balance = balance.plus(balance.times(rate))` doubles the tree each
-  time, and 30 of those won't fit in memory. Make each period's balance a definition instead.
-- **A row has a term for each variable behind it.** So limits in n periods, on a linear stock that
-  gains a variable in each, have about n²/2 terms in all.
-- **Each call of `problem.evaluate` works out the definitions that its formula needs.** For many
-  formulas, add `definition_values` to your values once, and call each formula's own `evaluate`.
-- **A chain of factors makes long coefficients,** which are slow to add to each other. A stock that
-  decays and meets a demand in each of a year's 8,760 hours takes about 20 seconds. The LP text has
-  every digit, so a stock that keeps 0.999 of itself in each of those hours takes 115 MB.
-- **Many variables that cancel out of a row, though they're written in different definitions,** can
-  cost their number in time for each row, but don't fill the memory. You can tell by short rows
-  whose two sides reach the same variables through different names. Write them in one place:
+  in both. Thirty rounds of `balance = balance.plus(balance.times(rate))` won't fit in memory. Make
+  each period's balance a definition.
+- **A row has a term for each variable behind it.** Limits in n periods, on a stock that gains a
+  variable in each, have about n²/2 terms. Give the stock a variable for each period instead, and
+  tie it to the last by an equation, such as `next.equal_to(stock.plus(made))`. Keep a formula that
+  bends as a definition, though, since nothing checks which way a variable of yours is pushed.
+- **A chain of factors makes long coefficients.** A stock that keeps 0.999 of itself in each of
+  8,760 hours can take 20 seconds, and 115 MB of LP text. Give it a variable for each period too.
+- **Numbers from floats make such a chain far slower,** and do the same to evaluating a sum with
+  many denominators. Either can then take minutes. Use `Fraction.parse("0.999")` or
+  `Fraction(999, 1000)` in place of `from_float`.
+- **Each call of `problem.evaluate` works out the definitions that it needs.** For many formulas,
+  use `definition_values` once, as "Reading the result" describes.
 
-  | Slow | Write instead |
-  |-|-|
-  | `a{t} - b{t}` in each period, where both totals gain `x{t}`. 8,760 periods take five to ten seconds. | A total of just what differs, such as `lead{t} = lead{t-1} + y`. |
-  | `cash{t} >= floor`, where `cash0` and `floor` each list the same 5,000 holdings. 17,520 periods take about eight seconds. | One name for the holdings' sum, used in both. |
-  | One such difference, like `a8760 - b8760`, in many rows. | A definition for that difference. |
-  | A total that adds `loan{t}` and takes it off again thousands of periods later, with short rows that span both. | Those limits on a total that leaves the loans out. |
+Thousands of variables that cancel out of each row are slow too, if they're written in different
+definitions. They don't fill the memory.
 
-  It's several times slower again if the totals also feed back on themselves from 32 or more periods
-  before, as in `a{t} = a{t-1} + a{t-52} - a{t-53} + x{t}`. Give such a total its opening balance in
-  a single definition, too.
-
-To avoid long rows and long coefficients, give a linear quantity a variable in each period, and tie
-it to the last by an equation, such as `next.equal_to(balance.plus(balance.times(rate)))`. Keep a
-formula that bends as a definition, since nothing checks which way a variable of yours is pushed.
+| Slow | Write instead |
+|-|-|
+| `a{t} - b{t}` in each period, where both totals gain `x{t}`. 8,760 periods take about 15 seconds. | Keep a total of just what differs, such as `lead{t} = lead{t-1} + y`. |
+| The same, where each total also feeds back on itself from 32 or more periods before. That's several times slower again. | Do likewise, and give the total its opening balance in a single definition. |
+| One such difference, like `a8760 - b8760`, in many rows. | Make that difference a definition. |
+| `cash{t} >= floor`, where `cash0` and `floor` each list the same 5,000 holdings. | Name the holdings' sum, and use it in both. |
+| A total that adds thousands of loans and later takes each off again, with short rows that span both. | Put those limits on a total that leaves the loans out. |
 
 ## What's proved
 These hold of every call that returns or fails, for all rational values of the variables. They're
@@ -295,9 +309,10 @@ Your own claims can build on these, by naming `Assignment` and `Point`, as tests
 With definitions, they cover each assignment for which `at.obeys(problem.definitions.list)`.
 
 ## What's only tested
+Tests check the following, and no proof covers it.
 - That every call finishes without a panic, and its time and memory. So it's only tested that
-  nothing does the work of writing definitions out (test/many_definitions.stet), that differences within a
-  running total are quick, and that terms that cancel don't fill the memory
+  nothing does the work of writing definitions out (test/many_definitions.stet), that differences
+  within a running total are quick, and that terms that cancel don't fill the memory
   (test/limits_on_totals.stet and test/drawn_limits_on_totals.stet).
 - The order of the variables and of the helpers and their rows, and which misuse is reported first.
 - That each bend gets just one helper and one set of rows, however often its definition is used, and
@@ -308,7 +323,7 @@ With definitions, they cover each assignment for which `at.obeys(problem.definit
 - That fractions are in lowest terms, and so that `==` compares their values.
 - Printing, `parse` and its limits, that `from_float` is exact, and that `to_float` is the nearest.
 - That the LP text has no needless zeros, which reason a failure gives, and that a reader gets the
-  same rows back from the text. That reader is the tests' own, and no real solver has been tried.
+  same rows back from the text. That reader is the tests' own, and not a real solver's.
 - That the examples above are proved and released in a program that imports the package, and that
   the package's claims are proved there too (test/imported.sh).
 
