@@ -38,7 +38,6 @@ pub fn collect_uses(uses: [FormUse]) -> List<FormUse> {
   for position, use in sorted {
     invariant every shared: SlotValues { shared.sum(collected) == shared.sum(sorted[..position]) }
 
-    prove sorted[..position + 1] == sorted[..position] + [use]
     proof one_more_use(sorted[..position], use)
     push_or_merge(edit collected, use)
   }
@@ -103,13 +102,10 @@ pub fn UseQueue.push_all(edit self, uses: [FormUse], factor: Fraction) {
 
   proof empty_sum_adds_nothing()
   for position, use in uses {
+    // The queue has gained the factor times the uses so far.
     invariant every shared: SlotValues {
       @value(shared)
         == (old self).value(shared).plus(factor.value().times(shared.sum(uses[..position])))
-    }
-
-    invariant every count: Int {
-      if (old self).is_within(count) and slots_exist(uses, count) { @is_within(count) }
     }
 
     scaled = FormUse { slot: use.slot, factor: factor.mul(use.factor) }

@@ -103,7 +103,6 @@ fn Rewriter.finish(
     rows,
   }
 
-  proof last_rows_confirm_it(old self, self, old objective, old rows, first_helper, rewritten)
   proof helpers_are_stated_bends(self)
   proof trials_settle_it(problem, rewritten, self)
   proof explained_rows_lead_back(rewritten, self)

@@ -177,7 +177,6 @@ pub fn SharedForms.expand<E>(
   prove every point: Point {
     sum.value(point, @values(point)) == whole.value(point, @values(point))
   } by {
-    prove with_uses(sum, pending, point, @values(point)) == whole.value(point, @values(point))
     rational.identities(sum.value(point, @values(point)))
   }
 

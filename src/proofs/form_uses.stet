@@ -87,7 +87,6 @@ proof fn one_more_multiple(
   } by {
     use = uses[position]
     done = shared.sum(uses[..position])
-    prove uses[..position + 1] == uses[..position] + [use]
     one_more_use(uses[..position], use)
     rational.times_associates(factor, use.factor.value(), shared.of(use.slot))
     rational.times_distributes(factor, done, shared.weigh(use))

@@ -319,14 +319,6 @@ proof fn helpers_keep_their_values(rewriter: Rewriter) {
   }
 }
 
-proof fn covers_both_parts(trial: Trial, earlier: Rewriter, later: Rewriter, first: Int) {
-  require later.extends(earlier), first <= earlier.helpers.size
-  claim trial.covers_columns(later, first)
-    == (trial.covers_columns(earlier, first) and trial.covers_columns(later, earlier.helpers.size))
-  claim trial.covers(later, first)
-    == (trial.covers(earlier, first) and trial.covers(later, earlier.helpers.size))
-}
-
 proof fn rows_stay_explained(earlier: Rewriter, later: Rewriter, rows: [Row], added: [Row]) {
   require later.extends(earlier), earlier.explains(rows), later.explains(added)
   claim later.explains(rows + added) and later.explains(added + rows)
@@ -397,45 +389,7 @@ proof fn parts_make_a_draft(
   claim later.has_drafted(objective, rows, first)
 
   rows_stay_explained(earlier, later, definition_rows, constraint_rows)
-  prove every trial: Trial { trial.confirms_draft(later, objective, rows, first) } by {
-    prove trial.is_settled(earlier, definition_rows)
-    covers_both_parts(trial, earlier, later, 0)
-    covers_both_parts(trial, earlier, later, first)
-    prove if trial.covers_columns(later, later.helpers.size) {
-      trial.covers_columns(earlier, first)
-    }
-
-    prove trial.point.meets_all(rows)
-      == (trial.point.meets_all(constraint_rows) and trial.point.meets_all(definition_rows))
-  }
-}
-
-proof fn last_rows_confirm_it(
-  earlier: Rewriter,
-  later: Rewriter,
-  objective: Form,
-  rows: [Row],
-  first: Int,
-  rewritten: LinearProblem,
-) {
-  require later.extends(earlier), earlier.has_drafted(objective, rows, first)
-  require every trial: Trial {
-    trial.is_held(later, first, later.helpers.size, rows, rewritten.rows)
-  }
-
-  require every point: Point { point.objective(rewritten) == objective.own_value(point) }
-  claim every trial: Trial {
-    trial.confirms(later.original, rewritten, later)
-      and (not (trial.is_tight and trial.covers_columns(later, 0)) or trial.is_exact(later))
-  } by {
-    prove trial.confirms_draft(earlier, objective, rows, first)
-    prove trial.is_held(later, first, later.helpers.size, rows, rewritten.rows)
-    covers_both_parts(trial, earlier, later, 0)
-    covers_both_parts(trial, earlier, later, first)
-    prove if trial.covers_columns(later, later.helpers.size) {
-      trial.covers_columns(earlier, earlier.helpers.size)
-    }
-  }
+  prove every trial: Trial { trial.confirms_draft(later, objective, rows, first) }
 }
 
 proof fn trials_settle_it(original: Problem, rewritten: LinearProblem, rewriter: Rewriter) {
